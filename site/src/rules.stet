@@ -1,0 +1,81 @@
+// What a rule forbids, and the book that the rules are kept in.
+import ./words { Act, Hour, Person, Place, Spell, Thing }
+
+// What a rule says about one of an act's five words.
+pub type Scope<T> = all | only(T) | all_but(T)
+
+pub fn Scope.includes<T: Equal>(self, word: T) -> Bool {
+  match self {
+    :all => true
+    :only(named) => word == named
+    :all_but(named) => word != named
+  }
+}
+
+pub data Rule {
+  person: Scope<Person> = :all,
+  spell: Scope<Spell> = :all,
+  thing: Scope<Thing> = :all,
+  place: Scope<Place> = :all,
+  hour: Scope<Hour> = :all,
+}
+
+// Pupils read a rule to the letter, so it forbids an act only if all five of its words fit.
+pub fn Rule.forbids(self, act: Act) -> Bool {
+  @person.includes(act.person)
+    and @spell.includes(act.spell)
+    and @thing.includes(act.thing)
+    and @place.includes(act.place)
+    and @hour.includes(act.hour)
+}
+
+// The narrowest rule against an act.
+pub fn Rule.against(act: Act) -> Rule {
+  claim every other: Act { result.forbids(other) == (other == act) }
+
+  Rule {
+    person: :only(act.person),
+    spell: :only(act.spell),
+    thing: :only(act.thing),
+    place: :only(act.place),
+    hour: :only(act.hour),
+  }
+}
+
+// A rule with the number by which reports and teachers name it.
+pub data Clause { key number: Int, rule: Rule }
+
+// `clauses` has the rules that are in force. A number is never used again, even after a repeal.
+pub type Rulebook { pub readonly clauses: List<Clause>, pub readonly next_number: Int }
+  claim every clause in @clauses { clause.number < @next_number }
+  claim every later in 0..@clauses.size {
+    every earlier in 0..later { @clauses[earlier].number < @clauses[later].number }
+  }
+
+pub fn Rulebook.new() -> Rulebook { Rulebook { clauses: [], next_number: 1 } }
+
+pub fn Rulebook.permits(self, act: Act) -> Bool {
+  @clauses.all(clause => not clause.rule.forbids(act))
+}
+
+// The oldest rule in force that forbids the act.
+pub fn Rulebook.objection(self, act: Act) -> Clause? {
+  claim (result is none) == @permits(act)
+  claim if result is some(clause) { @clauses.has(clause) and clause.rule.forbids(act) }
+
+  @clauses.first_where(clause => clause.rule.forbids(act))
+}
+
+pub fn Rulebook.add(edit self, rule: Rule) {
+  claim @clauses == old @clauses + [Clause { number: old @next_number, rule }]
+
+  @clauses.push(Clause { number: @next_number, rule })
+  @next_number += 1
+}
+
+pub fn Rulebook.repeal(edit self, numbers: [Int]) {
+  claim @clauses == (old @clauses).filter(clause => not numbers.has(clause.number))
+  claim @next_number == old @next_number
+
+  @clauses.retain(clause => not numbers.has(clause.number))
+}

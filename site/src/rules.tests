@@ -1,0 +1,44 @@
+const first_offense = Act {
+  person: :first_year,
+  spell: :enlarge,
+  thing: :newt,
+  place: :classroom,
+  hour: :midnight,
+}
+
+test "a rule forbids an act only if all five of its words fit" {
+  rule = Rule.against(first_offense)
+  expect rule.forbids(first_offense)
+  expect not rule.forbids(Act { ..first_offense, person: :prefect })
+  expect not rule.forbids(Act { ..first_offense, spell: :shrink })
+  expect not rule.forbids(Act { ..first_offense, thing: :teapot })
+  expect not rule.forbids(Act { ..first_offense, place: :tower })
+  expect not rule.forbids(Act { ..first_offense, hour: :noon })
+}
+
+test "a rule that names nothing forbids everything" (act: Act) { expect Rule {}.forbids(act) }
+
+test "an exception lets off just the word that it names" (act: Act) {
+  expect Rule { person: :all_but(:teacher) }.forbids(act) == (act.person != :teacher)
+}
+
+test "the oldest rule in force is the one that objects" {
+  var book = Rulebook()
+  expect book.objection(first_offense) is none
+  book.add(Rule { hour: :only(:noon) })
+  book.add(Rule { thing: :only(:newt) })
+  book.add(Rule { spell: :only(:enlarge) })
+  expect book.objection(first_offense)?.number == 2
+  book.repeal([2])
+  expect book.objection(first_offense)?.number == 3
+  book.repeal([3])
+  expect book.permits(first_offense)
+}
+
+test "a repealed rule's number isn't used again" {
+  var book = Rulebook()
+  book.add(Rule {})
+  book.repeal([1])
+  book.add(Rule {})
+  expect book.clauses.map(clause => clause.number) == [2]
+}
