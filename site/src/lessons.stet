@@ -1,0 +1,107 @@
+// The timetable, and which of its lessons a rulebook cancels.
+import ./rules { Clause, Rulebook }
+import ./words { Act, Hour, Person, Place, Spell, Thing }
+
+// The lessons are in the order of the day.
+pub table Lesson | title: Str       | hour: Hour | place: Place | teacher: Str    | first_day: Int = 0 {
+  astronomy      | "Astronomy"      | :midnight  | :tower       | "Dr. Vesper"
+  cookery        | "Cookery"        | :dawn      | :kitchen     | "Mrs. Dollop"
+  fractions      | "Fractions"      | :dawn      | :classroom   | "Mr. Halfpenny" | 7
+  transformation | "Transformation" | :noon      | :classroom   | "Professor Otherwise"
+  dueling        | "Dueling"        | :noon      | :library     | "Major Flinch"  | 5
+  history        | "History"        | :noon      | :tower       | "Dr. Yore"      | 11
+  gardening      | "Gardening"      | :teatime   | :greenhouse  | "Miss Mulch"
+  deportment     | "Deportment"     | :teatime   | :kitchen     | "Madame Plumb"  | 9
+  literature     | "Literature"     | :dusk      | :library     | "Mr. Folio"
+}
+
+// A spell that has to be cast in a lesson. `purpose` finishes a sentence that begins with the
+// spell.
+pub data Need { person: Person, spell: Spell, thing: Thing, purpose: Str }
+
+fn need(person: Person, spell: Spell, thing: Thing, purpose: Str) -> Need {
+  Need { person, spell, thing, purpose }
+}
+
+pub fn Lesson.needs(self) -> List<Need> {
+  match self {
+    :astronomy => [
+      need(:first_year, :summon, :newt, "to stand on"),
+      need(:prefect, :summon, :teapot, "against the cold"),
+    ]
+    :cookery => [
+      need(:first_year, :summon, :pumpkin, "for the porridge"),
+      need(:prefect, :enlarge, :teapot, "to serve two hundred"),
+    ]
+    :fractions => [
+      need(:teacher, :shrink, :newt, "by three quarters"),
+      need(:first_year, :summon, :ruler, "to check"),
+      need(:teacher, :shrink, :ruler, "to make the answer right"),
+      need(:teacher, :undo, :newt, "before the bell"),
+    ]
+    :transformation => [
+      need(:prefect, :transform, :newt, "into a teapot"),
+      need(:teacher, :undo, :teapot, "before anyone pours"),
+    ]
+    :dueling => [
+      need(:first_year, :summon, :mirror, "as a worthy opponent"),
+      need(:prefect, :enlarge, :mirror, "to hide behind"),
+    ]
+    :history => [
+      need(:first_year, :summon, :clock, "as a primary source"),
+      need(:ghost, :undo, :clock, "to show how it really was"),
+    ]
+    :gardening => [
+      need(:first_year, :enlarge, :pumpkin, "for the county show"),
+      need(:teacher, :summon, :teapot, "to water it"),
+    ]
+    :deportment => [
+      need(:prefect, :summon, :mortarboard, "to balance a jelly on"),
+      need(:teacher, :enlarge, :mortarboard, "to catch the jelly"),
+    ]
+    :literature => [
+      need(:first_year, :transform, :pumpkin, "into a coach"),
+      need(:teacher, :undo, :pumpkin, "to get the class back"),
+    ]
+  }
+}
+
+pub fn Lesson.act(self, need: Need) -> Act {
+  Act { person: need.person, spell: need.spell, thing: need.thing, place: @place, hour: @hour }
+}
+
+pub fn Lesson.acts(self) -> List<Act> { @needs().map(need => @act(need)) }
+
+pub fn timetable(day: Int) -> List<Lesson> { Lesson.all.filter(lesson => lesson.first_day <= day) }
+
+// The lesson needs `act`, which `clause` forbids.
+pub data Cancellation { key lesson: Lesson, act: Act, clause: Clause }
+
+// A lesson is canceled only if a named rule forbids something that it needs.
+pub spec fn is_justified(cancellation: Cancellation, book: Rulebook) -> Bool {
+  book.clauses.has(cancellation.clause)
+    and cancellation.clause.rule.forbids(cancellation.act)
+    and cancellation.lesson.acts().has(cancellation.act)
+}
+
+fn Lesson.cancellation(self, book: Rulebook) -> Cancellation? {
+  claim if result is some(found) { found.lesson == self and is_justified(found, book) }
+  claim (result is none) == @acts().all(act => book.permits(act))
+
+  for act in @acts() {
+    if book.objection(act) is some(clause) { return Cancellation { lesson: self, act, clause } }
+  }
+
+  none
+}
+
+pub fn cancellations(book: Rulebook, day: Int) -> List<Cancellation> {
+  claim every found in result { found.lesson.first_day <= day and is_justified(found, book) }
+
+  // No lesson goes ahead in breach of a rule.
+  claim every lesson in timetable(day) {
+    result.any(found => found.lesson == lesson) or lesson.acts().all(act => book.permits(act))
+  }
+
+  timetable(day).filter_map(lesson => lesson.cancellation(book))
+}
