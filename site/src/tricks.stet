@@ -1,0 +1,92 @@
+// How magic works: the tricks that the pupils know, and what each one does. The rulebook has no say
+// here.
+import ./words { Act, Hour, Person, Place, Spell, Thing }
+
+// How far the pupils have got. They follow one scheme at a time.
+pub type Stage =
+  | not_begun
+  | big_pumpkin
+  | teapot
+  | big_teapot
+  | small_ruler
+  | small_newt
+  | restored_newt
+  | bigger_newt
+
+pub fn Stage.is_teapot(self) -> Bool { self is :teapot | :big_teapot }
+
+pub type Effect =
+  | anywhere(from: Stage, to: Stage)
+  | beside_newt(from: Stage, to: Stage)
+  | moves_newt(is_teapot: Bool)
+  | makes_teacher
+  | restarts_day
+
+// A trick is left to its `expert`, in its `haunt`, unless a rule is in the way.
+pub table Trick | spell: Spell | thing: Thing | effect: Effect | expert: Person = :first_year
+    | haunt: Place = :classroom {
+  enlarge_newt      | :enlarge   | :newt        | :beside_newt(:not_begun, :bigger_newt)
+  bounce_off_mirror | :enlarge   | :mirror      | :beside_newt(:not_begun, :bigger_newt)   | :prefect
+  grow_pumpkin      | :enlarge   | :pumpkin     | :anywhere(:not_begun, :big_pumpkin)      | :prefect | :greenhouse
+  serve_pumpkin     | :summon    | :pumpkin     | :beside_newt(:big_pumpkin, :bigger_newt)
+  shrink_ruler      | :shrink    | :ruler       | :anywhere(:not_begun, :small_ruler)      | _        | :library
+  measure_newt      | :summon    | :ruler       | :beside_newt(:small_ruler, :bigger_newt) | :prefect
+  disguise_newt     | :transform | :newt        | :beside_newt(:not_begun, :teapot)
+  enlarge_teapot    | :enlarge   | :teapot      | :beside_newt(:teapot, :big_teapot)       | :prefect
+  unmask_newt       | :undo      | :teapot      | :beside_newt(:big_teapot, :bigger_newt)
+  shrink_newt       | :shrink    | :newt        | :beside_newt(:not_begun, :small_newt)    | :prefect
+  restore_newt      | :undo      | :newt        | :beside_newt(:small_newt, :restored_newt)
+  overdo_undo       | :undo      | :newt        | :beside_newt(:restored_newt, :bigger_newt)
+  move_newt         | :summon    | :newt        | :moves_newt(false)                       | :prefect | :kitchen
+  move_teapot       | :summon    | :teapot      | :moves_newt(true)                        | _        | :kitchen
+  wear_mortarboard  | :summon    | :mortarboard | :makes_teacher                           | _        | :library
+  turn_back_clock   | :undo      | :clock       | :restarts_day                            | :ghost   | :tower
+}
+
+pub data Step { trick: Trick, person: Person, place: Place, hour: Hour }
+
+pub fn Step.act(self) -> Act {
+  Act { person: @person, spell: @trick.spell, thing: @trick.thing, place: @place, hour: @hour }
+}
+
+// Whether all of the step's words have come to the school by this day.
+pub fn Step.is_known(self, day: Int) -> Bool {
+  @person.first_day <= day and @trick.spell.first_day <= day and @trick.thing.first_day <= day
+}
+
+// The defaults are how each day begins. The pupils share one wand, which takes until the next hour
+// to cool down.
+pub data Situation {
+  stage: Stage = :not_begun,
+  newt_place: Place = :classroom,
+  wand_last_used: Hour? = none,
+  has_mortarboard: Bool = false,
+}
+
+// The situation after a step, or none if the step wouldn't work.
+pub fn Situation.after(self, step: Step) -> Situation? {
+  if @wand_last_used is some(hour) and Int(step.hour) <= Int(hour) { return none }
+
+  // No real teacher will help, so the only one on offer is a pupil in the mortarboard.
+  if step.person == :teacher and not @has_mortarboard { return none }
+
+  var next = Situation { ..self, wand_last_used: step.hour }
+  match step.trick.effect {
+    :anywhere(from, to) if @stage == from => next.stage = to
+    :beside_newt(from, to) if @stage == from and step.place == @newt_place => next.stage = to
+    :moves_newt(is_teapot) if @stage.is_teapot() == is_teapot => next.newt_place = step.place
+    :makes_teacher => next.has_mortarboard = true
+    :restarts_day => next.wand_last_used = none
+    else => return none
+  }
+
+  next
+}
+
+// Where a plan ends up, or none if one of its steps wouldn't work.
+pub fn outcome(plan: [Step]) -> Situation? {
+  last = plan.last() else return Situation {}
+  (try outcome(plan[..plan.size - 1])).after(last)
+}
+
+pub fn enlarges_newt(plan: [Step]) -> Bool { outcome(plan)?.stage == :bigger_newt }
