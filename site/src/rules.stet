@@ -29,6 +29,19 @@ pub fn Rule.forbids(self, act: Act) -> Bool {
     and @hour.includes(act.hour)
 }
 
+// The five places for a word in a rule, in the order in which they're read.
+pub type Slot = person | spell | thing | place | hour
+
+pub fn Rule.fits(self, act: Act, slot: Slot) -> Bool {
+  match slot {
+    :person => @person.includes(act.person)
+    :spell => @spell.includes(act.spell)
+    :thing => @thing.includes(act.thing)
+    :place => @place.includes(act.place)
+    :hour => @hour.includes(act.hour)
+  }
+}
+
 // The narrowest rule against an act.
 pub fn Rule.against(act: Act) -> Rule {
   claim every other: Act { result.forbids(other) == (other == act) }

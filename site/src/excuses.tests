@@ -1,0 +1,32 @@
+import ./rules { Rule }
+
+const act = Act { person: :prefect, spell: :enlarge, thing: :pumpkin, place: :tower, hour: :dawn }
+
+fn speech_against(rules: [Rule]) -> Text? {
+  var book = Rulebook()
+  for rule in rules { book.add(rule) }
+  find_excuse(book, act)?.speech(act)
+}
+
+test "an excuse quotes the one word that doesn't fit" {
+  expect speech_against([Rule { person: :only(:first_year) }])
+    == "Rule 1 says ‘No first-year.’ I am a prefect."
+  expect speech_against([Rule { spell: :only(:summon) }])
+    == "Rule 1 says ‘summon.’ I merely cast Enlarge."
+  expect speech_against([Rule { thing: :only(:newt) }])
+    == "Rule 1 says ‘the newt.’ This was the pumpkin."
+  expect speech_against([Rule { place: :all_but(:tower) }])
+    == "Rule 1 says ‘outside the tower.’ We were in the tower."
+  expect speech_against([Rule { hour: :only(:noon) }])
+    == "Rule 1 says ‘at noon.’ It was dawn. I checked."
+}
+
+test "a rule that misses by two words needs no excuse" {
+  expect speech_against([Rule { thing: :only(:newt), hour: :only(:noon) }]) is none
+  expect speech_against([]) is none
+}
+
+test "the newest near miss is the one that's quoted" {
+  rules = [Rule { thing: :only(:newt) }, Rule { hour: :only(:noon) }]
+  expect speech_against(rules) == "Rule 2 says ‘at noon.’ It was dawn. I checked."
+}

@@ -1,0 +1,27 @@
+// Whole terms, for other tests to play.
+import ./rules { Rule }
+import ./term { Decision }
+
+fn write(rule: Rule, repeals: [Int] = []) -> Decision { Decision { rule, repeals } }
+
+// A careful head teacher, who uses only plain rules. Days 4 to 12 earn stars.
+pub fn careful_term() -> List<Decision> {
+  [
+    write(Rule { spell: :only(:enlarge), thing: :only(:newt) }),
+    write(Rule { spell: :only(:summon), thing: :only(:pumpkin), place: :all_but(:kitchen) }),
+    write(Rule { spell: :only(:summon), thing: :only(:newt), place: :all_but(:tower) }),
+    write(Rule { person: :all_but(:teacher), spell: :only(:undo), thing: :all_but(:clock) }),
+    write(Rule { thing: :only(:mirror), place: :all_but(:library) }),
+    Decision {},
+    write(Rule { person: :all_but(:teacher), spell: :only(:shrink) }),
+    write(Rule { thing: :only(:teapot), hour: :only(:dusk) }),
+    write(Rule { thing: :only(:mortarboard), hour: :all_but(:teatime) }),
+    Decision {},
+    write(Rule { thing: :only(:clock), hour: :all_but(:noon) }),
+    Decision {},
+  ]
+}
+
+pub fn idle_term() -> List<Decision> { List.filled(12, Decision {}) }
+
+pub fn tyrants_term() -> List<Decision> { [write(Rule {})] + List.filled(11, Decision {}) }
