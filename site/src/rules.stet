@@ -1,8 +1,10 @@
 // What a rule forbids, and the book that the rules are kept in.
+import json { Json }
 import ./words { Act, Hour, Person, Place, Spell, Thing }
 
 // What a rule says about one of an act's five words.
 pub type Scope<T> = all | only(T) | all_but(T)
+pub Scope<T: Json> is Json
 
 pub fn Scope.includes<T: Equal>(self, word: T) -> Bool {
   match self {
@@ -12,7 +14,7 @@ pub fn Scope.includes<T: Equal>(self, word: T) -> Bool {
   }
 }
 
-pub data Rule {
+pub data Rule is Json {
   person: Scope<Person> = :all,
   spell: Scope<Spell> = :all,
   thing: Scope<Thing> = :all,

@@ -1,5 +1,6 @@
 // A term is a list of days, each of which follows from what the head teacher decided the night
 // before.
+import json { Json }
 import ./day { Day }
 import ./rules { Clause, Rule, Rulebook }
 
@@ -7,7 +8,7 @@ import ./rules { Clause, Rule, Rulebook }
 pub const last_day = 12
 
 // One evening's work: at most one new rule, and the numbers of any rules to repeal.
-pub data Decision { rule: Rule? = none, repeals: List<Int> = [] }
+pub data Decision is Json { rule: Rule? = none, repeals: List<Int> = [] }
 
 pub type Term { pub readonly days: List<Day> }
   claim 1 <= @days.size <= last_day + 1

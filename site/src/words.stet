@@ -1,5 +1,6 @@
 // The five kinds of word that the school's rules are made of. A word's `first_day` is the day of
 // term on which it comes to the school.
+import json { Json }
 
 pub table Person | label: Str   | phrase: Str | first_day: Int = 0 {
   first_year     | "First-year" | "a first-year"
@@ -46,3 +47,9 @@ pub table Hour | label: Str {
 
 // One casting of a spell, as the rulebook sees it. Lessons and loopholes are both made of these.
 pub data Act { person: Person, spell: Spell, thing: Thing, place: Place, hour: Hour }
+
+pub Person is Json
+pub Spell is Json
+pub Thing is Json
+pub Place is Json
+pub Hour is Json

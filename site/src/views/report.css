@@ -1,0 +1,46 @@
+.report { outline: none }
+.report h2 { font-size: 1.6rem; line-height: 1.15 }
+.summary { margin-top: 0.2rem; font-style: italic; color: var(--faded-ink) }
+.report h3 { margin-top: 1rem; font-size: 1.05rem; color: var(--red-ink) }
+
+.steps, .cancellations, .in-force { margin: 0; padding: 0; list-style: none }
+.steps { margin-top: 0.7rem }
+.steps > li {
+  display: grid;
+  grid-template-columns: auto 1fr auto;
+  gap: 0.7rem;
+  align-items: start;
+  margin: 0;
+  padding: 0.55rem 0;
+  border-top: 1px solid var(--ruling);
+}
+.step-number {
+  display: grid;
+  place-content: center;
+  width: 1.7rem;
+  height: 1.7rem;
+  border: 1.5px solid var(--ink);
+  border-radius: 50%;
+  font-weight: 700;
+}
+.consequence { color: var(--faded-ink) }
+.excuse {
+  width: fit-content;
+  margin: 0.3rem 0 0;
+  padding: 0.15rem 0.7rem;
+  border: 0;
+  border-radius: 0.2rem 0.8rem 0.8rem;
+  background: #fde9a8;
+  color: var(--ink);
+  font-style: italic;
+}
+
+.cancellations li {
+  margin-top: 0.35rem;
+  padding: 0.35rem 0.7rem;
+  border-left: 3px solid var(--red-ink);
+  background: #f9e4da;
+}
+
+.small-print { margin-top: 0.6rem; padding: 0; border: 0; font-size: 0.9rem; color: var(--faded-ink) }
+.small-print summary { padding: 0; font-weight: 400 }

@@ -1,0 +1,87 @@
+// The incident report for one day.
+import ../day { Day }
+import ../excuses { find_excuse }
+import ../lessons { Cancellation }
+import ../story
+import ../tricks { Step }
+import ../wording
+import ./phrases { RuleText, Word }
+
+pub view Report(day: Day, growths: Int) {
+  <article id="report" class="paper report" aria-label="Report" tabindex="-1">
+    <header>
+      <p class="eyebrow">
+        if day.number == 0 {
+          "Incident report · before term"
+        } else {
+          "Incident report · day {day.number}"
+        }
+      </p>
+      <h2>{story.headline(day, growths)}</h2>
+      <p class="summary">{story.summary(day, growths)}</p>
+    </header>
+    if day.plan is some(steps) {
+      <ol class="steps">
+        for i, step in steps key i { <PlanStep day={day} step={step} number={i + 1}/> }
+      </ol>
+    }
+    if not day.canceled.is_empty() {
+      <h3>"{day.canceled.size.with_noun("lesson", "lessons")} canceled"</h3>
+      <ul class="cancellations">
+        for cancellation in day.canceled { <StaffNote cancellation={cancellation}/> }
+      </ul>
+    }
+    <RulesThatDay day={day}/>
+  </article>
+}
+
+view PlanStep(day: Day, step: Step, number: Int) {
+  act = step.act()
+
+  <li>
+    <span class="step-number">{number}</span>
+    <div>
+      <p class="deed">
+        <span class="word slot-person">{story.culprit(act.person)}</span>
+        " cast " <span class="word slot-spell">{act.spell.label}</span>
+        " on " <Word act={act} slot={:thing}/>
+        " " <Word act={act} slot={:place}/>
+        " " <Word act={act} slot={:hour}/> "."
+      </p>
+      <p class="consequence">{story.consequence(step, day.number)}</p>
+      if find_excuse(day.rulebook, act) is some(excuse) {
+        <blockquote class="excuse">"“{excuse.speech(act)}”"</blockquote>
+      }
+    </div>
+  </li>
+}
+
+view StaffNote(cancellation: Cancellation) {
+  Cancellation { lesson, act, clause } = cancellation
+
+  <li>
+    <strong>"{lesson.title}."</strong>
+    " {lesson.teacher} needs {wording.requirement(act)}, and "
+    <strong>"Rule {clause.number}"</strong>
+    " forbids it."
+  </li>
+}
+
+view RulesThatDay(day: Day) {
+  clauses = day.rulebook.clauses
+
+  if clauses.is_empty() {
+    <p class="small-print">"No rule was broken, as the school had none."</p>
+  } else {
+    <details class="small-print">
+      <summary>
+        "No rule was broken. See the {clauses.size.with_noun("rule", "rules")} in force that day"
+      </summary>
+      <ul class="in-force">
+        for clause in clauses {
+          <li>"Rule {clause.number}. " <RuleText rule={clause.rule}/></li>
+        }
+      </ul>
+    </details>
+  }
+}
