@@ -1,5 +1,5 @@
 import ./game
-import ./term { Decision }
+import ./views/desk { Desk }
 import ./views/report { Report }
 
 view Page() {
@@ -12,12 +12,7 @@ view Page() {
         <Report day={game.today} growths={game.term.growths_by(game.today.number)}/>
       </div>
       <div class="column">
-        <button
-          disabled={game.pass_night.running or game.term.is_over()}
-          on.click={game.pass_night(Decision {})}
-        >
-          "No new rule tonight"
-        </button>
+        if not game.term.is_over() { <Desk/> }
       </div>
     </main>
   </div>

@@ -2,25 +2,45 @@
 // from them, so no saved text can make the page show a day that breaks the rules.
 import json { Json }
 import storage
+import ./rules { Rule }
 import ./term { Decision, Term, last_day }
 
 data Saved is Json { decisions: List<Decision> = [] } where decisions.size <= last_day
 
 const night_length = 1200ms
 
-live saved = storage.slot("term", Saved {}, on.outside_change: pass_night.stop())
+live saved = storage.slot("term", Saved {}, on.outside_change: abandon_evening())
 
 pub live term = Term.replay(@saved.value.decisions)
 pub live today = @term.today()
 
-pub action pass_night(decision: Decision) {
+// Until the head teacher changes it, the draft bans exactly what was last done to the newt.
+var edited_draft: Rule? = none
+pub live draft = @edited_draft else Rule.against(@term.last_offense())
+
+// A rule in force that leaves the draft with nothing to add.
+pub live duplicate = @today.rulebook.clauses.first_where(clause => clause.rule.covers(@draft))
+
+pub fn set_draft(rule: Rule) { @edited_draft = rule }
+
+pub action pass_night(rule: Rule?) {
   skip if running
 
-  evening = @today.number
+  evening = copy @today.number
+  decision = Decision { rule }
   await sleep(night_length)
 
   // If another tab has got here first, its decision stands.
   @saved.change(it => {
     if it.decisions.size == evening and evening < last_day { it.decisions.push(decision) }
   })
+
+  clear_desk()
+}
+
+fn clear_desk() { @edited_draft = none }
+
+fn abandon_evening() {
+  pass_night.stop()
+  clear_desk()
 }

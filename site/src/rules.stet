@@ -14,6 +14,15 @@ pub fn Scope.includes<T: Equal>(self, word: T) -> Bool {
   }
 }
 
+// Turns "the newt" into "anything but the newt", and back.
+pub fn Scope.flipped<T: Copy>(self) -> Scope<T> {
+  match self {
+    :all => :all
+    :only(named) => :all_but(named)
+    :all_but(named) => :only(named)
+  }
+}
+
 pub data Rule is Json {
   person: Scope<Person> = :all,
   spell: Scope<Spell> = :all,
@@ -55,6 +64,19 @@ pub fn Rule.against(act: Act) -> Rule {
     place: :only(act.place),
     hour: :only(act.hour),
   }
+}
+
+// Whether this rule already forbids all that the other does.
+pub fn Rule.covers(self, other: Rule) -> Bool {
+  claim every act: Act {
+    if result and other.forbids(act) { @forbids(act) }
+  }
+
+  Person.all.all(word => @person.includes(word) or not other.person.includes(word))
+    and Spell.all.all(word => @spell.includes(word) or not other.spell.includes(word))
+    and Thing.all.all(word => @thing.includes(word) or not other.thing.includes(word))
+    and Place.all.all(word => @place.includes(word) or not other.place.includes(word))
+    and Hour.all.all(word => @hour.includes(word) or not other.hour.includes(word))
 }
 
 // A rule with the number by which reports and teachers name it.

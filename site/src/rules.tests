@@ -42,3 +42,9 @@ test "a repealed rule's number isn't used again" {
   book.add(Rule {})
   expect book.clauses.map(clause => clause.number) == [2]
 }
+
+test "a rule covers itself and anything narrower, but nothing wider" {
+  (narrow, wide) = (Rule.against(first_offense), Rule { hour: :all_but(:noon) })
+  expect wide.covers(wide) and wide.covers(narrow)
+  expect not narrow.covers(wide)
+}

@@ -3,6 +3,7 @@
 import json { Json }
 import ./day { Day }
 import ./rules { Clause, Rule, Rulebook }
+import ./words { Act }
 
 // Day 0 is the first incident, which happens before there are any rules.
 pub const last_day = 12
@@ -58,3 +59,9 @@ pub fn Term.growths_by(self, number: Int) -> Int {
 }
 
 pub fn Term.stars(self) -> Int { @days.count(day => day.earns_star()) }
+
+// The spell by which the newt last grew.
+pub fn Term.last_offense(self) -> Act {
+  day = @days.last_where(day => not day.is_quiet()) else panic("the term opens with an incident")
+  (day.steps().last() else panic("an incident has a step")).act()
+}

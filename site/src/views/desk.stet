@@ -1,0 +1,135 @@
+// The head teacher's desk, where tomorrow's rule is put together.
+import icons { Icon }
+import ../game
+import ../rules { Rule, Scope, Slot }
+import ../story
+import ../words { Hour, Person, Place, Spell, Thing }
+import ./phrases { RuleText }
+
+pub view Desk() {
+  live tomorrow = game.today.number + 1
+  live number = game.today.rulebook.next_number
+
+  <section class="paper desk" aria-label="Your desk">
+    if story.arrival(@tomorrow) is some(news) {
+      <p class="arrival"><strong>"New tomorrow: "</strong>{news}</p>
+    }
+    <h2 class="eyebrow">"Rule {@number} · your draft for day {@tomorrow}"</h2>
+    <p class="draft" aria-live="polite"><RuleText rule={game.draft}/></p>
+    <fieldset disabled={game.pass_night.running}>
+      <WordRows draft={game.draft} day={@tomorrow}/>
+      <p class="advice" role="status">{advice()}</p>
+      <div class="decide">
+        <button
+          class="primary"
+          disabled={game.duplicate is not none}
+          on.click={game.pass_night(game.draft)}
+        >
+          <Icon name={icons.pin}/>"Pin up Rule {@number}"
+        </button>
+        <button on.click={game.pass_night(none)}>"No new rule tonight"</button>
+      </div>
+    </fieldset>
+  </section>
+}
+
+// The desk says nothing about lessons, since that's for the teachers to discover.
+fn advice() -> Text {
+  if game.duplicate is some(clause) { return "Rule {clause.number} already forbids all of that." }
+  if game.today.is_quiet() { return "Today was quiet, so there’s no plan to try this on." }
+
+  match game.today.steps().find_where(step => game.draft.forbids(step.act())) {
+    some(index) => "This would have stopped today’s plan at step {index + 1}. They may have others."
+    none => "This wouldn’t have stopped today’s plan."
+  }
+}
+
+view WordRows(draft: Rule, day: Int) {
+  <WordRow
+    slot={:person}
+    words={Person.all.filter(it => it.first_day <= day)}
+    scope={draft.person}
+    on.pick={game.set_draft(Rule { ..game.draft, person: value })}
+  >
+    view label(person) { {person.label} }
+  </WordRow>
+  <WordRow
+    slot={:spell}
+    words={Spell.all.filter(it => it.first_day <= day)}
+    scope={draft.spell}
+    on.pick={game.set_draft(Rule { ..game.draft, spell: value })}
+  >
+    view label(spell) { {spell.label} }
+  </WordRow>
+  <WordRow
+    slot={:thing}
+    words={Thing.all.filter(it => it.first_day <= day)}
+    scope={draft.thing}
+    on.pick={game.set_draft(Rule { ..game.draft, thing: value })}
+  >
+    view label(thing) { {thing.label} }
+  </WordRow>
+  <WordRow
+    slot={:place}
+    words={Place.all}
+    scope={draft.place}
+    on.pick={game.set_draft(Rule { ..game.draft, place: value })}
+  >
+    view label(place) { {place.label} }
+  </WordRow>
+  <WordRow
+    slot={:hour}
+    words={Hour.all}
+    scope={draft.hour}
+    on.pick={game.set_draft(Rule { ..game.draft, hour: value })}
+  >
+    view label(hour) { {hour.label} }
+  </WordRow>
+}
+
+table noun(slot: Slot) -> Str {
+  :person => "person"
+  :spell  => "spell"
+  :thing  => "object"
+  :place  => "place"
+  :hour   => "hour"
+}
+
+// Every word that the rule catches is lit, so that its reach can be seen at a glance.
+view WordRow<T: Equal + Owned + Copy>(
+  slot: Slot,
+  words: [T],
+  scope: Scope<T>,
+  label: view(T),
+  on.pick: Scope<T>,
+) {
+  is_exception = scope is :all_but(_)
+
+  <div class="word-row slot-{slot.name}" role="group" aria-label={noun(slot)}>
+    <button class="plain tile any" aria-pressed={scope is :all} on.click={on.pick(:all)}>
+      "Any {noun(slot)}"
+    </button>
+    <div class="tiles">
+      for i, word in words key i {
+        <button
+          class="plain tile"
+          class.caught={scope.includes(word)}
+          aria-pressed={scope == :only(word) or scope == :all_but(word)}
+          on.click={on.pick(if is_exception { :all_but(word) } else { :only(word) })}
+        >
+          label(word)
+        </button>
+      }
+    </div>
+    <label class="except">
+      <input
+        type="checkbox"
+        aria-label="All but this {noun(slot)}"
+        disabled={scope is :all}
+        checked={is_exception}
+        on.change={on.pick(scope.flipped())}
+      />
+      "all but"
+    </label>
+  </div>
+}
