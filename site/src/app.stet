@@ -1,5 +1,6 @@
 import ./game
 import ./views/desk { Desk }
+import ./views/notice_board { NoticeBoard }
 import ./views/report { Report }
 
 view Page() {
@@ -13,6 +14,7 @@ view Page() {
       </div>
       <div class="column">
         if not game.term.is_over() { <Desk/> }
+        <NoticeBoard/>
       </div>
     </main>
   </div>

@@ -2,7 +2,7 @@
 // from them, so no saved text can make the page show a day that breaks the rules.
 import json { Json }
 import storage
-import ./rules { Rule }
+import ./rules { Clause, Rule }
 import ./term { Decision, Term, last_day }
 
 data Saved is Json { decisions: List<Decision> = [] } where decisions.size <= last_day
@@ -18,16 +18,34 @@ pub live today = @term.today()
 var edited_draft: Rule? = none
 pub live draft = @edited_draft else Rule.against(@term.last_offense())
 
-// A rule in force that leaves the draft with nothing to add.
-pub live duplicate = @today.rulebook.clauses.first_where(clause => clause.rule.covers(@draft))
+// The numbers of the rules that will be repealed tonight.
+pub var repeals: List<Int> = []
+
+// A rule that's staying in force, and leaves the draft with nothing to add.
+pub live duplicate = @today.rulebook.clauses.first_where(
+  clause => not @repeals.has(clause.number) and clause.rule.covers(@draft)
+)
 
 pub fn set_draft(rule: Rule) { @edited_draft = rule }
+
+pub fn repeal(number: Int) {
+  if not @repeals.has(number) { @repeals.push(number) }
+  @repeals.sort()
+}
+
+pub fn keep(number: Int) { @repeals.retain(other => other != number) }
+
+// To amend a rule is to repeal it, and write another that starts from its words.
+pub fn amend(clause: Clause) {
+  repeal(clause.number)
+  set_draft(clause.rule)
+}
 
 pub action pass_night(rule: Rule?) {
   skip if running
 
   evening = copy @today.number
-  decision = Decision { rule }
+  decision = Decision { rule, repeals: @repeals }
   await sleep(night_length)
 
   // If another tab has got here first, its decision stands.
@@ -38,7 +56,10 @@ pub action pass_night(rule: Rule?) {
   clear_desk()
 }
 
-fn clear_desk() { @edited_draft = none }
+fn clear_desk() {
+  @edited_draft = none
+  @repeals.clear()
+}
 
 fn abandon_evening() {
   pass_night.stop()

@@ -1,3 +1,4 @@
+.desk { outline: none }
 fieldset { display: block; min-width: 0; margin: 0; padding: 0; border: 0 }
 
 .arrival { margin: -0.3rem -0.5rem 0.7rem; padding: 0.45rem 0.7rem; border-radius: 0.3rem; background: #fde9a8 }
@@ -38,6 +39,7 @@ fieldset { display: block; min-width: 0; margin: 0; padding: 0; border: 0 }
 .except:has(:disabled) { opacity: 0.45 }
 
 .advice { padding: 0.5rem 0; border-top: 1px solid var(--ruling); font-style: italic; color: var(--faded-ink) }
+.repeals { padding-bottom: 0.5rem; font-weight: 700; color: var(--red-ink) }
 .decide { display: flex; flex-wrap: wrap; gap: 0.5rem }
 .decide .primary { flex: 1 }
 

@@ -10,7 +10,7 @@ pub view Desk() {
   live tomorrow = game.today.number + 1
   live number = game.today.rulebook.next_number
 
-  <section class="paper desk" aria-label="Your desk">
+  <section id="desk" tabindex="-1" class="paper desk" aria-label="Your desk">
     if story.arrival(@tomorrow) is some(news) {
       <p class="arrival"><strong>"New tomorrow: "</strong>{news}</p>
     }
@@ -19,6 +19,11 @@ pub view Desk() {
     <fieldset disabled={game.pass_night.running}>
       <WordRows draft={game.draft} day={@tomorrow}/>
       <p class="advice" role="status">{advice()}</p>
+      if not game.repeals.is_empty() {
+        <p class="repeals">
+          "To be repealed tonight: {game.repeals.map(it => "Rule {it}").join(", ")}"
+        </p>
+      }
       <div class="decide">
         <button
           class="primary"

@@ -1,0 +1,62 @@
+import test_tabs { css, open_tab }
+import ./games { careful_term, tyrants_term }
+import ./playing { open_after, sleep_on_it }
+import ./rules { Rule }
+import ./term { Decision }
+
+with test_tabs
+
+test "the timetable says where and when each lesson is, and what it needs" {
+  tab = open_tab("/")
+  expect tab.texts(css(".lessons h3"))
+    == ["Astronomy", "Cookery", "Transformation", "Gardening", "Literature"]
+  expect tab.texts(css(".when"))[1] == "Kitchen, dawn"
+  expect tab.texts(css(".need"))[3] == "a prefect to enlarge the teapot, to serve two hundred"
+  expect tab.count(css(".lessons .stamp")) == 0
+}
+
+test "a canceled lesson is stamped, with just its forbidden need struck out" {
+  tab = open_after([Decision { rule: Rule { spell: :only(:enlarge), thing: :only(:pumpkin) } }])
+  expect tab.texts(css(".need.forbidden"))
+    == ["a first-year to enlarge the pumpkin, for the county show"]
+  expect tab.texts(css(".lessons .stamp")) == ["Canceled today by Rule 1"]
+}
+
+test "a new lesson is on the timetable the evening before" {
+  tab = open_after(careful_term()[..4])
+  expect tab.texts(css(".lessons li:has(.new) h3")) == ["Dueling"]
+}
+
+test "a repeal takes effect the next day" {
+  tab = open_after(tyrants_term()[..1])
+  tab.click("Rules in force (1)")
+  tab.click("Repeal Rule 1")
+  expect tab.is_visible("To be repealed tonight: Rule 1") and tab.is_visible("5 lessons canceled")
+  sleep_on_it(tab, "No new rule tonight")
+  expect tab.is_visible("There are no rules. The school is run on trust.")
+  expect tab.count(css(".cancellations li")) == 0 and tab.count(css(".repeals")) == 0
+}
+
+test "a repeal can be thought better of" {
+  tab = open_after(careful_term()[..3])
+  tab.click("Rules in force (3)")
+  for button in ["Repeal Rule 3", "Repeal Rule 1", "Repeal Rule 2", "Keep Rule 2"] {
+    tab.click(button)
+  }
+
+  expect tab.is_visible("To be repealed tonight: Rule 1, Rule 3")
+  sleep_on_it(tab, "No new rule tonight")
+  expect tab.texts(css(".clause"))
+    == ["Rule 2. Nobody may summon the pumpkin outside the kitchen at any hour."]
+}
+
+test "amending a rule replaces it with a new one, which may be narrower" {
+  tab = open_after(tyrants_term()[..1])
+  expect tab.is_disabled("Pin up Rule 2")
+  tab.click("Rules in force (1)")
+  tab.click("Amend Rule 1")
+  tab.click("Newt")
+  sleep_on_it(tab, "Pin up Rule 2")
+  expect tab.texts(css(".clause"))
+    == ["Rule 2. Nobody may cast any spell on the newt anywhere at any hour."]
+}
