@@ -18,17 +18,18 @@
   --gold: #f3c653;
 }
 
-body { background: var(--night) }
+html, body { background: var(--night) }
 p, h1, h2, h3 { margin: 0 }
 
-.school { max-width: 88rem; margin: 0 auto; padding: 0 1.25rem 2rem; background: none; color: var(--ink); line-height: 1.35 }
-.school > main { display: grid; grid-template-columns: minmax(0, 11fr) minmax(0, 9fr); gap: 1rem; align-items: start }
+.game { max-width: 88rem; margin: 0 auto; padding: 0 1.25rem 2rem; background: none; color: var(--ink); line-height: 1.35 }
+.game > main { display: grid; grid-template-columns: minmax(0, 11fr) minmax(0, 9fr); gap: 1rem; align-items: start }
 .column { display: grid; grid-template-columns: minmax(0, 1fr); gap: 1rem }
 
 .masthead { display: flex; flex-wrap: wrap; gap: 0.6rem 1.5rem; align-items: center; padding: 0.8rem 0; color: var(--paper) }
 .masthead h1 { font-size: 1.7rem; color: var(--gold) }
 
 .paper { padding: 1rem 1.25rem; border-radius: 0.4rem; background: var(--paper); box-shadow: 0 3px 0 #0004 }
+.picture { overflow: hidden; border-radius: 0.4rem; box-shadow: 0 3px 0 #0004 }
 .eyebrow { font: 700 0.7rem/1.6 var(--font-labels); letter-spacing: 0.1em; text-transform: uppercase; color: var(--faded-ink) }
 
 /* Each kind of word has one color, wherever it appears. */
@@ -40,7 +41,7 @@ p, h1, h2, h3 { margin: 0 }
 .word { color: var(--word); font-weight: 700 }
 
 @media (max-width: 60rem) {
-  .school { padding: 0 0.6rem 1rem }
-  .school > main { grid-template-columns: minmax(0, 1fr) }
+  .game { padding: 0 0.6rem 1rem }
+  .game > main { grid-template-columns: minmax(0, 1fr) }
   .paper { padding: 0.85rem 0.9rem }
 }

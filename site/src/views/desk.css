@@ -8,7 +8,7 @@ fieldset { display: block; min-width: 0; margin: 0; padding: 0; border: 0 }
 
 .word-row {
   display: grid;
-  grid-template-columns: 5.6rem minmax(0, 1fr) auto;
+  grid-template-columns: 6rem minmax(0, 1fr) auto;
   gap: 0.5rem;
   align-items: start;
   padding: 0.35rem 0;
@@ -45,7 +45,7 @@ fieldset { display: block; min-width: 0; margin: 0; padding: 0; border: 0 }
 
 @media (max-width: 32rem) {
   .draft { min-height: 5em; font-size: 1.2rem }
-  .word-row { grid-template-columns: 5.6rem 1fr; gap: 0.3rem }
+  .word-row { grid-template-columns: 6rem 1fr; gap: 0.3rem }
   .tiles { grid-area: 2 / 1 / 3 / 3 }
   .except { justify-self: end }
   .tile { min-height: 2.2rem }

@@ -12,7 +12,7 @@ pub view NoticeBoard() {
 
   <section class="paper" aria-label="Notice board">
     <tabs.Tabs
-      id="notices"
+      id="board"
       aria-label="Notices"
       items={Notice.all}
       selected={@notice}
@@ -25,7 +25,7 @@ pub view NoticeBoard() {
         }
       }
     </tabs.Tabs>
-    <tabs.Panel id="notices">
+    <tabs.Panel id="board">
       match @notice {
         :timetable => <Timetable/>
         :rulebook => <RulesInForce/>
