@@ -12,7 +12,11 @@ view Page() {
     <main>
       <div class="column">
         <div class="picture">
-          <Scene day={game.today} growths={game.term.growths_by(game.today.number)}/>
+          <Scene
+            beat={:closing}
+            day={game.today}
+            growths={game.term.growths_by(game.today.number)}
+          />
         </div>
         <Report day={game.today} growths={game.term.growths_by(game.today.number)}/>
       </div>

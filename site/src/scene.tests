@@ -9,7 +9,7 @@ with test_tabs
 test "the picture has the newt where the plan left it, at the report's size" {
   tab = open_after(careful_term()[..2])
   expect tab.attribute(css(".picture > svg"), "aria-label")
-    == "The school. The newt is in the kitchen, and is the size of a rhinoceros."
+    == "The school at dusk. The newt is in the kitchen, and is the size of a rhinoceros."
 }
 
 test "a canceled lesson has a sign in its own room" {

@@ -1,45 +1,65 @@
-// The picture of the school, with the newt in it.
+// The picture of the school, at one point in a day.
 import ../day { Day }
+import ../frames { Beat, Frame, frame_at }
 import ../story
-import ../tricks { outcome }
 import ../words { Place }
-import ./newt { Newt }
+import ./cast { Pose, PropDrawing, Pupil, Sparks }
+import ./newt { Newt, Teapot }
 import ./school { Grounds, School, room }
+import ./staging { Position }
 
-pub view Scene(day: Day, growths: Int) {
-  newt_place = outcome(day.steps())?.newt_place else Place.classroom
+pub view Scene(day: Day, growths: Int, beat: Beat) {
+  frame = frame_at(day, growths, beat)
+  camera = staging.camera(frame)
 
-  <svg
-    viewBox="0 0 {school.width} {school.height}"
-    role="img"
-    aria-label="The school. The newt is in the {newt_place.name}, and is the size of {story.newt_sizes[growths].comparison}."
-  >
-    <Grounds hour={:dusk}/>
-    <School hour={:dusk}/>
-    <Placed at={newt_position(newt_place, newt_scale(growths))}>
-      <Newt is_asleep={day.is_quiet()}/>
-    </Placed>
-    for place in Place.all { <RoomSigns day={day} place={place}/> }
+  <svg viewBox="0 0 {school.width} {school.height}" role="img" aria-label={description(frame)}>
+    <g class="camera" style.transform="translate({camera.x}px, {camera.y}px) scale({camera.scale})">
+      <Grounds hour={frame.hour}/>
+      <School hour={frame.hour}/>
+      for prop in frame.props {
+        <Placed at={staging.prop_position(prop)}><PropDrawing thing={prop.thing}/></Placed>
+      }
+      <Placed at={staging.newt_position(frame)}>
+        if frame.is_teapot {
+          <Teapot/>
+        } else {
+          <Newt is_asleep={day.is_quiet() or beat == :night}/>
+        }
+      </Placed>
+      if frame.step is some(step) {
+        <Placed at={staging.pupil_position(step.place, 0)}>
+          <Pupil person={step.person} pose={:casting}/>
+          <Sparks/>
+        </Placed>
+      } else if beat == :closing and not day.is_quiet() {
+        <Ringleaders place={frame.newt_place} pose={:innocent}/>
+      } else {
+        <Ringleaders place={:library} pose={:plotting}/>
+      }
+      for place in Place.all { <RoomSigns day={day} place={place}/> }
+    </g>
   </svg>
 }
 
-data Position { x: F64, y: F64, scale: F64 = 1.0 }
+fn description(frame: Frame) -> Text {
+  size = if frame.is_shrunk {
+    "is tiny"
+  } else {
+    "is the size of {story.newt_sizes[frame.growths].comparison}"
+  }
+
+  disguise = if frame.is_teapot { " It’s a teapot." } else { "" }
+  "The school at {frame.hour.name}. The newt is in the {frame.newt_place.name}, and {size}.{disguise}"
+}
 
 // Whatever is in it glides to each new position.
 view Placed(at: Position, children: view()) {
   <g class="moving" style.transform="translate({at.x}px, {at.y}px) scale({at.scale})">children()</g>
 }
 
-// The newt goes from a sofa to the whole school by the same factor each time.
-fn newt_scale(growths: Int) -> F64 {
-  if growths == 0 { 0.2 } else { 0.72 * 1.158.pow(F64(growths - 1)) }
-}
-
-// The newt's nose is in its room for as long as the rest of it still fits in the picture.
-fn newt_position(place: Place, scale: F64) -> Position {
-  x = min(room(place).left + 84.0, school.width - 12.0 - newt.length * scale)
-  y = max(room(place).floor, newt.height * scale + 8.0)
-  Position { x, y, scale }
+view Ringleaders(place: Place, pose: Pose) {
+  <Placed at={staging.pupil_position(place, 0)}><Pupil person={:prefect} pose={pose}/></Placed>
+  <Placed at={staging.pupil_position(place, 1)}><Pupil person={:first_year} pose={pose}/></Placed>
 }
 
 view RoomSigns(day: Day, place: Place) {
@@ -47,7 +67,7 @@ view RoomSigns(day: Day, place: Place) {
   inside = room(place)
 
   <g class="signs signs-{place.name}" transform="translate({inside.left} {inside.floor - 112.0})">
-    <text class="room-name" x="7" y="17">{place.label}</text>
+    <text class="room-name" x={inside.width - 6.0} y="16">{place.label}</text>
     for i, cancellation in canceled {
       <g class="canceled" transform="translate({inside.width / 2.0} {36 + i * 23}) rotate(-3)">
         <rect x="-80" y="-11" width="160" height="21" rx="2"/>

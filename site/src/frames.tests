@@ -1,0 +1,33 @@
+import ./games { careful_term }
+import ./term { Decision, Term }
+
+fn frames_of(decisions: [Decision]) -> List<Frame> {
+  term = Term.replay(decisions)
+  day = term.today()
+  beats = [Beat.opening] + List.filled_by(day.steps().size, i => Beat.step(i)) + [Beat.closing]
+  beats.map(beat => frame_at(day, term.growths_by(day.number), beat))
+}
+
+test "the pumpkin grows in the greenhouse, and follows the newt to the kitchen" {
+  frames = frames_of(careful_term()[..2])
+  expect frames.map(frame => frame.hour) == [:midnight, :midnight, :dawn, :noon, :dusk]
+  expect frames.map(frame => frame.newt_place)
+    == [:classroom, :classroom, :kitchen, :kitchen, :kitchen]
+  expect frames.map(frame => frame.growths) == [2, 2, 2, 3, 3]
+  expect frames.map(frame => frame.props[0].bulk)
+    == [:usual, :enlarged, :enlarged, :enlarged, :usual]
+  expect frames.map(frame => frame.props[0].place)
+    == [:greenhouse, :greenhouse, :greenhouse, :kitchen, :greenhouse]
+}
+
+test "the newt grows while it's a teapot" {
+  frames = frames_of(careful_term()[..3])
+  expect frames.map(frame => frame.is_teapot) == [false, true, true, false, false]
+  expect frames.map(frame => frame.growths) == [3, 3, 4, 4, 4]
+}
+
+test "on a quiet day the newt stays as it is, and only delivered props are drawn" {
+  frames = frames_of(careful_term()[..5])
+  expect frames.map(frame => frame.growths) == [4, 4]
+  expect frames[1].props.map(prop => prop.thing) == [:pumpkin, :mirror]
+}
