@@ -29,7 +29,6 @@ p, h1, h2, h3 { margin: 0 }
 .masthead h1 { font-size: 1.7rem; color: var(--gold) }
 
 .paper { padding: 1rem 1.25rem; border-radius: 0.4rem; background: var(--paper); box-shadow: 0 3px 0 #0004 }
-.picture { overflow: hidden; border-radius: 0.4rem; box-shadow: 0 3px 0 #0004 }
 .eyebrow { font: 700 0.7rem/1.6 var(--font-labels); letter-spacing: 0.1em; text-transform: uppercase; color: var(--faded-ink) }
 
 /* Each kind of word has one color, wherever it appears. */
@@ -44,4 +43,8 @@ p, h1, h2, h3 { margin: 0 }
   .game { padding: 0 0.6rem 1rem }
   .game > main { grid-template-columns: minmax(0, 1fr) }
   .paper { padding: 0.85rem 0.9rem }
+}
+
+@media (prefers-reduced-motion: reduce) {
+  svg * { transition: none !important; animation: none !important }
 }

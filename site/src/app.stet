@@ -1,7 +1,8 @@
-import ./drawings/scene { Scene }
 import ./game
+import ./replay
 import ./views/desk { Desk }
 import ./views/notice_board { NoticeBoard }
+import ./views/picture { Picture }
 import ./views/report { Report }
 
 view Page() {
@@ -11,14 +12,8 @@ view Page() {
     </header>
     <main>
       <div class="column">
-        <div class="picture">
-          <Scene
-            beat={:closing}
-            day={game.today}
-            growths={game.term.growths_by(game.today.number)}
-          />
-        </div>
-        <Report day={game.today} growths={game.term.growths_by(game.today.number)}/>
+        <Picture/>
+        <Report day={replay.day} growths={replay.growths}/>
       </div>
       <div class="column">
         if not game.term.is_over() { <Desk/> }

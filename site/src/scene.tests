@@ -1,4 +1,4 @@
-import test_tabs { css }
+import test_tabs { BrowserTab, css, wait }
 import ./games { careful_term }
 import ./playing { open_after }
 import ./rules { Rule }
@@ -6,10 +6,49 @@ import ./term { Decision }
 
 with test_tabs
 
-test "the picture has the newt where the plan left it, at the report's size" {
+fn picture(tab: BrowserTab) -> Text? { tab.attribute(css(".picture > svg"), "aria-label") }
+
+test "a day is acted out step by step, and ends with the newt at the report's size" {
   tab = open_after(careful_term()[..2])
-  expect tab.attribute(css(".picture > svg"), "aria-label")
+  expect picture(tab)
+    == "The school at midnight. The newt is in the classroom, and is the size of a grand piano."
+  wait(1s)
+  expect tab.is_visible("Step 1 of 3, at midnight")
+  wait(2200ms)
+  expect tab.is_visible("Step 2 of 3, at dawn")
+  expect picture(tab)
+    == "The school at dawn. The newt is in the kitchen, and is the size of a grand piano."
+  wait(5s)
+  expect picture(tab)
     == "The school at dusk. The newt is in the kitchen, and is the size of a rhinoceros."
+}
+
+test "a step's number holds the picture there, with its own caster" {
+  tab = open_after(careful_term()[..3])
+  tab.click("Show step 2")
+  wait(20s)
+  expect tab.texts(css("[aria-current=step] .step-number")) == ["2"]
+  expect tab.count(css(".disguised")) == 1
+  expect tab.count(css(".pupil-prefect")) == 1 and tab.count(css(".pupil-first_year")) == 0
+}
+
+test "the replay can be skipped and started again" {
+  tab = open_after(careful_term()[..2])
+  tab.click("Skip")
+  wait(2s)
+  expect tab.is_visible("Nobody has done anything wrong.")
+  tab.click("Replay")
+  expect tab.is_visible("The day begins.")
+}
+
+test "going to bed at a late step is safe, though tomorrow has no such step" {
+  tab = open_after(careful_term()[..3])
+  tab.click("Show step 3")
+  for tile in ["Any person", "Any place", "Any hour"] { tab.click(tile) }
+  tab.click("Pin up Rule 4")
+  expect tab.is_visible("Overnight, the pupils read the rulebook…")
+  wait(3s)
+  expect tab.is_visible("Nothing happened.") and tab.count(css(".snore")) == 1
 }
 
 test "a canceled lesson has a sign in its own room" {

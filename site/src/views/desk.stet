@@ -28,14 +28,22 @@ pub view Desk() {
         <button
           class="primary"
           disabled={game.duplicate is not none}
-          on.click={game.pass_night(game.draft)}
+          on.click={go_to_bed(game.draft)}
         >
           <Icon name={icons.pin}/>"Pin up Rule {@number}"
         </button>
-        <button on.click={game.pass_night(none)}>"No new rule tonight"</button>
+        <button on.click={go_to_bed(none)}>"No new rule tonight"</button>
       </div>
     </fieldset>
   </section>
+}
+
+// On a phone the picture is a long way above the desk. The focus has to move in any case, since the
+// desk's buttons are disabled overnight.
+fn go_to_bed(rule: Rule?) {
+  game.pass_night(rule)
+  Window.focus("picture")
+  Window.scroll_into_view("picture")
 }
 
 // The desk says nothing about lessons, since that's for the teachers to discover.

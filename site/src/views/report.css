@@ -7,7 +7,7 @@
 .steps { margin-top: 0.7rem }
 .steps > li {
   display: grid;
-  grid-template-columns: auto 1fr auto;
+  grid-template-columns: auto 1fr;
   gap: 0.7rem;
   align-items: start;
   margin: 0;
@@ -19,10 +19,13 @@
   place-content: center;
   width: 1.7rem;
   height: 1.7rem;
+  min-height: 0;
+  padding: 0;
   border: 1.5px solid var(--ink);
   border-radius: 50%;
   font-weight: 700;
 }
+.step-number:hover, [aria-current="step"] .step-number { background: var(--ink); color: var(--gold) }
 .consequence { color: var(--faded-ink) }
 .excuse {
   width: fit-content;

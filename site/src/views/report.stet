@@ -2,6 +2,7 @@
 import ../day { Day }
 import ../excuses { find_excuse }
 import ../lessons { Cancellation }
+import ../replay
 import ../story
 import ../tricks { Step }
 import ../wording
@@ -22,7 +23,7 @@ pub view Report(day: Day, growths: Int) {
     </header>
     if day.plan is some(steps) {
       <ol class="steps">
-        for i, step in steps key i { <PlanStep day={day} step={step} number={i + 1}/> }
+        for i, step in steps key i { <PlanStep day={day} step={step} index={i}/> }
       </ol>
     }
     if not day.canceled.is_empty() {
@@ -35,11 +36,17 @@ pub view Report(day: Day, growths: Int) {
   </article>
 }
 
-view PlanStep(day: Day, step: Step, number: Int) {
+view PlanStep(day: Day, step: Step, index: Size) {
   act = step.act()
 
-  <li>
-    <span class="step-number">{number}</span>
+  <li aria-current={if replay.beat == :step(index) { "step" } else { "false" }}>
+    <button
+      class="plain step-number"
+      aria-label="Show step {index + 1}"
+      on.click={show_step(index)}
+    >
+      {index + 1}
+    </button>
     <div>
       <p class="deed">
         <span class="word slot-person">{story.culprit(act.person)}</span>
@@ -54,6 +61,11 @@ view PlanStep(day: Day, step: Step, number: Int) {
       }
     </div>
   </li>
+}
+
+fn show_step(index: Size) {
+  replay.pause_at(:step(index))
+  Window.scroll_into_view("picture")
 }
 
 view StaffNote(cancellation: Cancellation) {

@@ -1,0 +1,46 @@
+// Acts out the day that's being shown, one step at a time.
+import ./frames { Beat }
+import ./game
+import ./tricks { Step }
+
+const opening_length = 900ms
+const step_length = 2200ms
+
+pub live day = game.today
+pub live growths = game.term.growths_by(@day.number)
+
+// The beat is kept with the plan that it belongs to, since the day can change under it.
+var cursor: (List<Step>, Beat) = ([], :opening)
+
+pub live beat: Beat = if game.pass_night.running {
+  :night
+} else if @cursor.0 == @day.steps() {
+  @cursor.1
+} else {
+  :opening
+}
+
+task play_each_new_day {
+  restart on @day
+
+  play()
+}
+
+pub action play() {
+  restart if running
+
+  steps = copy @day.steps()
+  @cursor = (steps, :opening)
+  await sleep(opening_length)
+  for index in 0..steps.size {
+    @cursor = (steps, :step(index))
+    await sleep(step_length)
+  }
+
+  @cursor = (steps, :closing)
+}
+
+pub fn pause_at(wanted: Beat) {
+  play.stop()
+  @cursor = (@day.steps(), wanted)
+}
