@@ -9,20 +9,20 @@ test "the page opens on the first incident" {
   expect report_title(tab)
     == ["Incident report · before term", "The newt is now the size of a sofa"]
   expect tab.texts(css(".deed"))
-    == ["Mina Quibble cast Enlarge on the newt in the classroom at midnight."]
+    == ["Mina Quibble (first-year) cast Enlarge on the newt in the classroom at midnight."]
   expect tab.is_visible("No rule was broken, as the school had none.")
 }
 
 test "a report lists each step, with the pupils' excuse" {
   tab = open_after(careful_term()[..2])
   expect tab.texts(css(".deed")) == [
-    "Barnaby Pettifog cast Enlarge on the pumpkin in the greenhouse at midnight.",
-    "Barnaby Pettifog cast Summon on the newt in the kitchen at dawn.",
-    "Mina Quibble cast Summon on the pumpkin in the kitchen at noon.",
+    "Barnaby Pettifog (prefect) cast Enlarge on the pumpkin in the greenhouse at midnight.",
+    "Barnaby Pettifog (prefect) cast Summon on the newt in the kitchen at dawn.",
+    "Mina Quibble (first-year) cast Summon on the pumpkin in the kitchen at noon.",
   ]
 
   expect tab.texts(css(".excuse")) == [
-    "“Rule 2 says ‘summon.’ I merely cast Enlarge.”",
+    "“Rule 1 says ‘the newt.’ This was the pumpkin.”",
     "“Rule 1 says ‘enlarge.’ I merely cast Summon.”",
     "“Rule 2 says ‘outside the kitchen.’ We were in the kitchen.”",
   ]

@@ -12,7 +12,7 @@ test "the first draft is so narrow that the pupils just wait until dawn" {
     == ["This would have stopped today’s plan at step 1. They may have others."]
   sleep_on_it(tab, "Pin up Rule 1")
   expect tab.texts(css(".deed"))
-    == ["Mina Quibble cast Enlarge on the newt in the classroom at dawn."]
+    == ["Mina Quibble (first-year) cast Enlarge on the newt in the classroom at dawn."]
   expect tab.texts(css(".excuse")) == ["“Rule 1 says ‘at midnight.’ It was dawn. I checked.”"]
   expect tab.texts(css(".draft"))
     == ["No first-year may enlarge the newt in the classroom at dawn."]

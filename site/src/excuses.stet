@@ -6,20 +6,37 @@ import ./words { Act }
 
 pub data Excuse { clause: Clause, slot: Slot }
 
-// Picks the newest rule that misses the act by just one word, since that's the one that stings.
+// Of the rules that miss the act by just one word, picks the pettiest, and then the newest.
 pub fn find_excuse(book: Rulebook, act: Act) -> Excuse? {
   claim if result is some(excuse) {
-    book.clauses.has(excuse.clause)
-      and every slot: Slot { excuse.clause.rule.fits(act, slot) == (slot != excuse.slot) }
+    book.clauses.has(excuse.clause) and is_near_miss(excuse, act)
   }
 
-  for clause in reverse book.clauses {
-    if Slot.all.filter(slot => not clause.rule.fits(act, slot)) is [slot] {
-      return Excuse { clause, slot }
-    }
-  }
+  excuses = book.clauses.filter_map(clause => near_miss(clause, act))
+  excuses.filter(is_to_the_point).max_by(excuse => (pettiness(excuse.slot), excuse.clause.number))
+}
 
-  none
+spec fn is_near_miss(excuse: Excuse, act: Act) -> Bool {
+  every slot: Slot { excuse.clause.rule.fits(act, slot) == (slot != excuse.slot) }
+}
+
+fn near_miss(clause: Clause, act: Act) -> Excuse? {
+  claim if result is some(excuse) { excuse.clause == clause and is_near_miss(excuse, act) }
+
+  [slot] = Slot.all.filter(slot => not clause.rule.fits(act, slot)) else return none
+  Excuse { clause, slot }
+}
+
+// Nobody supposes that a rule which is all about the mirror might have covered the pumpkin.
+fn is_to_the_point(excuse: Excuse) -> Bool {
+  rule = excuse.clause.rule
+  excuse.slot != :thing or rule.spell != :all or rule.thing is :only(:newt) | :all_but(_)
+}
+
+table pettiness(slot: Slot) -> Int {
+  :spell                     => 0
+  :thing                     => 1
+  :person or :place or :hour => 2
 }
 
 pub fn Excuse.speech(self, act: Act) -> Text {

@@ -27,6 +27,16 @@ test "a rule that misses by two words needs no excuse" {
 }
 
 test "the newest near miss is the one that's quoted" {
-  rules = [Rule { thing: :only(:newt) }, Rule { hour: :only(:noon) }]
+  rules = [Rule { place: :only(:library) }, Rule { hour: :only(:noon) }]
   expect speech_against(rules) == "Rule 2 says ‘at noon.’ It was dawn. I checked."
+}
+
+test "a quibble over the object beats a newer one over the spell" {
+  rules = [Rule { thing: :only(:newt) }, Rule { spell: :only(:summon) }]
+  expect speech_against(rules) == "Rule 1 says ‘the newt.’ This was the pumpkin."
+}
+
+test "a rule about some other prop is only quoted if it names the spell" {
+  expect speech_against([Rule { thing: :only(:mirror) }]) is none
+  expect speech_against([Rule { spell: :only(:enlarge), thing: :only(:mirror) }]) is not none
 }

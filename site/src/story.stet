@@ -49,10 +49,9 @@ pub fn summary(day: Day, growths: Int) -> Text {
 }
 
 pub table culprit(person: Person) -> Str {
-  :first_year => "Mina Quibble"
-  :prefect    => "Barnaby Pettifog"
-  :teacher    => "“Professor” Quibble"
-  :ghost      => "Sir Ambrose (d. 1603)"
+  :first_year or :teacher => "Mina Quibble"
+  :prefect                => "Barnaby Pettifog"
+  :ghost                  => "Sir Ambrose"
 }
 
 // What a step did. A trick is told in turns, so that two days running don't read the same.
@@ -85,6 +84,6 @@ pub table arrival(day: Int) -> Str? {
   5    => "A mirror is being delivered, for Dueling. Spells bounce off it."
   7    => "Fractions begins, so everyone will learn to Shrink. The school has bought a ruler."
   9    => "The founder’s mortarboard has been found, for Deportment. Whoever wears it is a teacher."
-  11   => "History begins, with the school clock and Sir Ambrose, a ghost who has yet to graduate."
+  11   => "History begins, with the school clock and Sir Ambrose, a ghost. Undoing the clock starts the day again."
   else => none
 }

@@ -49,8 +49,9 @@ view PlanStep(day: Day, step: Step, index: Size) {
     </button>
     <div>
       <p class="deed">
-        <span class="word slot-person">{story.culprit(act.person)}</span>
-        " cast " <span class="word slot-spell">{act.spell.label}</span>
+        "{story.culprit(act.person)} ("
+        <span class="word slot-person">{act.person.label.lower_ascii()}</span>
+        ") cast " <span class="word slot-spell">{act.spell.label}</span>
         " on " <Word act={act} slot={:thing}/>
         " " <Word act={act} slot={:place}/>
         " " <Word act={act} slot={:hour}/> "."
