@@ -5,7 +5,7 @@
 :root {
   --font-sans: "Iowan Old Style", "Palatino Linotype", Palatino, Georgia, "Liberation Serif", serif;
   --font-heading: var(--font-sans);
-  --font-labels: system-ui, "Liberation Sans", sans-serif;
+  --font-labels: -apple-system, "Segoe UI", Roboto, "Liberation Sans", sans-serif;
   --font-size: 17px;
   --radius: 0.4rem;
 

@@ -64,7 +64,9 @@ fn props_after(steps: [Step], day: Int) -> List<Prop> {
     }
   }
 
-  // Once it's being worn, the mortarboard is part of its wearer.
-  props.retain(prop => prop.thing != :mortarboard or not prop.is_in_use)
+  // After the step that fetches it, the mortarboard is part of its wearer.
+  is_worn =
+    steps.any(step => step.trick == :wear_mortarboard) and steps.last()?.trick != :wear_mortarboard
+  if is_worn { props.retain(prop => prop.thing != :mortarboard) }
   props
 }

@@ -31,3 +31,9 @@ test "on a quiet day the newt stays as it is, and only delivered props are drawn
   expect frames.map(frame => frame.growths) == [4, 4]
   expect frames[1].props.map(prop => prop.thing) == [:pumpkin, :mirror]
 }
+
+test "the mortarboard is seen to arrive, and is then worn" {
+  frames = frames_of(careful_term()[..7] + [Decision {}, careful_term()[8]])
+  places = frames.map(frame => frame.props.first_where(prop => prop.thing == :mortarboard)?.place)
+  expect places == [:kitchen, :kitchen, :kitchen, :library, none, :kitchen]
+}

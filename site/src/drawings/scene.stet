@@ -16,9 +16,7 @@ pub view Scene(day: Day, growths: Int, beat: Beat) {
     <g class="camera" style.transform="translate({camera.x}px, {camera.y}px) scale({camera.scale})">
       <Grounds hour={frame.hour}/>
       <School hour={frame.hour}/>
-      for prop in frame.props {
-        <Placed at={staging.prop_position(prop)}><PropDrawing thing={prop.thing}/></Placed>
-      }
+      for place in Place.all { <RoomName place={place}/> }
       <Placed at={staging.newt_position(frame)}>
         if frame.is_teapot {
           <Teapot/>
@@ -26,6 +24,9 @@ pub view Scene(day: Day, growths: Int, beat: Beat) {
           <Newt is_asleep={day.is_quiet() or beat == :night}/>
         }
       </Placed>
+      for prop in frame.props {
+        <Placed at={staging.prop_position(prop)}><PropDrawing thing={prop.thing}/></Placed>
+      }
       if frame.step is some(step) {
         <Placed at={staging.pupil_position(step.place, 0)}>
           <Pupil person={step.person} pose={:casting}/>
@@ -62,14 +63,22 @@ view Ringleaders(place: Place, pose: Pose) {
   <Placed at={staging.pupil_position(place, 1)}><Pupil person={:first_year} pose={pose}/></Placed>
 }
 
+view RoomName(place: Place) {
+  inside = room(place)
+
+  <text class="room-name" x={inside.left + 6.0} y={inside.floor - 97.0}>{place.label}</text>
+}
+
 view RoomSigns(day: Day, place: Place) {
   canceled = day.canceled.filter(cancellation => cancellation.lesson.place == place)
   inside = room(place)
 
-  <g class="signs signs-{place.name}" transform="translate({inside.left} {inside.floor - 112.0})">
-    <text class="room-name" x={inside.width - 6.0} y="16">{place.label}</text>
+  <g
+    class="signs signs-{place.name}"
+    transform="translate({inside.left} {inside.floor - school.room_height})"
+  >
     for i, cancellation in canceled {
-      <g class="canceled" transform="translate({inside.width / 2.0} {36 + i * 23}) rotate(-3)">
+      <g class="canceled" transform="translate({inside.width - 84.0} {28 + i * 23}) rotate(-3)">
         <rect x="-80" y="-11" width="160" height="21" rx="2"/>
         <text y="4">"No {cancellation.lesson.title}"</text>
       </g>

@@ -3,6 +3,7 @@ import ../words { Hour, Place }
 
 pub const width = 900.0
 pub const height = 460.0
+pub const room_height = 112.0
 
 pub data Room { left: F64, floor: F64, width: F64 }
 
@@ -79,9 +80,9 @@ view Interior(place: Place) {
   <rect
     class="wall-{place.name}"
     x={inside.left}
-    y={inside.floor - 112.0}
+    y={inside.floor - room_height}
     width={inside.width}
-    height="112"
+    height={room_height}
   />
   <rect class="wood" x={inside.left} y={inside.floor - 2.0} width={inside.width} height="7"/>
 }

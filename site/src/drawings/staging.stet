@@ -14,7 +14,7 @@ fn newt_scale(frame: Frame) -> F64 {
 // The newt's nose is in its room for as long as the rest of it still fits in the picture.
 pub fn newt_position(frame: Frame) -> Position {
   (inside, scale) = (room(frame.newt_place), newt_scale(frame))
-  x = min(inside.left + 100.0, school.width - 12.0 - newt.length * scale)
+  x = min(inside.left + 104.0, school.width - 12.0 - newt.length * scale)
   Position { x, y: max(inside.floor, newt.height * scale + 8.0), scale }
 }
 
@@ -24,11 +24,11 @@ pub fn pupil_position(place: Place, rank: Int) -> Position {
 
 pub fn prop_position(prop: Prop) -> Position {
   inside = room(prop.place)
-  x = if prop.is_in_use { inside.left + 84.0 } else { inside.left + inside.width - 48.0 }
+  x = if prop.is_in_use { inside.left + 86.0 } else { inside.left + inside.width - 34.0 }
   scale = match prop.bulk {
     :shrunk => 0.4
     :usual => 1.0
-    :enlarged => 2.2
+    :enlarged => 1.8
   }
 
   Position { x, y: inside.floor - 1.0, scale }

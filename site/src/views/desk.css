@@ -4,7 +4,18 @@ fieldset { display: block; min-width: 0; margin: 0; padding: 0; border: 0 }
 .arrival { margin: -0.3rem -0.5rem 0.7rem; padding: 0.45rem 0.7rem; border-radius: 0.3rem; background: #fde9a8 }
 
 /* The sentence keeps its height, so that the tiles stay under the pointer as it changes. */
-.draft { min-height: 3.75em; margin: 0.15rem 0 0.3rem; font-size: 1.35rem; line-height: 1.25 }
+.draft {
+  display: grid;
+  place-content: center;
+  min-height: 4.5em;
+  margin: 0.3rem 0 0.5rem;
+  padding: 0.2em 0.8em;
+  border: 4px double #c9b47f;
+  background: #fffdf7;
+  font-size: 1.35rem;
+  line-height: 1.25;
+  text-align: center;
+}
 
 .word-row {
   display: grid;
@@ -12,8 +23,8 @@ fieldset { display: block; min-width: 0; margin: 0; padding: 0; border: 0 }
   gap: 0.5rem;
   align-items: start;
   padding: 0.35rem 0;
-  border-top: 1px solid var(--ruling);
-  font: 500 0.8rem/1 var(--font-labels);
+  border-bottom: 1px solid var(--ruling);
+  font: 500 0.85rem/1 var(--font-labels);
 }
 .tiles { display: flex; flex-wrap: wrap; gap: 0.25rem }
 .tile {
@@ -38,13 +49,13 @@ fieldset { display: block; min-width: 0; margin: 0; padding: 0; border: 0 }
 .except input { margin: 0; accent-color: var(--word) }
 .except:has(:disabled) { opacity: 0.45 }
 
-.advice { padding: 0.5rem 0; border-top: 1px solid var(--ruling); font-style: italic; color: var(--faded-ink) }
+.advice { padding: 0.5rem 0; font-style: italic; color: var(--faded-ink) }
 .repeals { padding-bottom: 0.5rem; font-weight: 700; color: var(--red-ink) }
 .decide { display: flex; flex-wrap: wrap; gap: 0.5rem }
 .decide .primary { flex: 1 }
 
 @media (max-width: 32rem) {
-  .draft { min-height: 5em; font-size: 1.2rem }
+  .draft { min-height: 5.8em; font-size: 1.2rem }
   .word-row { grid-template-columns: 6rem 1fr; gap: 0.3rem }
   .tiles { grid-area: 2 / 1 / 3 / 3 }
   .except { justify-self: end }

@@ -15,7 +15,7 @@ pub view Desk() {
       <p class="arrival"><strong>"New tomorrow: "</strong>{news}</p>
     }
     <h2 class="eyebrow">"Rule {@number} · your draft for day {@tomorrow}"</h2>
-    <p class="draft" aria-live="polite"><RuleText rule={game.draft}/></p>
+    <p class="draft" aria-live="polite"><span><RuleText rule={game.draft}/></span></p>
     <fieldset disabled={game.pass_night.running}>
       <WordRows draft={game.draft} day={@tomorrow}/>
       <p class="advice" role="status">{advice()}</p>
