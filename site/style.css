@@ -25,9 +25,6 @@ p, h1, h2, h3 { margin: 0 }
 .game > main { display: grid; grid-template-columns: minmax(0, 11fr) minmax(0, 9fr); gap: 1rem; align-items: start }
 .column { display: grid; grid-template-columns: minmax(0, 1fr); gap: 1rem }
 
-.masthead { display: flex; flex-wrap: wrap; gap: 0.6rem 1.5rem; align-items: center; padding: 0.8rem 0; color: var(--paper) }
-.masthead h1 { font-size: 1.7rem; color: var(--gold) }
-
 .paper { padding: 1rem 1.25rem; border-radius: 0.4rem; background: var(--paper); box-shadow: 0 3px 0 #0004 }
 .eyebrow { font: 700 0.7rem/1.6 var(--font-labels); letter-spacing: 0.1em; text-transform: uppercase; color: var(--faded-ink) }
 
@@ -46,5 +43,5 @@ p, h1, h2, h3 { margin: 0 }
 }
 
 @media (prefers-reduced-motion: reduce) {
-  svg * { transition: none !important; animation: none !important }
+  * { transition: none !important; animation: none !important }
 }

@@ -1,15 +1,19 @@
+import widgets/dialog
+import widgets/tooltips
 import ./game
 import ./replay
 import ./views/desk { Desk }
+import ./views/masthead { Masthead }
 import ./views/notice_board { NoticeBoard }
 import ./views/picture { Picture }
 import ./views/report { Report }
 
+// A term is never thrown away without asking.
+claim before game.start_again() { dialog.confirm returned true }
+
 view Page() {
   <div class="light game">
-    <header class="masthead">
-      <h1>"One More School Rule"</h1>
-    </header>
+    <Masthead/>
     <main>
       <div class="column">
         <Picture/>
@@ -20,5 +24,7 @@ view Page() {
         <NoticeBoard/>
       </div>
     </main>
+    <dialog.ConfirmDialog/>
+    <tooltips.Tooltips/>
   </div>
 }

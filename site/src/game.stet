@@ -56,6 +56,11 @@ pub action pass_night(rule: Rule?) {
   clear_desk()
 }
 
+pub fn start_again() {
+  abandon_evening()
+  @saved.set(Saved {})
+}
+
 fn clear_desk() {
   @edited_draft = none
   @repeals.clear()

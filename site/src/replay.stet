@@ -6,7 +6,10 @@ import ./tricks { Step }
 const opening_length = 900ms
 const step_length = 2200ms
 
-pub live day = game.today
+// An earlier day that has been picked from the calendar.
+var looking_back: Int? = none
+
+pub live day = game.term.days.get(@looking_back else game.today.number) else game.today
 pub live growths = game.term.growths_by(@day.number)
 
 // The beat is kept with the plan that it belongs to, since the day can change under it.
@@ -18,6 +21,14 @@ pub live beat: Beat = if game.pass_night.running {
   @cursor.1
 } else {
   :opening
+}
+
+pub fn show(number: Int) { @looking_back = number }
+
+task return_to_today {
+  restart on game.today.number, game.pass_night.running
+
+  @looking_back = none
 }
 
 task play_each_new_day {

@@ -1,4 +1,10 @@
-.report { outline: none }
+.report { position: relative }
+.back { position: absolute; inset: 0.4rem 0.4rem auto auto }
+.award { display: flex; gap: 0.5rem; align-items: center; margin-top: 0.7rem; padding: 0.5rem 0.8rem; border-radius: 0.3rem; background: #fde9a8; font-weight: 700 }
+.award :global(svg) { width: 2rem; height: 2rem; fill: var(--gold); animation: stick 0.7s cubic-bezier(0.3, 1.6, 0.5, 1) }
+@keyframes stick {
+  from { transform: scale(4) rotate(-90deg); opacity: 0 }
+}
 .report h2 { font-size: 1.6rem; line-height: 1.15 }
 .summary { margin-top: 0.2rem; font-style: italic; color: var(--faded-ink) }
 .report h3 { margin-top: 1rem; font-size: 1.05rem; color: var(--red-ink) }

@@ -1,6 +1,8 @@
 // The incident report for one day.
+import icons { Icon }
 import ../day { Day }
 import ../excuses { find_excuse }
+import ../game
 import ../lessons { Cancellation }
 import ../replay
 import ../story
@@ -9,7 +11,7 @@ import ../wording
 import ./phrases { RuleText, Word }
 
 pub view Report(day: Day, growths: Int) {
-  <article id="report" class="paper report" aria-label="Report" tabindex="-1">
+  <article class="paper report" aria-label="Report">
     <header>
       <p class="eyebrow">
         if day.number == 0 {
@@ -18,8 +20,18 @@ pub view Report(day: Day, growths: Int) {
           "Incident report · day {day.number}"
         }
       </p>
-      <h2>{story.headline(day, growths)}</h2>
+      <h2 aria-live="polite">{story.headline(day, growths)}</h2>
       <p class="summary">{story.summary(day, growths)}</p>
+      if day.earns_star() {
+        <p class="award">
+          <Icon name={icons.star}/>"A gold star! All {day.lessons_held()} lessons went ahead, too."
+        </p>
+      }
+      if day.number != game.today.number {
+        <button class="small back" on.click={replay.show(game.today.number)}>
+          "Back to day {game.today.number}"
+        </button>
+      }
     </header>
     if day.plan is some(steps) {
       <ol class="steps">

@@ -1,0 +1,76 @@
+import test_tabs { css, wait }
+import ./games { careful_term }
+import ./playing { open_after, report_title, sleep_on_it }
+import ./rules { Rule }
+import ./term { Decision }
+
+with test_tabs
+
+test "the calendar tells each kind of day apart, and the score counts only stars" {
+  tab = open_after(
+    [
+      Decision { rule: Rule { hour: :only(:dusk) } },
+      Decision { rule: Rule {} },
+      Decision { rule: Rule { spell: :only(:enlarge), thing: :only(:newt) }, repeals: [1, 2] },
+    ] + careful_term()[1..4]
+  )
+
+  for label in [
+    "Day 1: the newt grew, 1 lesson canceled",
+    "Day 2: quiet, 5 lessons canceled",
+    "Day 3: the newt grew",
+  ] {
+    expect tab.is_visible(label)
+  }
+
+  expect tab.texts(css(".lost")) == ["1", "5"]
+  expect tab.texts(css(".future")) == ["7", "8", "9", "10", "11", "12"]
+  expect tab.texts(css(".score")) == ["0 stars"]
+}
+
+test "a quiet day with every lesson held earns a star" {
+  tab = open_after(careful_term()[..5])
+  expect tab.texts(css(".award")) == ["A gold star! All 6 lessons went ahead, too."]
+  expect tab.texts(css(".score")) == ["2 stars"] and tab.count(css(".calendar .star")) == 2
+}
+
+test "an old report has the newt and the rulebook as they were that day" {
+  tab = open_after(careful_term()[..3] + [Decision { repeals: [1] }])
+  tab.click("Day 1: the newt grew")
+  expect report_title(tab)
+    == ["Incident report · day 1", "The newt is now the size of a grand piano"]
+  tab.click(css(".report summary"))
+  expect tab.texts(css(".in-force li"))
+    == ["Rule 1. Nobody may enlarge the newt anywhere at any hour."]
+  tab.click("Back to day 4")
+  expect report_title(tab)[0] == "Incident report · day 4"
+}
+
+test "a new day's report replaces an old one that was left open" {
+  tab = open_after(careful_term()[..2])
+  tab.click("Before term: the newt grew")
+  sleep_on_it(tab, "No new rule tonight")
+  expect report_title(tab)[0] == "Incident report · day 3"
+}
+
+test "starting again asks first, and then clears the desk too" {
+  tab = open_after(careful_term()[..2])
+  tab.click("Tower")
+  tab.click("Start again")
+  tab.click("Cancel")
+  expect report_title(tab)[0] == "Incident report · day 2"
+  tab.click("Day 1: the newt grew")
+  tab.click("Start again")
+  tab.click("Feed the newt")
+  expect report_title(tab)[0] == "Incident report · before term"
+  expect tab.texts(css(".draft .slot-place")) == ["in the classroom"]
+}
+
+test "starting again in the night doesn't let the old rule through" {
+  tab = open_after(careful_term()[..2])
+  tab.click("Pin up Rule 3")
+  tab.click("Start again")
+  tab.click("Feed the newt")
+  wait(5s)
+  expect report_title(tab)[0] == "Incident report · before term"
+}

@@ -1,0 +1,20 @@
+.calendar { display: grid; grid-template-columns: repeat(13, minmax(0, 2rem)); gap: 0.25rem }
+.day {
+  position: relative;
+  display: grid;
+  place-content: center;
+  width: auto;
+  min-height: 0;
+  aspect-ratio: 1;
+  padding: 0;
+  border-radius: 50%;
+  background: #aab4dd;
+  color: var(--night);
+  font: 700 0.75rem var(--font-labels);
+}
+.future { border: 1px dashed #6b76a8; background: none; color: #aab4dd }
+.incident { background: #8cc75f }
+.star { background: var(--gold) }
+.star :global(svg) { fill: currentColor }
+[aria-current="true"] { box-shadow: 0 0 0 2px var(--night), 0 0 0 4px var(--paper) }
+.lost { position: absolute; inset: -0.3rem -0.2rem auto auto; min-width: 1rem; border-radius: 0.5rem; background: #d23b36; color: white; font-size: 0.65rem; line-height: 1rem; text-align: center }
