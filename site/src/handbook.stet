@@ -1,0 +1,114 @@
+// The final handbook: every rule that was ever written, its history, and the inspector's verdict.
+import ./day { Day }
+import ./rules { Clause }
+import ./story
+import ./term { Term }
+import ./tricks { Trick }
+import ./wording
+
+// `repealed_on` is the first day on which the rule was no longer in force.
+pub data Entry { clause: Clause, occasion: Text, repealed_on: Int?, lessons_canceled: Int }
+
+pub fn entries(term: Term) -> List<Entry> {
+  var found = List<Entry>()
+  for number in 1..term.days.size {
+    eve = term.days[number - 1]
+    for clause in term.days[number].rulebook.clauses {
+      if eve.rulebook.clauses.has(clause) { continue }
+      found.push(Entry {
+        clause,
+        occasion: occasion(eve),
+        repealed_on: term.days[number..].first_where(
+          day => not day.rulebook.clauses.has(clause)
+        )?.number,
+        lessons_canceled: term.days.sum(day => day.canceled.count(it => it.clause == clause)),
+      })
+    }
+  }
+
+  found
+}
+
+fn occasion(eve: Day) -> Text {
+  last = eve.steps().last() else return "Written after a quiet day, on a feeling."
+  "Written after {affair(last.trick)}."
+}
+
+// An incident is remembered by the trick that finished it.
+table affair(trick: Trick) -> Str {
+  :bounce_off_mirror => "the Unpleasantness with the Mirror"
+  :serve_pumpkin     => "the Affair of the Pumpkin"
+  :measure_newt      => "the Measuring Scandal"
+  :unmask_newt       => "the Teapot Conspiracy"
+  :overdo_undo       => "the Excessive Apology"
+  else               => "a Perfectly Ordinary Enlargement"
+}
+
+pub fn Entry.history(self) -> Text {
+  var text = copy @occasion
+  if @lessons_canceled > 0 {
+    text += " Blamed for {@lessons_canceled.with_noun("lost lesson", "lost lessons")}."
+  }
+
+  if @repealed_on is some(day) { text += " Repealed from day {day}." }
+  text
+}
+
+// The day before term doesn't count toward the lessons.
+pub data Tally {
+  stars: Int,
+  quiet_days: Int,
+  lessons_held: Int,
+  lessons_canceled: Int,
+  growths: Int,
+}
+
+pub fn tally(term: Term) -> Tally {
+  days = term.days[1..]
+
+  Tally {
+    stars: term.stars(),
+    quiet_days: days.count(day => day.is_quiet()),
+    lessons_held: days.sum(day => day.lessons_held()),
+    lessons_canceled: days.sum(day => day.canceled.size),
+    growths: term.growths_by(term.today().number),
+  }
+}
+
+pub fn Tally.lessons(self) -> Text { "{@lessons_held} of {@lessons_held + @lessons_canceled}" }
+
+pub fn Tally.newt(self) -> Text { story.newt_sizes[@growths].comparison }
+
+pub table Verdict | title: Str                      | comment: Str {
+  outstanding     | "Outstanding"                   | "The rules are watertight, and so is the newt. Miss Quibble has left to study law."
+  good            | "Good"                          | "Learning takes place on most days, often around the newt."
+  satisfactory    | "Satisfactory"                  | "Order was achieved at least once. The inspector was told that he had just missed it."
+  poor            | "Requires improvement"          | "The school can offer lessons or a stable newt, but has yet to manage both."
+  overrun         | "A newt with a school attached" | "The pupils show a remarkable grasp of the rules. The inspector thanks the newt for having him."
+  closed          | "Not technically a school"      | "The inspector has seldom seen a quieter building, and wonders what it’s for."
+}
+
+pub fn Tally.verdict(self) -> Verdict {
+  if @lessons_canceled > @lessons_held { return :closed }
+  if @stars >= 8 { return :outstanding }
+  if @stars >= 4 { return :good }
+  if @stars >= 1 { return :satisfactory }
+  if @quiet_days > 0 { :poor } else { :overrun }
+}
+
+// The handbook as it's copied, to send to a friend.
+pub fn as_text(term: Term) -> Text {
+  totals = tally(term)
+  var lines: List<Text> = [
+    "ONE MORE SCHOOL RULE: THE HANDBOOK",
+    "Inspector’s verdict: {totals.verdict().title}",
+    "Gold stars: {totals.stars}. Lessons held: {totals.lessons()}. The newt is the size of {totals.newt()}.",
+    "",
+  ]
+
+  for entry in entries(term) {
+    lines.push("{entry.clause.number}. {wording.sentence(entry.clause.rule)} ({entry.history()})")
+  }
+
+  lines.join("\n")
+}

@@ -1,0 +1,50 @@
+import ./games { careful_term, idle_term, tyrants_term }
+import ./rules { Rule }
+import ./term { Decision }
+
+test "the careful, the idle and the tyrant each get their own verdict" {
+  careful = tally(Term.replay(careful_term()))
+  expect careful
+    == Tally { stars: 9, quiet_days: 9, lessons_held: 80, lessons_canceled: 0, growths: 4 }
+  expect careful.verdict() == :outstanding
+  expect tally(Term.replay(idle_term())).verdict() == :overrun
+
+  tyrant = tally(Term.replay(tyrants_term()))
+  expect tyrant
+    == Tally { stars: 0, quiet_days: 12, lessons_held: 0, lessons_canceled: 80, growths: 1 }
+  expect tyrant.verdict() == :closed
+}
+
+test "the verdict rises with the stars" {
+  verdicts = [0, 1, 3, 4, 7, 8].map(
+    stars => Tally {
+      stars,
+      quiet_days: 8,
+      lessons_held: 70,
+      lessons_canceled: 10,
+      growths: 5,
+    }.verdict()
+  )
+  expect verdicts == [:poor, :satisfactory, :satisfactory, :good, :good, :outstanding]
+}
+
+test "the handbook remembers why each rule was written, what it cost and when it went" {
+  term = Term.replay([
+    Decision { rule: Rule { spell: :only(:enlarge), thing: :only(:newt) } },
+    Decision { rule: Rule { spell: :only(:enlarge) } },
+    Decision {},
+    Decision { rule: Rule { hour: :only(:dusk) }, repeals: [2] },
+  ])
+
+  expect entries(term).map(entry => entry.history()) == [
+    "Written after a Perfectly Ordinary Enlargement.",
+    "Written after the Affair of the Pumpkin. Blamed for 4 lost lessons. Repealed from day 4.",
+    "Written after a quiet day, on a feeling. Blamed for 1 lost lesson.",
+  ]
+}
+
+test "every rule that's written is in the handbook once, in order" (decisions: [Decision; 4]) {
+  listed = entries(Term.replay(decisions))
+  expect listed.map(entry => entry.clause.rule) == decisions.filter_map(decision => decision.rule)
+  expect listed.map(entry => entry.clause.number) == List.filled_by(listed.size, i => i + 1)
+}
