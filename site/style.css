@@ -45,3 +45,10 @@ p, h1, h2, h3 { margin: 0 }
 @media (prefers-reduced-motion: reduce) {
   * { transition: none !important; animation: none !important }
 }
+
+/* Once there's a handbook, that's all that is printed. */
+@media print {
+  html, body { background: none }
+  .game > main { display: block }
+  .game:has(.handbook) :is(.masthead, .column:first-child) { display: none }
+}

@@ -1,8 +1,10 @@
 import widgets/dialog
+import widgets/toasts
 import widgets/tooltips
 import ./game
 import ./replay
 import ./views/desk { Desk }
+import ./views/handbook_pages { Handbook }
 import ./views/masthead { Masthead }
 import ./views/notice_board { NoticeBoard }
 import ./views/picture { Picture }
@@ -20,11 +22,16 @@ view Page() {
         <Report day={replay.day} growths={replay.growths}/>
       </div>
       <div class="column">
-        if not game.term.is_over() { <Desk/> }
-        <NoticeBoard/>
+        if game.term.is_over() {
+          <Handbook/>
+        } else {
+          <Desk/>
+          <NoticeBoard/>
+        }
       </div>
     </main>
     <dialog.ConfirmDialog/>
+    <toasts.ToastList/>
     <tooltips.Tooltips/>
   </div>
 }

@@ -97,21 +97,19 @@ view RuleNotice(clause: Clause) {
     <p class="clause" class.forbidden={@is_going}>
       <strong>"Rule {clause.number}. "</strong><RuleText rule={clause.rule}/>
     </p>
-    if not game.term.is_over() {
-      <fieldset disabled={game.pass_night.running}>
-        <button class="small ghost" aria-label="Amend Rule {clause.number}" on.click={amend()}>
-          "Amend"
-        </button>
-        <button
-          class="small ghost"
-          aria-label={
-            if @is_going { "Keep Rule {clause.number}" } else { "Repeal Rule {clause.number}" }
-          }
-          on.click={if @is_going { game.keep(clause.number) } else { game.repeal(clause.number) }}
-        >
-          if @is_going { "Keep" } else { "Repeal" }
-        </button>
-      </fieldset>
-    }
+    <fieldset disabled={game.pass_night.running}>
+      <button class="small ghost" aria-label="Amend Rule {clause.number}" on.click={amend()}>
+        "Amend"
+      </button>
+      <button
+        class="small ghost"
+        aria-label={
+          if @is_going { "Keep Rule {clause.number}" } else { "Repeal Rule {clause.number}" }
+        }
+        on.click={if @is_going { game.keep(clause.number) } else { game.repeal(clause.number) }}
+      >
+        if @is_going { "Keep" } else { "Repeal" }
+      </button>
+    </fieldset>
   </li>
 }

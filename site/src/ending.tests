@@ -1,0 +1,41 @@
+import test_tabs { css }
+import ./games { careful_term, idle_term, tyrants_term }
+import ./playing { open_after, sleep_on_it }
+import ./term { Decision }
+
+with test_tabs
+
+test "after the twelfth day, the handbook takes the desk's place" {
+  tab = open_after(careful_term()[..11])
+  expect not tab.is_visible("The School Handbook")
+  sleep_on_it(tab, "No new rule tonight")
+  expect tab.is_visible("The School Handbook") and not tab.is_visible("No new rule tonight")
+  expect tab.texts(css(".inspection h3, .inspection dd"))
+    == ["Outstanding", "9", "80 of 80", "an ice cream van"]
+  expect tab.count(css(".wording")) == 9
+  expect tab.texts(css(".wording"))[3]
+    == "Nobody but a teacher may undo anything but the clock anywhere at any hour."
+  expect tab.texts(css(".history"))[3] == "Written after the Teapot Conspiracy."
+}
+
+test "a repealed rule stays in the handbook, struck out, and is copied with its history" {
+  tab = open_after(tyrants_term()[..2] + [Decision { repeals: [1] }] + idle_term()[..9])
+  expect tab.count(css(".repealed")) == 1
+  tab.click("Copy as text")
+  expect tab.copied() == """
+    ONE MORE SCHOOL RULE: THE HANDBOOK
+    Inspector’s verdict: Requires improvement
+    Gold stars: 0. Lessons held: 70 of 80. The newt is the size of a blue whale.
+
+    1. Nobody may cast any spell on anything anywhere at any hour. (Written after a Perfectly Ordinary Enlargement. Blamed for 10 lost lessons. Repealed from day 3.)
+    """
+}
+
+test "a head teacher who wrote nothing gets a blank handbook, and can try again" {
+  tab = open_after(idle_term())
+  expect tab.is_visible("This page is intentionally left blank. So are the others.")
+  expect tab.texts(css(".inspection dd")) == ["0", "80 of 80", "the school"]
+  tab.click("Start again")
+  tab.click("Feed the newt")
+  expect tab.is_visible("Pin up Rule 1")
+}

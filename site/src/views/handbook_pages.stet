@@ -1,0 +1,67 @@
+// The handbook that's printed at the end of term.
+import icons { Icon }
+import widgets/toasts
+import ../drawings/newt { Newt }
+import ../game
+import ../handbook { Entry, Tally }
+import ./phrases { RuleText }
+
+pub view Handbook() {
+  live entries = handbook.entries(game.term)
+
+  <article class="paper handbook" aria-label="The handbook">
+    <header>
+      <svg viewBox="-6 -80 212 86" aria-hidden="true"><Newt is_asleep={false}/></svg>
+      <h2>"The School Handbook"</h2>
+      <p>"Nothing Herein Is About Any Particular Newt"</p>
+    </header>
+    <Inspection tally={handbook.tally(game.term)}/>
+    if @entries.is_empty() {
+      <p class="blank">"This page is intentionally left blank. So are the others."</p>
+    }
+    <ol>
+      for entry in @entries key entry.clause.number { <Article entry={entry}/> }
+    </ol>
+    <footer>
+      <button class="primary" on.click={copy_handbook()}>
+        <Icon name={icons.clipboard}/>"Copy as text"
+      </button>
+      <button on.click={Window.print()}><Icon name={icons.printer}/>"Print"</button>
+    </footer>
+  </article>
+}
+
+view Inspection(tally: Tally) {
+  <div class="inspection">
+    <p class="eyebrow">"The inspector’s verdict"</p>
+    <h3>{tally.verdict().title}</h3>
+    <p class="comment">{tally.verdict().comment}</p>
+    <dl>
+      <div><dt class="eyebrow">"Gold stars"</dt><dd>{tally.stars}</dd></div>
+      <div><dt class="eyebrow">"Lessons held"</dt><dd>{tally.lessons()}</dd></div>
+      <div><dt class="eyebrow">"Size of newt"</dt><dd>{tally.newt()}</dd></div>
+    </dl>
+  </div>
+}
+
+view Article(entry: Entry) {
+  <li>
+    <span class="numeral">"§ {entry.clause.number}"</span>
+    <div>
+      <p class="wording" class.repealed={entry.repealed_on is not none}>
+        <RuleText rule={entry.clause.rule}/>
+      </p>
+      <p class="history">{entry.history()}</p>
+    </div>
+  </li>
+}
+
+action copy_handbook() {
+  skip if running
+
+  if await Clipboard.write(handbook.as_text(game.term)) {
+    toasts.show("The handbook has been copied.", kind: :success)
+  } else {
+    toasts.show("This browser wouldn’t copy it.", kind: :error)
+  }
+}
