@@ -26,6 +26,7 @@ p, h1, h2, h3 { margin: 0 }
 .column { display: grid; grid-template-columns: minmax(0, 1fr); gap: 1rem }
 
 .paper { padding: 1rem 1.25rem; border-radius: 0.4rem; background: var(--paper); box-shadow: 0 3px 0 #0004 }
+dialog { background: var(--paper); color: var(--ink) }
 .eyebrow { font: 700 0.7rem/1.6 var(--font-labels); letter-spacing: 0.1em; text-transform: uppercase; color: var(--faded-ink) }
 
 /* Each kind of word has one color, wherever it appears. */

@@ -6,6 +6,7 @@ import ./replay
 import ./views/desk { Desk }
 import ./views/handbook_pages { Handbook }
 import ./views/masthead { Masthead }
+import ./views/memo { Memo }
 import ./views/notice_board { NoticeBoard }
 import ./views/picture { Picture }
 import ./views/report { Report }
@@ -20,6 +21,7 @@ view Page() {
       <div class="column">
         <Picture/>
         <Report day={replay.day} growths={replay.growths}/>
+        if game.today.number == 0 { <div class="paper"><Memo/></div> }
       </div>
       <div class="column">
         if game.term.is_over() {

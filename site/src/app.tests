@@ -64,3 +64,14 @@ test "saved text that can't be read starts a new term" {
   tab.reload()
   expect report_title(tab)[0] == "Incident report · before term"
 }
+
+test "the memo is on the page until the first night, and can be asked for after that" {
+  tab = open_tab("/")
+  expect tab.count(css(".memo")) == 1
+  sleep_on_it(tab, "Pin up Rule 1")
+  expect tab.count(css(".memo")) == 0
+  tab.click("How to play")
+  expect tab.is_visible("The pupils never break a rule.")
+  tab.click("Noted")
+  expect tab.count(css(".memo")) == 0
+}

@@ -1,10 +1,13 @@
-// The top of the page: the title, the calendar and the way to start again.
+// The top of the page: the title, the calendar, the help and the way to start again.
 import icons { Icon }
 import widgets/dialog
 import ../game
 import ./calendar { Calendar }
+import ./memo { Memo }
 
 pub view Masthead() {
+  var is_helping = false
+
   <header class="masthead">
     <hgroup>
       <h1>"One More School Rule"</h1>
@@ -13,11 +16,18 @@ pub view Masthead() {
     <Calendar/>
     <p class="score"><Icon name={icons.star}/>{game.term.stars().with_noun("star", "stars")}</p>
     <div class="tools">
+      <button class="plain" on.click={@is_helping = true}>"How to play"</button>
       <button class="plain" disabled={game.today.number == 0} on.click={ask_to_start_again()}>
         "Start again"
       </button>
     </div>
   </header>
+  if @is_helping {
+    <dialog.Dialog aria-label="How to play" on.close={@is_helping = false}>
+      <Memo/>
+      <footer><button class="primary" on.click={@is_helping = false}>"Noted"</button></footer>
+    </dialog.Dialog>
+  }
 }
 
 action ask_to_start_again() {

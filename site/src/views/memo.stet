@@ -1,0 +1,27 @@
+// How to play. It's on the page until the first night, and in a dialog after that.
+import ../search { max_steps }
+import ../term { last_day }
+
+pub view Memo() {
+  <div class="memo">
+    <h2 class="eyebrow">"A memo from the school secretary"</h2>
+    <ul>
+      <li>
+        <strong>"Each evening you may pin up one rule,"</strong>
+        " and repeal any others. A rule forbids a spell only if all five of its words fit, so “any” and “all but” will catch more."
+      </li>
+      <li>
+        <strong>"The pupils never break a rule."</strong>
+        " They read it. Overnight they try every plan of up to {max_steps} spells, at one spell an hour. The newt starts each day in the classroom."
+      </li>
+      <li>
+        <strong>"Nor do the teachers."</strong>
+        " If you forbid something that a lesson needs, it’s canceled."
+      </li>
+      <li>
+        <strong>"A quiet day with every lesson held earns a gold star."</strong>
+        " The inspector comes after day {last_day}. Expect a few bad days first. Nine stars can be done."
+      </li>
+    </ul>
+  </div>
+}
