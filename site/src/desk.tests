@@ -72,3 +72,12 @@ test "a draft is dropped when another tab moves on a day" {
   expect first.texts(css(".draft"))
     == ["No first-year may enlarge the newt in the classroom at dawn."]
 }
+
+test "the desk warns of a narrow draft, and says which step a wider one stops" {
+  tab = open_after(careful_term()[..2])
+  expect tab.texts(css(".advice"))
+    == ["This bans only that exact spell. Try “Any” in a row or two."]
+  for tile in ["Any person", "Newt", "Any hour"] { tab.click(tile) }
+  expect tab.texts(css(".advice"))
+    == ["This would have stopped today’s plan at step 2. They may have others."]
+}

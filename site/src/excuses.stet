@@ -2,7 +2,7 @@
 // off.
 import ./rules { Clause, Rulebook, Slot }
 import ./wording
-import ./words { Act }
+import ./words { Act, Hour }
 
 pub data Excuse { clause: Clause, slot: Slot }
 
@@ -52,6 +52,14 @@ fn retort(act: Act, slot: Slot) -> Text {
     :thing if act.thing == :teapot => "Anyone could see it was a teapot."
     :thing => "This was the {act.thing.name}."
     :place => "We were in the {act.place.name}."
-    :hour => "It was {act.hour.name}. I checked."
+    :hour => "It was {act.hour.name}. {evidence(act.hour)}"
   }
+}
+
+table evidence(hour: Hour) -> Str {
+  :midnight => "An owl will confirm it."
+  :dawn     => "I checked."
+  :noon     => "Ask anyone."
+  :teatime  => "There were buns."
+  :dusk     => "There were bats."
 }

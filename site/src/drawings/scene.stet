@@ -1,6 +1,6 @@
 // The picture of the school, at one point in a day.
 import ../day { Day }
-import ../frames { Beat, Frame, frame_at }
+import ../frames { Beat, Frame, Prop, frame_at }
 import ../story
 import ../words { Place }
 import ./cast { Pose, PropDrawing, Pupil, Sparks }
@@ -17,6 +17,7 @@ pub view Scene(day: Day, growths: Int, beat: Beat) {
       <Grounds hour={frame.hour}/>
       <School hour={frame.hour}/>
       for place in Place.all { <RoomName place={place}/> }
+      <Props props={frame.props} are_in_use={false}/>
       <Placed at={staging.newt_position(frame)}>
         if frame.is_teapot {
           <Teapot/>
@@ -24,9 +25,7 @@ pub view Scene(day: Day, growths: Int, beat: Beat) {
           <Newt is_asleep={day.is_quiet() or beat == :night}/>
         }
       </Placed>
-      for prop in frame.props {
-        <Placed at={staging.prop_position(prop)}><PropDrawing thing={prop.thing}/></Placed>
-      }
+      <Props props={frame.props} are_in_use={true}/>
       if frame.step is some(step) {
         <Placed at={staging.pupil_position(step.place, 0)}>
           <Pupil person={step.person} pose={:casting}/>
@@ -56,6 +55,16 @@ fn description(frame: Frame) -> Text {
 // Whatever is in it glides to each new position.
 view Placed(at: Position, children: view()) {
   <g class="moving" style.transform="translate({at.x}px, {at.y}px) scale({at.scale})">children()</g>
+}
+
+// A prop is behind the newt until it's used, and then in front. Both layers have every prop, so
+// that it can glide from its home as it changes layer.
+view Props(props: [Prop], are_in_use: Bool) {
+  for prop in props {
+    <g class.unseen={prop.is_in_use != are_in_use}>
+      <Placed at={staging.prop_position(prop)}><PropDrawing thing={prop.thing}/></Placed>
+    </g>
+  }
 }
 
 view Ringleaders(place: Place, pose: Pose) {

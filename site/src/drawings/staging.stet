@@ -24,7 +24,7 @@ pub fn pupil_position(place: Place, rank: Int) -> Position {
 
 pub fn prop_position(prop: Prop) -> Position {
   inside = room(prop.place)
-  x = if prop.is_in_use { inside.left + 86.0 } else { inside.left + inside.width - 34.0 }
+  x = if prop.is_in_use { inside.left + 86.0 } else { inside.left + inside.width - 52.0 }
   scale = match prop.bulk {
     :shrunk => 0.4
     :usual => 1.0

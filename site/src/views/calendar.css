@@ -1,4 +1,4 @@
-.calendar { display: grid; grid-template-columns: repeat(13, minmax(0, 2rem)); gap: 0.25rem }
+.calendar { display: grid; grid-template-columns: repeat(13, minmax(0, 2rem)); gap: 0.3rem }
 .day {
   position: relative;
   display: grid;
@@ -13,7 +13,8 @@
   font: 700 0.75rem var(--font-labels);
 }
 .future { border: 1px dashed #6b76a8; background: none; color: #aab4dd }
-.incident { background: #8cc75f }
+.incident { background: #d9efc0 }
+img { width: 72%; margin: auto }
 .star { background: var(--gold) }
 .star :global(svg) { fill: currentColor }
 [aria-current="true"] { box-shadow: 0 0 0 2px var(--night), 0 0 0 4px var(--paper) }

@@ -32,7 +32,7 @@ view PastDay(day: Day) {
     } else if day.is_quiet() {
       <Icon name={icons.moon}/>
     } else {
-      <Icon name={icons.maximize_2}/>
+      <img src="/icon.svg" alt=""/>
     }
     if not day.canceled.is_empty() { <span class="lost">{day.canceled.size}</span> }
   </button>

@@ -52,7 +52,7 @@ fieldset { display: block; min-width: 0; margin: 0; padding: 0; border: 0 }
 .advice { padding: 0.5rem 0; font-style: italic; color: var(--faded-ink) }
 .repeals { padding-bottom: 0.5rem; font-weight: 700; color: var(--red-ink) }
 .decide { display: flex; flex-wrap: wrap; gap: 0.5rem }
-.decide .primary { flex: 1 }
+.pin { flex: 1 }
 
 @media (max-width: 32rem) {
   .draft { min-height: 5.8em; font-size: 1.2rem }

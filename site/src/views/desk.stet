@@ -26,13 +26,16 @@ pub view Desk() {
       }
       <div class="decide">
         <button
-          class="primary"
+          class="pin"
+          class.primary={game.duplicate is none}
           disabled={game.duplicate is not none}
           on.click={go_to_bed(game.draft)}
         >
           <Icon name={icons.pin}/>"Pin up Rule {@number}"
         </button>
-        <button on.click={go_to_bed(none)}>"No new rule tonight"</button>
+        <button class.primary={game.duplicate is not none} on.click={go_to_bed(none)}>
+          "No new rule tonight"
+        </button>
       </div>
     </fieldset>
   </section>
@@ -50,6 +53,11 @@ fn go_to_bed(rule: Rule?) {
 fn advice() -> Text {
   if game.duplicate is some(clause) { return "Rule {clause.number} already forbids all of that." }
   if game.today.is_quiet() { return "Today was quiet, so there’s no plan to try this on." }
+
+  // The first narrow rule goes by without a warning, since its failure is the best explanation.
+  if game.today.number > 0 and game.draft == Rule.against(game.term.last_offense()) {
+    return "This bans only that exact spell. Try “Any” in a row or two."
+  }
 
   match game.today.steps().find_where(step => game.draft.forbids(step.act())) {
     some(index) => "This would have stopped today’s plan at step {index + 1}. They may have others."
