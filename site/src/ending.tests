@@ -1,4 +1,4 @@
-import test_tabs { css }
+import test_tabs { css, open_tab, wait }
 import ./games { careful_term, idle_term, tyrants_term }
 import ./playing { open_after, sleep_on_it }
 import ./term { Decision }
@@ -38,4 +38,32 @@ test "a head teacher who wrote nothing gets a blank handbook, and can try again"
   tab.click("Start again")
   tab.click("Feed the newt")
   expect tab.is_visible("Pin up Rule 1")
+}
+
+test "a whole term can be played with the tiles alone" {
+  evenings: List<List<Text>> = [
+    ["Any person", "Enlarge", "Newt", "Any place", "Any hour"],
+    ["Any person", "Summon", "Pumpkin", "Kitchen", "All but this place", "Any hour"],
+    ["Any person", "Summon", "Newt", "Tower", "All but this place", "Any hour"],
+    ["Teacher", "All but this person", "Undo", "Any object", "Any place", "Any hour"],
+    ["Any person", "Any spell", "Mirror", "Library", "All but this place", "Any hour"],
+    [],
+    ["Teacher", "All but this person", "Shrink", "Any object", "Any place", "Any hour"],
+    [],
+    ["Any person", "Any spell", "Mortarboard", "Any place", "Any hour"],
+    [],
+    [],
+    [],
+  ]
+
+  tab = open_tab("/")
+  for tiles in evenings {
+    for tile in tiles { tab.click(tile) }
+    if tiles.is_empty() { tab.click("No new rule tonight") } else { tab.click(css(".pin")) }
+    wait(1300ms)
+  }
+
+  // The last rule cancels Deportment four times, and the fourth cancels History twice.
+  expect tab.texts(css(".inspection h3, .inspection dd"))
+    == ["Good", "5", "74 of 80", "an ice cream van"]
 }
