@@ -75,3 +75,11 @@ test "the memo is on the page until the first night, and can be asked for after 
   tab.click("Noted")
   expect tab.count(css(".memo")) == 0
 }
+
+test "the game goes on when the browser can't save it" {
+  tab = open_tab("/")
+  tab.set_storage_full(true)
+  sleep_on_it(tab, "Pin up Rule 1")
+  sleep_on_it(tab, "Pin up Rule 2")
+  expect report_title(tab)[0] == "Incident report · day 2"
+}

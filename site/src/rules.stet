@@ -33,6 +33,8 @@ pub data Rule is Json {
 
 // Pupils read a rule to the letter, so it forbids an act only if all five of its words fit.
 pub fn Rule.forbids(self, act: Act) -> Bool {
+  claim result == every slot: Slot { @fits(act, slot) }
+
   @person.includes(act.person)
     and @spell.includes(act.spell)
     and @thing.includes(act.thing)
