@@ -50,7 +50,7 @@ const props_at_home = [
   Prop { thing: :pumpkin, place: :greenhouse },
   Prop { thing: :mirror, place: :library },
   Prop { thing: :ruler, place: :classroom },
-  Prop { thing: :mortarboard, place: :kitchen },
+  Prop { thing: :mortarboard, place: :tower },
 ]
 
 fn props_after(steps: [Step], day: Int) -> List<Prop> {

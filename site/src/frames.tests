@@ -35,5 +35,5 @@ test "on a quiet day the newt stays as it is, and only delivered props are drawn
 test "the mortarboard is seen to arrive, and is then worn" {
   frames = frames_of(careful_term()[..7] + [Decision {}, careful_term()[8]])
   places = frames.map(frame => frame.props.first_where(prop => prop.thing == :mortarboard)?.place)
-  expect places == [:kitchen, :kitchen, :kitchen, :library, none, :kitchen]
+  expect places == [:tower, :tower, :tower, :library, none, :tower]
 }

@@ -25,6 +25,7 @@ pub view Scene(day: Day, growths: Int, beat: Beat) {
           <Newt is_asleep={day.is_quiet() or beat == :night}/>
         }
       </Placed>
+      for place in Place.all { <RoomSigns day={day} place={place}/> }
       <Props props={frame.props} are_in_use={true}/>
       if frame.step is some(step) {
         <Placed at={staging.pupil_position(step.place, 0)}>
@@ -36,7 +37,6 @@ pub view Scene(day: Day, growths: Int, beat: Beat) {
       } else {
         <Ringleaders place={:library} pose={:plotting}/>
       }
-      for place in Place.all { <RoomSigns day={day} place={place}/> }
     </g>
   </svg>
 }

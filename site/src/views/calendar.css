@@ -19,3 +19,7 @@ img { width: 72%; margin: auto }
 .star :global(svg) { fill: currentColor }
 [aria-current="true"] { box-shadow: 0 0 0 2px var(--night), 0 0 0 4px var(--paper) }
 .lost { position: absolute; inset: -0.3rem -0.2rem auto auto; min-width: 1rem; border-radius: 0.5rem; background: #d23b36; color: white; font-size: 0.65rem; line-height: 1rem; text-align: center }
+
+@media (min-width: 60rem) and (max-width: 75rem) {
+  .calendar { grid-template-columns: repeat(13, 1.5rem); gap: 0.2rem }
+}

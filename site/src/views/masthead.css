@@ -1,5 +1,5 @@
-.masthead { display: flex; flex-wrap: wrap; gap: 0.7rem 1.2rem; align-items: center; padding: 0.7rem 0; color: var(--paper) }
-hgroup { flex: 1 1 auto }
+.masthead { display: flex; flex-wrap: wrap; gap: 0.7rem 1rem; align-items: center; padding: 0.7rem 0; color: var(--paper) }
+hgroup { flex: 1 1 15rem }
 h1 { font-size: 1.7rem; line-height: 1.1; color: var(--gold) }
 hgroup p { margin: 0; font-size: 0.92rem; font-style: italic; color: #cdd3ee }
 .score { display: flex; gap: 0.3rem; align-items: center; font-weight: 700; color: var(--gold) }

@@ -21,6 +21,7 @@ h3 { font-size: 1em; line-height: inherit }
 
 .clauses li { grid-template-columns: minmax(0, 1fr) auto; align-items: center }
 fieldset { display: flex; gap: 0; margin: 0; padding: 0; border: 0 }
+fieldset button { width: 4rem; padding: 0; font-size: 0.9rem; text-decoration: underline }
 .no-rules { padding: 1rem 0; text-align: center; font-style: italic; color: var(--faded-ink) }
 
 @media (max-width: 32rem) {
