@@ -74,3 +74,9 @@ test "starting again in the night doesn't let the old rule through" {
   wait(5s)
   expect report_title(tab)[0] == "Incident report · before term"
 }
+
+test "an old report's excuse quotes a rule that has since been repealed" {
+  tab = open_after(careful_term()[..1] + [Decision { repeals: [1] }])
+  tab.click("Day 1: the newt grew")
+  expect tab.texts(css(".excuse")) == ["“Rule 1 says ‘the newt.’ This was the pumpkin.”"]
+}

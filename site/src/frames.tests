@@ -1,4 +1,5 @@
 import ./games { careful_term }
+import ./rules { Rule }
 import ./term { Decision, Term }
 
 fn frames_of(decisions: [Decision]) -> List<Frame> {
@@ -36,4 +37,12 @@ test "the mortarboard is seen to arrive, and is then worn" {
   frames = frames_of(careful_term()[..7] + [Decision {}, careful_term()[8]])
   places = frames.map(frame => frame.props.first_where(prop => prop.thing == :mortarboard)?.place)
   expect places == [:tower, :tower, :tower, :library, none, :tower]
+}
+
+test "the newt is tiny for just one step of the excessive apology" {
+  no_ruler = Decision { rule: Rule { thing: :only(:ruler) } }
+  no_enlarging = Decision { rule: Rule { spell: :only(:enlarge) } }
+  frames = frames_of([no_ruler, no_enlarging] + List.filled(5, Decision {}))
+  expect frames.map(frame => frame.is_shrunk) == [false, true, false, false, false]
+  expect frames.map(frame => frame.growths) == [2, 2, 2, 3, 3]
 }

@@ -60,3 +60,16 @@ test "amending a rule replaces it with a new one, which may be narrower" {
   expect tab.texts(css(".clause"))
     == ["Rule 2. Nobody may cast any spell on the newt anywhere at any hour."]
 }
+
+test "each canceled lesson blames its own rule, on the timetable and in the report" {
+  tab = open_after([
+    Decision { rule: Rule { place: :only(:library) } },
+    Decision { rule: Rule { place: :only(:tower) } },
+    Decision { rule: Rule { spell: :only(:enlarge), thing: :only(:newt) } },
+  ])
+
+  expect tab.texts(css(".lessons .stamp"))
+    == ["Canceled today by Rule 2", "Canceled today by Rule 1"]
+  expect tab.texts(css(".cancellations strong"))
+    == ["Astronomy.", "Rule 2", "Literature.", "Rule 1"]
+}

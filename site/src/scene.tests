@@ -57,3 +57,21 @@ test "a canceled lesson has a sign in its own room" {
   expect tab.texts(css(".signs-kitchen .canceled")) == ["No Cookery"]
   expect tab.texts(css(".signs-greenhouse .canceled")) == ["No Gardening"]
 }
+
+fn is_drawn_in(tab: BrowserTab, figure: Str, room: Str) -> Bool {
+  (inner, outer) = (tab.bounding_box(css(figure)), tab.bounding_box(css(room)))
+  outer.x <= inner.x < outer.x + outer.width
+    and outer.y <= inner.y + inner.height / 2.0 < outer.y + outer.height
+}
+
+test "the caster and the newt are drawn in the rooms that the report gives" {
+  tab = open_after(careful_term()[..2])
+  tab.resize(1440, 900)
+  tab.click("Show step 1")
+  wait(2s)
+  expect is_drawn_in(tab, ".pupil-prefect", ".glass")
+  expect is_drawn_in(tab, ".picture .newt", ".wall-classroom")
+  tab.click("Show step 3")
+  wait(2s)
+  expect is_drawn_in(tab, ".picture .newt", ".wall-kitchen")
+}
