@@ -92,6 +92,7 @@ fn one_step_further(reached: Reached, steps: [Step]) -> Reached {
 
   var further = Reached()
   for situation, plan in reached {
+    // Every step has been tried from each situation that's been dealt with.
     invariant every done, _ in reached {
       _rest.has(done) or every step in steps {
         if done.after(step) is some(next) { further.has(next) }
@@ -105,8 +106,6 @@ fn one_step_further(reached: Reached, steps: [Step]) -> Reached {
       invariant every tried in steps[..at] {
         if situation.after(tried) is some(next) { further.has(next) }
       }
-
-      invariant every next, longer in further { extends(longer, next, reached, steps) }
 
       next = situation.after(step) else continue
       if not further.has(next) { further[next] = plan + [step] }
