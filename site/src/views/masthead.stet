@@ -11,7 +11,7 @@ pub view Masthead() {
   <header class="masthead">
     <hgroup>
       <h1>"One More School Rule"</h1>
-      <p>"You’re the head teacher. Stop the newt growing, without canceling lessons."</p>
+      <p>"You’re the head teacher. Stop the newt, but not the lessons."</p>
     </hgroup>
     <Calendar/>
     <p class="score"><Icon name={icons.star}/>{game.term.stars().with_noun("star", "stars")}</p>
