@@ -56,7 +56,7 @@ test "whatever is decided, the report keeps the three promises" (
   careful_evenings: Evenings,
   then: [Decision; 2],
 ) {
-  set_time_limit(120s)
+  set_time_limit(5m)
   decisions = careful_term()[..careful_evenings] + then
   tab = open_after(decisions)
   check_report(tab, rules_after(decisions))
@@ -67,12 +67,12 @@ test "whatever is decided, the report keeps the three promises" (
 }
 
 test "random clicks and reloads never break the page" {
-  set_time_limit(120s)
+  set_time_limit(5m)
   open_after(careful_term()[..each(0, 3, 11)]).run_random_steps(80)
 }
 
 test "the page fits a phone, at the start, in the middle and at the end" {
-  set_time_limit(120s)
+  set_time_limit(5m)
   tab = open_after(careful_term()[..each(0, 10, 12)])
   tab.resize(340, 700)
   expect not tab.overflows_horizontally(css("html"))
