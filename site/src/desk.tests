@@ -81,3 +81,22 @@ test "the desk warns of a narrow draft, and says which step a wider one stops" {
   expect tab.texts(css(".advice"))
     == ["This would have stopped today’s plan at step 2. They may have others."]
 }
+
+test "each evening's tiles are just the words that the school will have tomorrow" {
+  (evening, new_words) = each(
+    (3, ""),
+    (4, "Mirror"),
+    (5, "Mirror"),
+    (6, "Shrink Mirror Ruler"),
+    (7, "Shrink Mirror Ruler"),
+    (8, "Shrink Mirror Ruler Mortarboard"),
+    (9, "Shrink Mirror Ruler Mortarboard"),
+    (10, "Ghost Shrink Mirror Ruler Mortarboard Clock"),
+  )
+
+  at_first = open_tab("/", browser: "new").texts(css(".tiles .tile"))
+  expect at_first.size == 3 + 4 + 3 + 5 + 5
+  tiles = open_after(careful_term()[..evening]).texts(css(".tiles .tile"))
+  expect tiles.filter(tile => at_first.has(tile)) == at_first
+  expect tiles.filter(tile => not at_first.has(tile)).join(" ") == new_words
+}

@@ -1,6 +1,6 @@
 import test_tabs { css, open_tab, wait }
 import ./games { careful_term, idle_term, tyrants_term }
-import ./playing { open_after, sleep_on_it }
+import ./playing { open_after, play_evening, saved_text, sleep_on_it }
 import ./term { Decision }
 
 with test_tabs
@@ -14,7 +14,7 @@ test "after the twelfth day, the handbook takes the desk's place" {
     == ["Outstanding", "9", "80 of 80", "an ice cream van"]
   expect tab.count(css(".wording")) == 9
   expect tab.texts(css(".wording"))[3]
-    == "Nobody but a teacher may undo anything but the clock anywhere at any hour."
+    == "Nobody but a teacher may undo the teapot anywhere at any hour."
   expect tab.texts(css(".history"))[3] == "Written after the Teapot Conspiracy."
 }
 
@@ -66,4 +66,16 @@ test "a whole term can be played with the tiles alone" {
   // The last rule cancels Deportment four times, and the fourth cancels History twice.
   expect tab.texts(css(".inspection h3, .inspection dd"))
     == ["Good", "5", "74 of 80", "an ice cream van"]
+}
+
+test "the memo's nine stars can be earned at the desk" {
+  tab = open_tab("/")
+  expect tab.has_text(css(".memo"), "Nine stars can be done.")
+  for decision in careful_term() { play_evening(tab, decision) }
+  expect tab.texts(css(".score")) == ["9 stars"]
+  expect tab.texts(css(".inspection h3, .inspection dd"))
+    == ["Outstanding", "9", "80 of 80", "an ice cream van"]
+
+  // So the tests that start from a saved careful term start from one that a player could have.
+  expect tab.stored(:local, "term") == saved_text(careful_term())
 }

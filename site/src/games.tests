@@ -4,13 +4,14 @@ import ./term { Decision }
 
 fn write(rule: Rule, repeals: [Int] = []) -> Decision { Decision { rule, repeals } }
 
-// A careful head teacher, who uses only plain rules. Days 4 to 12 earn stars.
+// A careful head teacher, who uses only the tiles that are on the desk each evening. Days 4 to 12
+// earn stars.
 pub fn careful_term() -> List<Decision> {
   [
     write(Rule { spell: :only(:enlarge), thing: :only(:newt) }),
     write(Rule { spell: :only(:summon), thing: :only(:pumpkin), place: :all_but(:kitchen) }),
     write(Rule { spell: :only(:summon), thing: :only(:newt), place: :all_but(:tower) }),
-    write(Rule { person: :all_but(:teacher), spell: :only(:undo), thing: :all_but(:clock) }),
+    write(Rule { person: :all_but(:teacher), spell: :only(:undo), thing: :only(:teapot) }),
     write(Rule { thing: :only(:mirror), place: :all_but(:library) }),
     Decision {},
     write(Rule { person: :all_but(:teacher), spell: :only(:shrink) }),

@@ -1,6 +1,7 @@
 // Steps that the page tests share.
 import json
 import test_tabs { BrowserTab, css, open_blank_tab, wait }
+import ./rules { Rule, Scope }
 import ./term { Decision }
 
 pub fn saved_text(decisions: [Decision]) -> Text {
@@ -22,4 +23,33 @@ pub fn sleep_on_it(tab: BrowserTab, button: Str) {
 
 pub fn report_title(tab: BrowserTab) -> List<Text> {
   tab.texts(css(".report header .eyebrow, .report h2"))
+}
+
+// Makes a decision as a player would, so the test fails if the desk doesn't allow it.
+pub fn play_evening(tab: BrowserTab, decision: Decision) {
+  for number in decision.repeals {
+    tab.click(css("[role=tab]:last-of-type"))
+    tab.click("Repeal Rule {number}")
+  }
+
+  if decision.rule is some(rule) {
+    draft(tab, rule)
+    sleep_on_it(tab, css(".pin"))
+  } else {
+    sleep_on_it(tab, "No new rule tonight")
+  }
+}
+
+fn draft(tab: BrowserTab, rule: Rule) {
+  pick(tab, "person", rule.person, person => person.label)
+  pick(tab, "spell", rule.spell, spell => spell.label)
+  pick(tab, "object", rule.thing, thing => thing.label)
+  pick(tab, "place", rule.place, place => place.label)
+  pick(tab, "hour", rule.hour, hour => hour.label)
+}
+
+fn pick<T>(tab: BrowserTab, row: Str, scope: Scope<T>, label: fn(T) -> Text) {
+  tab.click("Any {row}")
+  if scope is :only(word) | :all_but(word) { tab.click(label(word)) }
+  if scope is :all_but(_) { tab.click("All but this {row}") }
 }
