@@ -8,8 +8,14 @@ pub data Excuse { clause: Clause, slot: Slot }
 
 // Of the rules that miss the act by just one word, picks the pettiest, and then the newest.
 pub fn find_excuse(book: Rulebook, act: Act) -> Excuse? {
-  claim if result is some(excuse) {
-    book.clauses.has(excuse.clause) and is_near_miss(excuse, act)
+  claim if result is some(excuse) { book.clauses.has(excuse.clause) and is_quotable(excuse, act) }
+
+  // If the pupils have an excuse, they give it or a better one.
+  claim every clause in book.clauses {
+    every slot: Slot {
+      other = Excuse { clause, slot }
+      if is_quotable(other, act) { result is some(excuse) and not is_better(other, excuse) }
+    }
   }
 
   excuses = book.clauses.filter_map(clause => near_miss(clause, act))
@@ -20,8 +26,23 @@ spec fn is_near_miss(excuse: Excuse, act: Act) -> Bool {
   every slot: Slot { excuse.clause.rule.fits(act, slot) == (slot != excuse.slot) }
 }
 
+// The only near miss to pass over is a ban on every spell on some other prop.
+spec fn is_quotable(excuse: Excuse, act: Act) -> Bool {
+  rule = excuse.clause.rule
+  bans_a_prop = rule.spell == :all and rule.thing is :only(thing) and thing != :newt
+  is_near_miss(excuse, act) and not (excuse.slot == :thing and bans_a_prop)
+}
+
+spec fn is_better(excuse: Excuse, other: Excuse) -> Bool {
+  (mine, theirs) = (pettiness(excuse.slot), pettiness(other.slot))
+  mine > theirs or (mine == theirs and excuse.clause.number > other.clause.number)
+}
+
 fn near_miss(clause: Clause, act: Act) -> Excuse? {
   claim if result is some(excuse) { excuse.clause == clause and is_near_miss(excuse, act) }
+  claim every slot: Slot {
+    if is_near_miss(Excuse { clause, slot }, act) { result == Excuse { clause, slot } }
+  }
 
   [slot] = Slot.all.filter(slot => not clause.rule.fits(act, slot)) else return none
   Excuse { clause, slot }

@@ -21,10 +21,7 @@ pub live draft = @edited_draft else Rule.against(@term.last_offense())
 // The numbers of the rules that will be repealed tonight.
 pub var repeals: List<Int> = []
 
-// A rule that's staying in force, and leaves the draft with nothing to add.
-pub live duplicate = @today.rulebook.clauses.first_where(
-  clause => not @repeals.has(clause.number) and clause.rule.covers(@draft)
-)
+pub live duplicate = @today.rulebook.duplicate_of(@draft, @repeals)
 
 pub fn set_draft(rule: Rule) { @edited_draft = rule }
 

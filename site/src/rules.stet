@@ -70,15 +70,62 @@ pub fn Rule.against(act: Act) -> Rule {
 
 // Whether this rule already forbids all that the other does.
 pub fn Rule.covers(self, other: Rule) -> Bool {
-  claim every act: Act {
-    if result and other.forbids(act) { @forbids(act) }
+  claim result == every act: Act {
+    if other.forbids(act) { @forbids(act) }
   }
+
+  proof each_word_counts(other)
 
   Person.all.all(word => @person.includes(word) or not other.person.includes(word))
     and Spell.all.all(word => @spell.includes(word) or not other.spell.includes(word))
     and Thing.all.all(word => @thing.includes(word) or not other.thing.includes(word))
     and Place.all.all(word => @place.includes(word) or not other.place.includes(word))
     and Hour.all.all(word => @hour.includes(word) or not other.hour.includes(word))
+}
+
+// Each word that a rule catches is in some act that it forbids, so rules compare word by word.
+proof fn each_word_counts(rule: Rule) {
+  spec act = forbidden_act(rule)
+  claim every person: Person {
+    rule.forbids(Act { ..act, person }) == rule.person.includes(person)
+  }
+
+  claim every spell: Spell {
+    rule.forbids(Act { ..act, spell }) == rule.spell.includes(spell)
+  }
+
+  claim every thing: Thing {
+    rule.forbids(Act { ..act, thing }) == rule.thing.includes(thing)
+  }
+
+  claim every place: Place {
+    rule.forbids(Act { ..act, place }) == rule.place.includes(place)
+  }
+
+  claim every hour: Hour {
+    rule.forbids(Act { ..act, hour }) == rule.hour.includes(hour)
+  }
+}
+
+// Every rule forbids something.
+spec fn forbidden_act(rule: Rule) -> Act {
+  claim rule.forbids(result)
+
+  Act {
+    person: caught_word(rule.person, :first_year, :prefect),
+    spell: caught_word(rule.spell, :enlarge, :summon),
+    thing: caught_word(rule.thing, :newt, :teapot),
+    place: caught_word(rule.place, :classroom, :library),
+    hour: caught_word(rule.hour, :midnight, :dawn),
+  }
+}
+
+spec fn caught_word<T: Equal>(scope: Scope<T>, usual: T, spare: T) -> T {
+  match scope {
+    :only(named) => named
+    :all_but(named) if named == usual => spare
+    else => usual
+  }
 }
 
 // A rule with the number by which reports and teachers name it.
@@ -103,6 +150,20 @@ pub fn Rulebook.objection(self, act: Act) -> Clause? {
   claim if result is some(clause) { @clauses.has(clause) and clause.rule.forbids(act) }
 
   @clauses.first_where(clause => clause.rule.forbids(act))
+}
+
+// A rule that's staying in force, and leaves the draft with nothing to add.
+pub fn Rulebook.duplicate_of(self, draft: Rule, repeals: [Int]) -> Clause? {
+  claim if result is some(clause) { @clauses.has(clause) and makes_idle(clause, draft, repeals) }
+  claim (result is none) == every clause in @clauses { not makes_idle(clause, draft, repeals) }
+
+  @clauses.first_where(clause => not repeals.has(clause.number) and clause.rule.covers(draft))
+}
+
+spec fn makes_idle(clause: Clause, draft: Rule, repeals: [Int]) -> Bool {
+  not repeals.has(clause.number) and every act: Act {
+    if draft.forbids(act) { clause.rule.forbids(act) }
+  }
 }
 
 pub fn Rulebook.add(edit self, rule: Rule) {

@@ -48,3 +48,14 @@ test "a rule covers itself and anything narrower, but nothing wider" {
   expect wide.covers(wide) and wide.covers(narrow)
   expect not narrow.covers(wide)
 }
+
+test "a draft is a duplicate of the oldest rule that covers it and isn't being repealed" {
+  var book = Rulebook()
+  book.add(Rule { hour: :only(:noon) })
+  book.add(Rule { thing: :only(:newt) })
+  book.add(Rule {})
+  draft = Rule.against(first_offense)
+  expect book.duplicate_of(draft, [])?.number == 2
+  expect book.duplicate_of(draft, [2])?.number == 3
+  expect book.duplicate_of(draft, [2, 3]) is none
+}
