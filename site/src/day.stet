@@ -1,8 +1,8 @@
-// The record of one day of term. Its claims are the game's three promises, and since no other file
-// can build or change a Day, they hold for every day that the page shows.
-import ./lessons { Cancellation, Lesson, cancellations, is_justified, timetable }
+// The record of one day of term. Its claims include the game's three promises, and since no other
+// file can build or change a Day, they hold for every day that the page shows.
+import ./lessons { Cancellation, Lesson, can_be_held, cancellations, is_justified, timetable }
 import ./rules { Rulebook }
-import ./search { find_loophole, is_loophole, max_steps, needs_at_least }
+import ./search { find_loophole, is_loophole, needs_at_least }
 import ./tricks { Step }
 
 // `plan` is none on a quiet day.
@@ -14,21 +14,39 @@ pub type Day {
 }
   // Every step of a loophole is permitted by the rulebook as it stood that day, and the plan works.
   claim if @plan is some(steps) { is_loophole(steps, @rulebook, @number) }
+  // The plan is a short one, and there's none shorter.
+  claim if @plan is some(steps) {
+    steps.size <= short_plan and needs_at_least(steps.size, @rulebook, @number)
+  }
   // A lesson is canceled only if a named rule forbids something that it needs.
   claim every cancellation in @canceled { is_justified(cancellation, @rulebook) }
+  // The head teacher is never blamed for a lesson that hasn't started, and never gets away with one
+  // that broke a rule.
+  claim every lesson: Lesson {
+    @canceled.any(it => it.lesson == lesson)
+      == (lesson.first_day <= @number and not can_be_held(lesson, @rulebook))
+  }
+  // No lesson is counted twice.
+  claim @canceled.size == timetable(@number).count(lesson => not can_be_held(lesson, @rulebook))
   // A day is quiet only if there was no short plan to find.
-  claim if @plan is none { needs_at_least(max_steps + 1, @rulebook, @number) }
+  claim if @plan is none { is_watertight(@rulebook, @number) }
+
+// The README's limit. It's kept apart from the search's own, so that a change to that is noticed.
+const short_plan = 7
+
+pub spec fn is_watertight(book: Rulebook, day: Int) -> Bool {
+  needs_at_least(short_plan + 1, book, day)
+}
+
+// The rules leave the pupils no short plan, and the teachers all that they need.
+pub spec fn deserves_star(book: Rulebook, day: Int) -> Bool {
+  is_watertight(book, day) and every lesson: Lesson {
+    if lesson.first_day <= day { can_be_held(lesson, book) }
+  }
+}
 
 pub fn Day.new(number: Int, take rulebook: Rulebook) -> Day {
   claim result.number == number and result.rulebook == rulebook
-
-  // The head teacher is never blamed for a lesson that hasn't started, and never gets away with
-  // one that broke a rule.
-  claim every cancellation in result.canceled { cancellation.lesson.first_day <= number }
-  claim every lesson in timetable(number) {
-    result.canceled.any(cancellation => cancellation.lesson == lesson)
-      or lesson.acts().all(act => rulebook.permits(act))
-  }
 
   Day {
     number,
@@ -38,14 +56,29 @@ pub fn Day.new(number: Int, take rulebook: Rulebook) -> Day {
   }
 }
 
-pub fn Day.is_quiet(self) -> Bool { @plan is none }
+pub fn Day.is_quiet(self) -> Bool {
+  claim result == is_watertight(@rulebook, @number)
+
+  @plan is none
+}
 
 pub fn Day.steps(self) -> List<Step> { @plan else [] }
 
-pub fn Day.earns_star(self) -> Bool { @is_quiet() and @canceled.is_empty() }
+pub fn Day.earns_star(self) -> Bool {
+  claim result == deserves_star(@rulebook, @number)
 
-pub fn Day.lessons_held(self) -> Int { timetable(@number).size - @canceled.size }
+  @is_quiet() and @canceled.is_empty()
+}
+
+pub fn Day.lessons_held(self) -> Int {
+  claim result == timetable(@number).count(lesson => can_be_held(lesson, @rulebook))
+
+  timetable(@number).size - @canceled.size
+}
 
 pub fn Day.cancellation_of(self, lesson: Lesson) -> Cancellation? {
+  claim (result is none) == (lesson.first_day > @number or can_be_held(lesson, @rulebook))
+  claim if result is some(found) { found.lesson == lesson and is_justified(found, @rulebook) }
+
   @canceled.first_where(cancellation => cancellation.lesson == lesson)
 }

@@ -72,7 +72,17 @@ pub fn Lesson.act(self, need: Need) -> Act {
 
 pub fn Lesson.acts(self) -> List<Act> { @needs().map(need => @act(need)) }
 
-pub fn timetable(day: Int) -> List<Lesson> { Lesson.all.filter(lesson => lesson.first_day <= day) }
+pub fn timetable(day: Int) -> List<Lesson> {
+  claim every lesson: Lesson { result.has(lesson) == (lesson.first_day <= day) }
+
+  Lesson.all.filter(lesson => lesson.first_day <= day)
+}
+
+pub spec fn can_be_held(lesson: Lesson, book: Rulebook) -> Bool {
+  every need in lesson.needs() {
+    every clause in book.clauses { not clause.rule.forbids(lesson.act(need)) }
+  }
+}
 
 // The lesson needs `act`, which `clause` forbids.
 pub data Cancellation { key lesson: Lesson, act: Act, clause: Clause }
@@ -86,7 +96,7 @@ pub spec fn is_justified(cancellation: Cancellation, book: Rulebook) -> Bool {
 
 fn Lesson.cancellation(self, book: Rulebook) -> Cancellation? {
   claim if result is some(found) { found.lesson == self and is_justified(found, book) }
-  claim (result is none) == @acts().all(act => book.permits(act))
+  claim (result is none) == can_be_held(self, book)
 
   for act in @acts() {
     if book.objection(act) is some(clause) { return Cancellation { lesson: self, act, clause } }
@@ -98,10 +108,12 @@ fn Lesson.cancellation(self, book: Rulebook) -> Cancellation? {
 pub fn cancellations(book: Rulebook, day: Int) -> List<Cancellation> {
   claim every found in result { found.lesson.first_day <= day and is_justified(found, book) }
 
-  // No lesson goes ahead in breach of a rule.
+  // No lesson goes ahead in breach of a rule, and none is canceled twice.
   claim every lesson in timetable(day) {
-    result.any(found => found.lesson == lesson) or lesson.acts().all(act => book.permits(act))
+    result.any(found => found.lesson == lesson) != can_be_held(lesson, book)
   }
+
+  claim result.size == timetable(day).count(lesson => not can_be_held(lesson, book))
 
   timetable(day).filter_map(lesson => lesson.cancellation(book))
 }

@@ -141,6 +141,8 @@ pub type Rulebook { pub readonly clauses: List<Clause>, pub readonly next_number
 pub fn Rulebook.new() -> Rulebook { Rulebook { clauses: [], next_number: 1 } }
 
 pub fn Rulebook.permits(self, act: Act) -> Bool {
+  claim result == every clause in @clauses { not clause.rule.forbids(act) }
+
   @clauses.all(clause => not clause.rule.forbids(act))
 }
 

@@ -1,7 +1,7 @@
 // A term is a list of days, each of which follows from what the head teacher decided the night
 // before.
 import json { Json }
-import ./day { Day }
+import ./day { Day, deserves_star }
 import ./rules { Clause, Rule, Rulebook }
 import ./words { Act }
 
@@ -58,7 +58,11 @@ pub fn Term.growths_by(self, number: Int) -> Int {
   @days.count(day => day.number <= number and not day.is_quiet())
 }
 
-pub fn Term.stars(self) -> Int { @days.count(day => day.earns_star()) }
+pub fn Term.stars(self) -> Int {
+  claim result == @days.count(day => deserves_star(day.rulebook, day.number))
+
+  @days.count(day => day.earns_star())
+}
 
 // The spell by which the newt last grew.
 pub fn Term.last_offense(self) -> Act {
