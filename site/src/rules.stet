@@ -170,6 +170,7 @@ spec fn makes_idle(clause: Clause, draft: Rule, repeals: [Int]) -> Bool {
 
 pub fn Rulebook.add(edit self, rule: Rule) {
   claim @clauses == old @clauses + [Clause { number: old @next_number, rule }]
+  claim @next_number == old @next_number + 1
 
   @clauses.push(Clause { number: @next_number, rule })
   @next_number += 1

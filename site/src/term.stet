@@ -14,10 +14,53 @@ pub data Decision is Json { rule: Rule? = none, repeals: List<Int> = [] }
 pub type Term { pub readonly days: List<Day> }
   claim 1 <= @days.size <= last_day + 1
   claim every number, day in @days { day.number == number }
+  claim @days[0].rulebook.clauses.is_empty() and @days[0].rulebook.next_number == 1
+  // A number is never used again, for another rule or for one that has been repealed.
+  claim every later in 0..@days.size {
+    every earlier in 0..later {
+      keeps_numbers(@days[earlier].rulebook, @days[later].rulebook)
+    }
+  }
+
+// A rule in the later book was either in the earlier one, or has a number that was then unused.
+spec fn keeps_numbers(earlier: Rulebook, later: Rulebook) -> Bool {
+  earlier.next_number <= later.next_number and every clause in later.clauses {
+    earlier.clauses.has(clause) or clause.number >= earlier.next_number
+  }
+}
+
+// A day's rules are yesterday's, without those repealed, and then the new one.
+spec fn follows(today: Rulebook, yesterday: Rulebook, decision: Decision) -> Bool {
+  kept = yesterday.clauses.filter(clause => not decision.repeals.has(clause.number))
+  number = yesterday.next_number
+  match decision.rule {
+    some(rule) =>
+      today.clauses == kept + [Clause { number, rule }] and today.next_number == number + 1
+    none => today.clauses == kept and today.next_number == number
+  }
+}
+
+spec fn was_left_standing(clause: Clause, decisions: [Decision], day: Int) -> Bool {
+  any evening in 0..day {
+    decisions[evening].rule == clause.rule
+      and every later in evening + 1..day { not decisions[later].repeals.has(clause.number) }
+  }
+}
 
 pub fn Term.new() -> Term { Term { days: [Day(0, Rulebook())] } }
 
 pub fn Term.replay(decisions: [Decision]) -> Term {
+  // Each decision makes one day, until the term is over.
+  claim result.days.size == min(decisions.size, last_day) + 1
+  claim every number in 1..result.days.size {
+    follows(result.days[number].rulebook, result.days[number - 1].rulebook, decisions[number - 1])
+  }
+
+  // Nobody is held to a rule that the head teacher hadn't written by then, or had repealed.
+  claim every day in result.days {
+    every clause in day.rulebook.clauses { was_left_standing(clause, decisions, day.number) }
+  }
+
   var term = Term()
   for decision in decisions { term.advance(decision) }
   term
@@ -34,17 +77,7 @@ pub fn Term.advance(edit self, decision: Decision) {
   // A new rule or a repeal never rewrites a day that has passed.
   claim every number, day in old @days { identical(@days[number], day) }
 
-  // The new day's rules are yesterday's, without those repealed, and then the new one.
-  spec yesterday = old @today().rulebook
-  spec kept = yesterday.clauses.filter(clause => not decision.repeals.has(clause.number))
-  claim if not old @is_over() {
-    @today().rulebook.clauses
-      == if decision.rule is some(rule) {
-        kept + [Clause { number: yesterday.next_number, rule }]
-      } else {
-        kept
-      }
-  }
+  claim if not old @is_over() { follows(@today().rulebook, old @today().rulebook, decision) }
 
   if @is_over() { return }
   var rulebook = copy @today().rulebook
@@ -68,4 +101,15 @@ pub fn Term.stars(self) -> Int {
 pub fn Term.last_offense(self) -> Act {
   day = @days.last_where(day => not day.is_quiet()) else panic("the term opens with an incident")
   (day.steps().last() else panic("an incident has a step")).act()
+}
+
+// However far apart two days are, a report's "Rule 3" means one rule, and a repeal is for good.
+pub proof fn numbers_are_never_reused(term: Term, first: Day, between: Day, last: Day) {
+  require term.days.has(first) and term.days.has(between) and term.days.has(last)
+  require first.number <= between.number <= last.number
+  claim every clause in first.rulebook.clauses {
+    every other in last.rulebook.clauses {
+      if other.number == clause.number { other == clause and between.rulebook.clauses.has(clause) }
+    }
+  }
 }
