@@ -21,7 +21,7 @@ The brief leaves the rest open, and these are the choices made here.
 
 - A rule forbids a spell only if all five of its words fit. "Any" and "all but" also catch things that come to the school later.
 - A short plan has at most seven spells, one to an hour, and follows one scheme at a time. Undoing the clock starts the hours again.
-- Rules see what a thing is at the time. A transformed newt is a teapot, and a pupil in the mortarboard is a teacher.
+- Rules see what a thing is at the time. A transformed newt is a teapot, and a pupil in the mortarboard is a teacher. It lands on Mina Quibble, the only first-year in the gang, and stays on for the rest of the day.
 - The newt starts each day in the classroom, and grows at most once a day.
 - An evening allows one new rule and any number of repeals, which all take effect the next day. A rule can't be pinned up if one that's staying in force already forbids all of it.
 - The desk doesn't warn that a draft will cancel a lesson, since the teachers are meant to discover that.

@@ -57,3 +57,17 @@ test "no loophole is made of the lessons' own spells, so a perfect rulebook exis
 
   expect find_loophole(book, 12) is none
 }
+
+test "Mina Quibble can't be a first-year while she's in the mortarboard" {
+  rules = [
+    Rule { person: :only(:prefect) },
+    Rule { thing: :only(:newt) },
+    Rule { thing: :only(:mirror) },
+    Rule { thing: :only(:ruler) },
+    Rule { person: :only(:first_year), spell: :only(:enlarge) },
+  ]
+
+  expect tricks_against(rules, 9) == [:wear_mortarboard, :grow_pumpkin, :serve_pumpkin]
+  no_teacher_summons = Rule { person: :only(:teacher), spell: :only(:summon) }
+  expect find_loophole(book_of(rules + [no_teacher_summons]), 9) is none
+}

@@ -70,6 +70,9 @@ pub fn Situation.after(self, step: Step) -> Situation? {
   // No real teacher will help, so the only one on offer is a pupil in the mortarboard.
   if step.person == :teacher and not @has_mortarboard { return none }
 
+  // That pupil is the gang's only first-year, and no trick takes it off her.
+  if step.person == :first_year and @has_mortarboard { return none }
+
   var next = Situation { ..self, wand_last_used: step.hour }
   match step.trick.effect {
     :anywhere(from, to) if @stage == from => next.stage = to
