@@ -65,6 +65,10 @@ pub data Situation {
 
 // The situation after a step, or none if the step wouldn't work.
 pub fn Situation.after(self, step: Step) -> Situation? {
+  claim if result is some(next) {
+    is_what_it_seems(step.act(), self) and does_only_what_it_says(step.act(), self, next)
+  }
+
   if @wand_last_used is some(hour) and Int(step.hour) <= Int(hour) { return none }
 
   // No real teacher will help, so the only one on offer is a pupil in the mortarboard.
@@ -86,8 +90,42 @@ pub fn Situation.after(self, step: Step) -> Situation? {
   next
 }
 
+// Rules see what a thing is at the time, so a step can't get past one under the wrong name.
+spec fn is_what_it_seems(act: Act, now: Situation) -> Bool {
+  is_teapot = now.stage is :teapot | :big_teapot
+  (if act.thing == :newt { not is_teapot })
+    and (if act.thing == :teapot { is_teapot })
+    and (if act.person == :teacher { now.has_mortarboard })
+    and (if act.person == :first_year { not now.has_mortarboard })
+}
+
+// Whatever the table of tricks says, nothing happens that the report's words don't account for.
+spec fn does_only_what_it_says(act: Act, now: Situation, next: Situation) -> Bool {
+  summons_newt = act.spell == :summon and act.thing is :newt | :teapot
+  summons_mortarboard = act.spell == :summon and act.thing == :mortarboard
+  (had_grown, has_grown) = (now.stage == :bigger_newt, next.stage == :bigger_newt)
+  next.newt_place == (if summons_newt { act.place } else { now.newt_place })
+    and next.has_mortarboard == (now.has_mortarboard or summons_mortarboard)
+    and (has_grown == had_grown or (has_grown and act.place == now.newt_place))
+}
+
+spec fn undoes_clock(step: Step) -> Bool {
+  step.trick.spell == :undo and step.trick.thing == :clock
+}
+
 // Where a plan ends up, or none if one of its steps wouldn't work.
 pub fn outcome(plan: [Step]) -> Situation? {
+  // There's one spell to an hour, and only undoing the clock starts the hours again.
+  claim if result is not none {
+    every later in 1..plan.size {
+      Int(plan[later - 1].hour) < Int(plan[later].hour) or undoes_clock(plan[later - 1])
+    }
+  }
+
+  claim if result is some(situation) and plan.last() is some(step) and not undoes_clock(step) {
+    situation.wand_last_used == step.hour
+  }
+
   last = plan.last() else return Situation {}
   (try outcome(plan[..plan.size - 1])).after(last)
 }
