@@ -11,8 +11,9 @@ import ./views/notice_board { NoticeBoard }
 import ./views/picture { Picture }
 import ./views/report { Report }
 
-// A term is never thrown away without asking.
+// A term is never thrown away without asking, and nothing else but a night changes what's saved.
 claim before game.start_again() { dialog.confirm returned true }
+claim never uses Storage.set except [game.pass_night, game.start_again]
 
 view Page() {
   <div class="light game">

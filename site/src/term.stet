@@ -3,6 +3,8 @@
 import json { Json }
 import ./day { Day, deserves_star }
 import ./rules { Clause, Rule, Rulebook }
+import ./search { is_loophole }
+import ./tricks { Step }
 import ./words { Act }
 
 // Day 0 is the first incident, which happens before there are any rules.
@@ -14,7 +16,9 @@ pub data Decision is Json { rule: Rule? = none, repeals: List<Int> = [] }
 pub type Term { pub readonly days: List<Day> }
   claim 1 <= @days.size <= last_day + 1
   claim every number, day in @days { day.number == number }
+  // The term opens with no rules, and so with an incident.
   claim @days[0].rulebook.clauses.is_empty() and @days[0].rulebook.next_number == 1
+  claim @days[0].plan is not none
   // A number is never used again, for another rule or for one that has been repealed.
   claim every later in 0..@days.size {
     every earlier in 0..later {
@@ -47,9 +51,21 @@ spec fn was_left_standing(clause: Clause, decisions: [Decision], day: Int) -> Bo
   }
 }
 
-pub fn Term.new() -> Term { Term { days: [Day(0, Rulebook())] } }
+pub fn Term.new() -> Term {
+  rulebook = Rulebook()
+  prove is_loophole(
+    [Step { trick: :enlarge_newt, person: :first_year, place: :classroom, hour: :noon }],
+    rulebook,
+    0,
+  )
+  Term { days: [Day(0, rulebook)] }
+}
 
 pub fn Term.replay(decisions: [Decision]) -> Term {
+  // No saved decisions can crash the page or hang it.
+  claim never panics
+  claim terminates
+
   // Each decision makes one day, until the term is over.
   claim result.days.size == min(decisions.size, last_day) + 1
   claim every number in 1..result.days.size {
@@ -99,6 +115,8 @@ pub fn Term.stars(self) -> Int {
 
 // The spell by which the newt last grew.
 pub fn Term.last_offense(self) -> Act {
+  claim never panics
+
   day = @days.last_where(day => not day.is_quiet()) else panic("the term opens with an incident")
   (day.steps().last() else panic("an incident has a step")).act()
 }
