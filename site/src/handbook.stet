@@ -1,5 +1,6 @@
 // The final handbook: every rule that was ever written, its history, and the inspector's verdict.
-import ./day { Day }
+import ./day { Day, deserves_star }
+import ./lessons { timetable }
 import ./rules { Clause }
 import ./story
 import ./term { Term }
@@ -10,11 +11,31 @@ import ./wording
 pub data Entry { clause: Clause, occasion: Text, repealed_on: Int?, lessons_canceled: Int }
 
 pub fn entries(term: Term) -> List<Entry> {
+  // Every rule that was ever in force is listed, and no other.
+  claim every day in term.days {
+    every clause in day.rulebook.clauses { result.any(entry => entry.clause == clause) }
+  }
+
+  claim every entry in result { term.days.any(day => day.rulebook.clauses.has(entry.clause)) }
+
+  // A rule is struck out if it's no longer in force, and only then.
+  claim every entry in result { is_marked_truly(entry, term) }
+
   var found = List<Entry>()
   for number in 1..term.days.size {
+    invariant every entry in found { is_marked_truly(entry, term) }
+
     eve = term.days[number - 1]
     for clause in term.days[number].rulebook.clauses {
+      invariant every entry in found { is_marked_truly(entry, term) }
+
       if eve.rulebook.clauses.has(clause) { continue }
+
+      // A rule that's in force at the end has been in force all along.
+      prove if term.today().rulebook.clauses.has(clause) {
+        every later in number..term.days.size { term.days[later].rulebook.clauses.has(clause) }
+      }
+
       found.push(Entry {
         clause,
         occasion: occasion(eve),
@@ -27,6 +48,10 @@ pub fn entries(term: Term) -> List<Entry> {
   }
 
   found
+}
+
+spec fn is_marked_truly(entry: Entry, term: Term) -> Bool {
+  (entry.repealed_on is none) == term.today().rulebook.clauses.has(entry.clause)
 }
 
 fn occasion(eve: Day) -> Text {
@@ -64,6 +89,13 @@ pub data Tally {
 }
 
 pub fn tally(term: Term) -> Tally {
+  claim result.stars == term.days.count(day => deserves_star(day.rulebook, day.number))
+
+  // Each lesson of term is either held or canceled, and on each day the newt grows or all is quiet.
+  claim result.lessons_held + result.lessons_canceled
+    == term.days[1..].sum(day => timetable(day.number).size)
+  claim result.growths + result.quiet_days == term.days.size
+
   days = term.days[1..]
 
   Tally {
