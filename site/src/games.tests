@@ -23,6 +23,20 @@ pub fn careful_term() -> List<Decision> {
   ]
 }
 
+// A head teacher who keeps changing their mind, and has every kind of day.
+pub fn eventful_term() -> List<Decision> {
+  careful_term()[..4] + [
+    write(Rule { place: :only(:library) }),
+    write(Rule { thing: :only(:mirror) }, repeals: [5]),
+    write(Rule { thing: :only(:mirror), place: :all_but(:library) }, repeals: [6]),
+    write(Rule { person: :all_but(:teacher), spell: :only(:shrink) }),
+    write(Rule {}),
+    Decision { repeals: [1, 9] },
+    write(Rule { spell: :only(:enlarge) }),
+    write(Rule { thing: :only(:clock) }, repeals: [2]),
+  ]
+}
+
 pub fn idle_term() -> List<Decision> { List.filled(12, Decision {}) }
 
 pub fn tyrants_term() -> List<Decision> { [write(Rule {})] + List.filled(11, Decision {}) }

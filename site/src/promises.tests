@@ -1,54 +1,12 @@
-// Reads the page as a suspicious parent would. The rules are matched here against the words on the
-// screen, with none of the game's own code.
-import test_tabs { BrowserTab, css }
-import ./games { careful_term }
-import ./playing { open_after }
-import ./rules { Rule, Scope }
+import test_tabs { css, open_tab }
+import ./games { careful_term, eventful_term, idle_term }
+import ./inspector { check_report, check_stars, classes_on }
+import ./lessons { Lesson }
+import ./playing { open_after, play_evening, saved_text }
+import ./rules { Rule }
 import ./term { Decision }
 
 with test_tabs
-
-fn catches<T>(scope: Scope<T>, text: Str, name: fn(T) -> Text) -> Bool {
-  match scope {
-    :all => true
-    :only(word) => text.contains(name(word))
-    :all_but(word) => not text.contains(name(word))
-  }
-}
-
-// `line` is a sentence from the report that has one word of each kind.
-fn forbids(rule: Rule, line: Str) -> Bool {
-  text = line.lower_ascii()
-  catches(rule.person, text, person => person.label.lower_ascii())
-    and catches(rule.spell, text, spell => " {spell.name} ")
-    and catches(rule.thing, text, thing => "the {thing.name}")
-    and catches(rule.place, text, place => "in the {place.name}")
-    and catches(rule.hour, text, hour => "at {hour.name}")
-}
-
-fn rules_after(decisions: [Decision]) -> Map<Int, Rule> {
-  var in_force = Map<Int, Rule>(), written = 0
-  for decision in decisions {
-    in_force.retain((number, _) => not decision.repeals.has(number))
-    if decision.rule is some(rule) {
-      written += 1
-      in_force[written] = rule
-    }
-  }
-
-  in_force
-}
-
-fn check_report(tab: BrowserTab, in_force: Map<Int, Rule>) {
-  deeds = tab.texts(css(".deed"))
-  expect deeds.is_empty() == (tab.texts(css(".report h2")) == ["A quiet day"])
-  for deed in deeds { expect in_force.all((_, rule) => not forbids(rule, deed)) }
-  for note in tab.texts(css(".cancellations li")) {
-    expect in_force.any(
-      (number, rule) => note.ends_with("and Rule {number} forbids it.") and forbids(rule, note)
-    )
-  }
-}
 
 type Evenings = Int where 0 <= it <= 10
 
@@ -59,11 +17,39 @@ test "whatever is decided, the report keeps the three promises" (
   set_time_limit(5m)
   decisions = careful_term()[..careful_evenings] + then
   tab = open_after(decisions)
-  check_report(tab, rules_after(decisions))
+  check_report(tab, decisions)
+  check_stars(tab, decisions)
 
   // Yesterday's report still answers to yesterday's rules.
   tab.click(css(".calendar > :nth-child({decisions.size})"))
-  check_report(tab, rules_after(decisions[..decisions.size - 1]))
+  check_report(tab, decisions[..decisions.size - 1])
+}
+
+test "each report of a term with repeals is true on the day, and still true at the end" {
+  set_time_limit(2m)
+  decisions = eventful_term()
+  tab = open_tab("/")
+  for evening, decision in decisions {
+    play_evening(tab, decision)
+    check_report(tab, decisions[..evening + 1])
+    check_stars(tab, decisions[..evening + 1])
+  }
+
+  expect tab.stored(:local, "term") == saved_text(decisions)
+  for day in 0..=decisions.size {
+    tab.click(css(".calendar > :nth-child({day + 1})"))
+    check_report(tab, decisions[..day])
+  }
+}
+
+test "a ban on any one need cancels its lesson alone, and the note gives that need" {
+  set_time_limit(2m)
+  acts = Lesson.all.flat_map(lesson => lesson.acts())
+  expect acts.size == 20 and classes_on(11).sum(lesson => lesson.needs.size) == 20
+  decisions = idle_term()[..10] + [Decision { rule: Rule.against(acts[each(0..20)]) }]
+  tab = open_after(decisions)
+  expect tab.is_visible("1 lesson canceled")
+  check_report(tab, decisions)
 }
 
 test "random clicks and reloads never break the page" {
