@@ -2,6 +2,7 @@ import widgets/dialog
 import widgets/toasts
 import widgets/tooltips
 import ./game
+import ./printer { BrowserPrinter, Printer }
 import ./replay
 import ./views/desk { Desk }
 import ./views/handbook_pages { Handbook }
@@ -10,6 +11,8 @@ import ./views/memo { Memo }
 import ./views/notice_board { NoticeBoard }
 import ./views/picture { Picture }
 import ./views/report { Report }
+
+with Printer = BrowserPrinter {}
 
 // A term is never thrown away without asking, and nothing else but a night changes what's saved.
 claim before game.start_again() { dialog.confirm returned true }

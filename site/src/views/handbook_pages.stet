@@ -4,6 +4,7 @@ import widgets/toasts
 import ../drawings/newt { Newt }
 import ../game
 import ../handbook { Entry, Tally }
+import ../printer { Printer }
 import ./phrases { RuleText }
 
 pub view Handbook() {
@@ -26,7 +27,7 @@ pub view Handbook() {
       <button class="primary" on.click={copy_handbook()}>
         <Icon name={icons.clipboard}/>"Copy as text"
       </button>
-      <button on.click={Window.print()}><Icon name={icons.printer}/>"Print"</button>
+      <button on.click={Printer.print()}><Icon name={icons.printer}/>"Print"</button>
     </footer>
   </article>
 }
