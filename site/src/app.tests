@@ -1,6 +1,6 @@
 import test_tabs { css, open_tab, wait }
 import ./games { careful_term, tyrants_term }
-import ./playing { open_after, report_title, sleep_on_it }
+import ./playing { open_after, report_title, saved_text, sleep_on_it }
 
 with test_tabs
 
@@ -52,6 +52,16 @@ test "two tabs that go to bed together pass only one night" {
   wait(5s)
   expect report_title(first)[0] == "Incident report · day 1"
   expect report_title(second)[0] == "Incident report · day 1"
+}
+
+test "a night doesn't add to another tab's, even if this tab hasn't heard of it" {
+  tab = open_tab("/")
+  tab.click("Pin up Rule 1")
+  theirs = saved_text(tyrants_term()[..1])
+  tab.store(:local, "term", theirs, is_heard: false)
+  wait(5s)
+  expect tab.stored(:local, "term") == theirs
+  expect report_title(tab) == ["Incident report · day 1", "A quiet day"]
 }
 
 test "saved text that can't be read starts a new term" {

@@ -28,6 +28,12 @@ test "the verdict rises with the stars" {
   expect verdicts == [:poor, :satisfactory, :satisfactory, :good, :good, :outstanding]
 }
 
+test "it's still a school until more lessons are canceled than held" {
+  half = Tally { stars: 4, quiet_days: 12, lessons_held: 40, lessons_canceled: 40, growths: 1 }
+  expect half.verdict() == :good
+  expect Tally { ..half, lessons_held: 39, lessons_canceled: 41 }.verdict() == :closed
+}
+
 test "the handbook remembers why each rule was written, what it cost and when it went" {
   term = Term.replay([
     Decision { rule: Rule { spell: :only(:enlarge), thing: :only(:newt) } },
