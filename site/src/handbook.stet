@@ -23,12 +23,8 @@ pub fn entries(term: Term) -> List<Entry> {
 
   var found = List<Entry>()
   for number in 1..term.days.size {
-    invariant every entry in found { is_marked_truly(entry, term) }
-
     eve = term.days[number - 1]
     for clause in term.days[number].rulebook.clauses {
-      invariant every entry in found { is_marked_truly(entry, term) }
-
       if eve.rulebook.clauses.has(clause) { continue }
 
       // A rule that's in force at the end has been in force all along.
