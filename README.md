@@ -11,6 +11,10 @@ It's written in Stet, whose pages are experimental and have been tried mostly in
     stet test           # runs the tests, a few of them in Chromium
     stet release        # writes the site to site/dist
 
+## An open question
+
+Should Mina Quibble be able to take the mortarboard off? The game never tells the player that she can, so here she can't, and a rule against teachers binds her for the rest of the day. If she should, it needs a trick of its own, so that the report says so.
+
 ## The rules that it keeps
 
 1. Every step of a loophole is permitted by the rulebook as it stood that day.
@@ -29,27 +33,54 @@ The brief leaves the rest open, and these are the choices made here.
 
 ## What's proved
 
-These hold for every rulebook. The first three are claims on the record of a day, in site/src/day.stet, which no other file can build or change.
+These hold for every rulebook, and for every list of saved decisions.
 
-- Each step of a day's plan is permitted by that day's rulebook, and the plan ends with a bigger newt.
-- Each cancellation names a rule that was in force that day, and a need of that lesson which the rule forbids.
-- A day is quiet only if no legal plan of up to seven steps exists. The headline is "A quiet day" on just those days.
-- The pupils' plan is one of the shortest.
-- No lesson on the timetable goes ahead if a rule forbids something that it needs.
-- A day's rules are the day before's, without those repealed, and with the new one. Earlier days never change.
-- An excuse is about a rule in force that misses the step by exactly one word, and it's about that word.
-- A draft is only called a duplicate of a rule that forbids all that it does.
-- Start again is only carried out after you've said yes.
+**A day.** These are claims on the record of a day, in site/src/day.stet, which no other file can build or change.
 
-The proofs take the game's own tables on trust: what each trick does, which words it counts as, what each lesson needs, and when things arrive. Those are only tested.
+- Each step of a day's plan is permitted by that day's rulebook, and the plan ends with a bigger newt. It has at most seven steps, and no legal plan is shorter.
+- A lesson is canceled if, and only if, it has started and a rule forbids something that it needs. Each cancellation names a rule that was in force that day, and a need of that lesson which the rule forbids. No lesson is counted twice.
+- A day is quiet if, and only if, no legal plan of up to seven steps exists. The headline's text is "A quiet day" on just those days.
+- A day earns a star if, and only if, it's quiet and every lesson can be held. A term's stars are the number of such days.
+
+**A term.**
+
+- It opens with no rules and an incident, and has one more day for each decision until it's over. Working it out never panics, and always ends.
+- A day's rules are the day before's, without those that the evening's decision repealed, and with its new one. So a rule is never in force before it's written, or after it's repealed. A new day never changes an earlier one.
+- A rule's number is never used again in that term, and a repealed rule never comes back under it.
+- The handbook lists every rule that was ever in force and no other, and marks as repealed just those that are gone at the end. Its lessons held and canceled add up to the timetable, and its quiet days and growths to the number of days.
+
+**The magic.**
+
+- A plan has one spell to an hour, in order, and only undoing the clock starts the hours again.
+- A step never calls the teapot a newt or the newt a teapot. There's no teacher before the mortarboard is summoned, and no first-year after.
+- The newt changes rooms only when it's summoned, and the step that gets the pupils their wish is cast in its room.
+
+**Excuses and drafts.**
+
+- An excuse is about a rule in force that misses the step by exactly one word, and it's about that word. If there's such a rule, an excuse is found: the pettiest, and then the newest. The one exception is that a ban on every spell on a prop isn't quoted for a step on something else.
+- A draft is a duplicate if, and only if, one rule that's staying in force forbids all that it does.
+
+**The page.** Start again is only carried out after you've said yes. Only that and the passing of a night write to storage. These two rest on Stet's experimental model of a page.
+
+### Where the proofs stop
+
+- They take the game's own definitions on trust: what "any" and "all but" catch, which tricks make up a scheme and which words they count as, what each lesson needs, when things arrive, the term's length, and which excuses are pettier. Those are only tested.
+- They begin at the list of decisions. That the desk saves the decision that you made, and that the page replays what's saved, is only tested. So is disabling the button for a duplicate.
+- They end at the values that the views are given. No claim says what's drawn.
 
 ## What's only tested
 
-- All that the page shows, apart from the headline's text: the sentences, the picture, the calendar, the stars, the handbook and the verdict. One test plays generated terms, and checks the three rules against the words on the screen with a matcher of its own.
-- That nine stars can be earned without canceling a lesson. Nothing shows that nine is the most.
+- All that the page shows: the sentences, the picture, the calendar, the stars, the handbook and the verdict. site/src/inspector.tests reads a report's steps, notes, rules and stars off the screen. It checks them against a timetable and a matcher of its own, and against the proved search. That's done for generated terms, for every day of a term that's played at the desk, and for a ban on each thing that a lesson needs.
+- The rest of the handbook: its order, each rule's history, and the verdict.
+- That nine stars can be earned without canceling a lesson, by clicking only the tiles that each evening offers. Nothing shows that nine is the most.
 - Saving, two tabs at once, storage that's full or unreadable, and fitting a phone.
+- That Print asks for one printout, and that Chromium's print styles then show the whole handbook, across the sheet, and nothing else.
 
-Printing is neither proved nor tested.
+The printout's colors, and where it breaks between sheets, are neither proved nor tested.
+
+## What's checked as it runs
+
+A saved term that can't be read, or has more than twelve decisions, is set aside for a new one. The views and the picture aren't proved never to panic, so their indexes are checked as they're drawn.
 
 ## Where things are
 
@@ -60,7 +91,7 @@ Everything is under site/src.
 | words, rules, lessons, tricks | The school: its words, what a rule forbids, the timetable and the magic |
 | search, day, term | The overnight search, the record of a day, and the term |
 | wording, excuses, story, handbook, frames | What's said and shown about a day, as plain functions |
-| game, replay | The page's state |
+| game, replay, printer | The page's state, and its way to the print dialog |
 | views/, drawings/ | The HTML and the SVG |
 
 The page uses Stet's look, icons, tabs, dialogs, toasts and tooltips. It leaves out three parts that might have fitted.

@@ -53,6 +53,8 @@ spec fn was_left_standing(clause: Clause, decisions: [Decision], day: Int) -> Bo
 
 pub fn Term.new() -> Term {
   rulebook = Rulebook()
+
+  // With no rules, there's a plan to find.
   prove is_loophole(
     [Step { trick: :enlarge_newt, person: :first_year, place: :classroom, hour: :noon }],
     rulebook,
@@ -62,7 +64,7 @@ pub fn Term.new() -> Term {
 }
 
 pub fn Term.replay(decisions: [Decision]) -> Term {
-  // No saved decisions can crash the page or hang it.
+  // No saved decisions can make this panic, or go on for ever.
   claim never panics
   claim terminates
 
