@@ -64,6 +64,17 @@ test "a night doesn't add to another tab's, even if this tab hasn't heard of it"
   expect report_title(tab) == ["Incident report · day 1", "A quiet day"]
 }
 
+test "a tab that slept through Start again doesn't repeal the new term's rule" {
+  tab = open_after(tyrants_term()[..1])
+  tab.click("Rules in force (1)")
+  tab.click("Repeal Rule 1")
+  theirs = saved_text(careful_term()[..1])
+  tab.store(:local, "term", theirs, is_heard: false)
+  sleep_on_it(tab, "No new rule tonight")
+  expect tab.stored(:local, "term") == theirs
+  expect tab.texts(css(".clause")) == ["Rule 1. Nobody may enlarge the newt anywhere at any hour."]
+}
+
 test "saved text that can't be read starts a new term" {
   tab = open_tab("/")
   tab.store(
