@@ -1,11 +1,9 @@
 // The game in progress. Only the head teacher's decisions are saved, and the days are worked out
 // from them, so no saved text can make the page show a day that breaks the rules.
-import json { Json }
 import storage
 import ./rules { Clause, Rule }
-import ./term { Decision, Term, last_day }
-
-data Saved is Json { decisions: List<Decision> = [] } where decisions.size <= last_day
+import ./saves { Saved }
+import ./term { Decision, Term }
 
 const night_length = 1200ms
 
@@ -41,15 +39,10 @@ pub fn amend(clause: Clause) {
 pub action pass_night(rule: Rule?) {
   skip if running
 
-  evening = copy @today.number
+  seen = copy @saved.value.decisions
   decision = Decision { rule, repeals: @repeals }
   await sleep(night_length)
-
-  // If another tab has got here first, its decision stands.
-  @saved.change(it => {
-    if it.decisions.size == evening and evening < last_day { it.decisions.push(decision) }
-  })
-
+  @saved.change(it => it.record(seen, decision))
   clear_desk()
 }
 
