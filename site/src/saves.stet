@@ -16,5 +16,5 @@ pub fn Saved.record(edit self, seen: [Decision], decision: Decision) {
   // Nobody who has seen the term as it stands is ignored, until it's over.
   claim if old @decisions == seen and seen.size < last_day { @decisions == seen + [decision] }
 
-  if @decisions.size == seen.size and seen.size < last_day { @decisions.push(decision) }
+  if @decisions == seen and seen.size < last_day { @decisions.push(decision) }
 }
