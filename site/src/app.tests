@@ -45,6 +45,14 @@ test "the term is still there after a reload" {
     == ["Incident report · day 1", "The newt is now the size of a grand piano"]
 }
 
+test "a rule that's been pinned up is kept, even if the tab is closed before morning" {
+  tab = open_tab("/")
+  tab.click("Pin up Rule 1")
+  wait(500ms)
+  tab.close()
+  expect open_tab("/").is_visible("Rules in force (1)")
+}
+
 test "two tabs that go to bed together pass only one night" {
   (first, second) = (open_tab("/"), open_tab("/"))
   first.click("No new rule tonight")
