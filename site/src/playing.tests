@@ -27,17 +27,21 @@ pub fn report_title(tab: BrowserTab) -> List<Text> {
 
 // Makes a decision as a player would, so the test fails if the desk doesn't allow it.
 pub fn play_evening(tab: BrowserTab, decision: Decision) {
+  prepare(tab, decision)
+  sleep_on_it(tab, last_button(decision))
+}
+
+pub fn prepare(tab: BrowserTab, decision: Decision) {
   for number in decision.repeals {
     tab.click(css("[role=tab]:last-of-type"))
     tab.click("Repeal Rule {number}")
   }
 
-  if decision.rule is some(rule) {
-    draft(tab, rule)
-    sleep_on_it(tab, css(".pin"))
-  } else {
-    sleep_on_it(tab, "No new rule tonight")
-  }
+  if decision.rule is some(rule) { draft(tab, rule) }
+}
+
+pub fn last_button(decision: Decision) -> Text {
+  if decision.rule is none { "No new rule tonight" } else { css(".pin") }
 }
 
 fn draft(tab: BrowserTab, rule: Rule) {
