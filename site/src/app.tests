@@ -53,20 +53,24 @@ test "a rule that's been pinned up is kept, even if the tab is closed before mor
   expect open_tab("/").is_visible("Rules in force (1)")
 }
 
-test "two tabs that go to bed together pass only one night" {
+test "a second tab that goes to bed in the first's night decides the next evening" {
   (first, second) = (open_tab("/"), open_tab("/"))
-  first.click("No new rule tonight")
-  second.click("No new rule tonight")
-  wait(5s)
-  expect report_title(first)[0] == "Incident report · day 1"
+  first.click("Pin up Rule 1")
+  expect report_title(first)[0] == "Incident report · before term"
   expect report_title(second)[0] == "Incident report · day 1"
+  second.click("Pin up Rule 2")
+  wait(5s)
+  for tab in [first, second] {
+    expect report_title(tab)[0] == "Incident report · day 2"
+    expect tab.is_visible("Rules in force (2)")
+  }
 }
 
-test "a night doesn't add to another tab's, even if this tab hasn't heard of it" {
+test "two tabs that go to bed before hearing of each other pass only one night" {
   tab = open_tab("/")
-  tab.click("Pin up Rule 1")
   theirs = saved_text(tyrants_term()[..1])
   tab.store(:local, "term", theirs, is_heard: false)
+  tab.click("Pin up Rule 1")
   wait(5s)
   expect tab.stored(:local, "term") == theirs
   expect report_title(tab) == ["Incident report · day 1", "A quiet day"]

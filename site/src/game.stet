@@ -9,7 +9,11 @@ const night_length = 1200ms
 
 live saved = storage.slot("term", Saved {}, on.outside_change: abandon_evening())
 
-pub live term = Term.replay(@saved.value.decisions)
+// A decision is saved as soon as it's made, but the day that it leads to isn't shown until morning.
+var before_tonight: List<Decision> = []
+live decisions = if pass_night.running { @before_tonight } else { @saved.value.decisions }
+
+pub live term = Term.replay(@decisions)
 pub live today = @term.today()
 
 // Until the head teacher changes it, the draft bans exactly what was last done to the newt.
@@ -40,9 +44,10 @@ pub action pass_night(rule: Rule?) {
   skip if running
 
   seen = copy @saved.value.decisions
+  @before_tonight = seen
   decision = Decision { rule, repeals: @repeals }
-  await sleep(night_length)
   @saved.change(it => it.record(seen, decision))
+  await sleep(night_length)
   clear_desk()
 }
 
