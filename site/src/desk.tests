@@ -65,6 +65,14 @@ test "the desk is shut for the night, so a double click passes only one" {
   expect report_title(tab)[0] == "Incident report · day 1"
 }
 
+test "a draft and its repeals are still on the desk after a reload" {
+  tab = open_after(careful_term()[..1])
+  for button in ["Rules in force (1)", "Amend Rule 1", "Tower"] { tab.click(button) }
+  tab.reload()
+  expect tab.texts(css(".draft")) == ["Nobody may enlarge the newt in the tower at any hour."]
+  expect tab.texts(css(".repeals")) == ["To be repealed tonight: Rule 1"]
+}
+
 test "a draft is dropped when another tab moves on a day" {
   (first, second) = (open_tab("/"), open_tab("/"))
   first.click("Tower")
