@@ -1,5 +1,5 @@
 // Nothing that the head teacher has done is lost by leaving the page.
-import test_tabs { open_tab, wait }
+import test_tabs { BrowserTab, css, open_tab, wait }
 import ./games { eventful_term }
 import ./inspector { check_report }
 import ./playing { last_button, open_after, prepare, saved_text }
@@ -19,4 +19,32 @@ test "any evening's decision is kept, however soon the tab is closed" {
   reopened = open_tab("/")
   expect reopened.stored(:local, "term") == saved_text(decisions)
   check_report(reopened, decisions)
+}
+
+type Evening = Int where 0 <= it < 12
+
+// Presses one of the controls that are offered for preparing a decision, whichever they are.
+fn press(tab: BrowserTab, choice: u8) {
+  controls = tab.texts(css(".desk .tile"))
+    + tab.texts(css(".clause strong")).flat_map(title => {
+      rule = title.strip_suffix(".") else panic("a rule's number ends with a period")
+      ["Amend {rule}", css("[aria-label$=\"{rule}\"]:last-child")]
+    })
+    + ["person", "spell", "object", "place", "hour"].map(row => "All but this {row}")
+
+  control = controls[Int(choice) % controls.size]
+  if tab.is_enabled(control) { tab.click(control) }
+}
+
+test "whatever is on the desk is there when the page is next opened" (
+  evening: Evening,
+  choices: [u8; 4],
+) {
+  set_time_limit(5m)
+  tab = open_after(eventful_term()[..evening])
+  tab.click(css("[role=tab]:last-of-type"))
+  for choice in choices { press(tab, choice) }
+  desk = tab.texts(css(".desk"))
+  tab.close()
+  expect open_tab("/").texts(css(".desk")) == desk
 }
