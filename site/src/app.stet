@@ -14,9 +14,9 @@ import ./views/report { Report }
 
 with Printer = BrowserPrinter {}
 
-// A term is never thrown away without asking, and nothing else but a night changes what's saved.
+// Start again always asks first, and nothing else but a night or the desk changes what's saved.
 claim before game.start_again() { dialog.confirm returned true }
-claim never uses Storage.set except [game.pass_night, game.start_again]
+claim never uses Storage.set except [game.pass_night, game.put_on_desk, game.start_again]
 
 view Page() {
   <div class="light game">

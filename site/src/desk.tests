@@ -73,12 +73,34 @@ test "a draft and its repeals are still on the desk after a reload" {
   expect tab.texts(css(".repeals")) == ["To be repealed tonight: Rule 1"]
 }
 
-test "a draft is dropped when another tab moves on a day" {
+test "tabs share a draft, which is dropped when one of them moves on a day" {
   (first, second) = (open_tab("/"), open_tab("/"))
   first.click("Tower")
+  expect second.texts(css(".draft .slot-place")) == ["in the tower"]
+  second.click("Classroom")
   sleep_on_it(second, "Pin up Rule 1")
   expect first.texts(css(".draft"))
     == ["No first-year may enlarge the newt in the classroom at dawn."]
+}
+
+test "the first evening's draft stays up overnight, but doesn't come back in a new term" {
+  tab = open_tab("/")
+  tab.click("Tower")
+  tab.click("Pin up Rule 1")
+  expect tab.texts(css(".draft .slot-place")) == ["in the tower"]
+  wait(2s)
+  tab.click("Start again")
+  tab.click("Feed the newt")
+  expect tab.texts(css(".draft .slot-place")) == ["in the classroom"]
+}
+
+test "the tiles work when the desk can't be read or saved" {
+  tab = open_tab("/")
+  tab.store(:local, "desk", "nonsense")
+  tab.reload()
+  tab.set_storage_full(each(false, true))
+  for tile in ["Prefect", "Tower"] { tab.click(tile) }
+  expect tab.texts(css(".draft")) == ["No prefect may enlarge the newt in the tower at midnight."]
 }
 
 test "the desk warns of a narrow draft, and says which step a wider one stops" {

@@ -44,6 +44,7 @@ test "whatever is on the desk is there when the page is next opened" (
   tab = open_after(eventful_term()[..evening])
   tab.click(css("[role=tab]:last-of-type"))
   for choice in choices { press(tab, choice) }
+  expect tab.stored(:local, "term") == saved_text(eventful_term()[..evening])
   desk = tab.texts(css(".desk"))
   tab.close()
   expect open_tab("/").texts(css(".desk")) == desk
