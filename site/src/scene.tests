@@ -51,6 +51,13 @@ test "going to bed at a late step is safe, though tomorrow has no such step" {
   expect tab.is_visible("Nothing happened.") and tab.count(css(".snore")) == 1
 }
 
+test "Mina Quibble is still in the mortarboard at the end of the day" {
+  tab = open_after(careful_term()[..7] + [Decision {}, careful_term()[8]])
+  tab.click("Skip")
+  expect tab.count(css(".pupil-teacher")) == 1 and tab.count(css(".pupil-first_year")) == 0
+  expect tab.count(css(".prop-mortarboard")) == 0
+}
+
 test "a canceled lesson has a sign in its own room" {
   tab = open_after([Decision { rule: Rule { spell: :only(:enlarge) } }])
   expect tab.count(css(".canceled")) == 2
