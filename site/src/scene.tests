@@ -1,8 +1,9 @@
 import test_tabs { BrowserTab, css, wait }
-import ./games { careful_term }
+import ./games { careful_term, idle_term }
 import ./playing { open_after }
 import ./rules { Rule }
 import ./term { Decision }
+import ./words { Person }
 
 with test_tabs
 
@@ -56,6 +57,36 @@ test "Mina Quibble is still in the mortarboard at the end of the day" {
   tab.click("Skip")
   expect tab.count(css(".pupil-teacher")) == 1 and tab.count(css(".pupil-first_year")) == 0
   expect tab.count(css(".prop-mortarboard")) == 0
+}
+
+test "every picture of a day agrees with the report about who has the mortarboard" {
+  only_teachers = Rule { person: :all_but(:teacher), thing: :all_but(:mortarboard) }
+  fetcher = each(Person.first_year, :prefect, :ghost)
+  decisions = idle_term()[..8] + [
+    Decision { rule: Rule { person: :all_but(fetcher), thing: :only(:mortarboard) } },
+    Decision { rule: each(Rule { place: :only(:tower) }, Rule { place: :only(:classroom) }) },
+    Decision { rule: each(none, some(only_teachers)) },
+  ]
+
+  tab = open_after(decisions)
+  var is_worn = false
+  for i, deed in tab.texts(css(".deed")) {
+    tab.click("Show step {i + 1}")
+    check_hats(tab, is_worn)
+    if deed.contains("Summon on the mortarboard") { is_worn = true }
+  }
+
+  expect is_worn == (decisions[10].rule is not none)
+  tab.click("Replay")
+  check_hats(tab, false)
+  wait(20s)
+  check_hats(tab, is_worn)
+  expect tab.count(css(".pupil-first_year, .pupil-teacher")) == 1
+}
+
+fn check_hats(tab: BrowserTab, is_worn: Bool) {
+  expect tab.count(css(if is_worn { ".pupil-first_year" } else { ".pupil-teacher" })) == 0
+  expect (tab.count(css(".prop-mortarboard")) == 0) == is_worn
 }
 
 test "a canceled lesson has a sign in its own room" {
