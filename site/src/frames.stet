@@ -18,6 +18,7 @@ pub data Frame {
   growths: Int,
   is_teapot: Bool,
   is_shrunk: Bool,
+  is_mortarboard_worn: Bool,
   props: List<Prop>,
 }
 
@@ -33,15 +34,23 @@ pub fn frame_at(day: Day, growths: Int, beat: Beat) -> Frame {
 
   situation = outcome(steps[..done]) else panic("a plan works at every step")
   is_yet_to_grow = not day.is_quiet() and situation.stage is not :big_teapot | :bigger_newt
+  step: Step? = if beat is :step(index) { steps[index] } else { none }
+
+  // From the step after the one that fetches it until night, the mortarboard is part of its wearer.
+  is_mortarboard_worn =
+    situation.has_mortarboard and step?.trick != :wear_mortarboard and beat != :night
+  var props = props_after(if step is none { [] } else { steps[..done] }, day.number)
+  if is_mortarboard_worn { props.retain(prop => prop.thing != :mortarboard) }
 
   Frame {
     hour,
-    step: if beat is :step(index) { steps[index] } else { none },
+    step,
     newt_place: situation.newt_place,
     growths: if is_yet_to_grow { growths - 1 } else { growths },
     is_teapot: situation.stage.is_teapot(),
     is_shrunk: situation.stage == :small_newt,
-    props: props_after(if beat is :step(_) { steps[..done] } else { [] }, day.number),
+    is_mortarboard_worn,
+    props,
   }
 }
 
@@ -64,9 +73,5 @@ fn props_after(steps: [Step], day: Int) -> List<Prop> {
     }
   }
 
-  // After the step that fetches it, the mortarboard is part of its wearer.
-  is_worn =
-    steps.any(step => step.trick == :wear_mortarboard) and steps.last()?.trick != :wear_mortarboard
-  if is_worn { props.retain(prop => prop.thing != :mortarboard) }
   props
 }

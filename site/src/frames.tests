@@ -36,7 +36,7 @@ test "on a quiet day the newt stays as it is, and only delivered props are drawn
 test "the mortarboard is seen to arrive, and is then worn" {
   frames = frames_of(careful_term()[..7] + [Decision {}, careful_term()[8]])
   places = frames.map(frame => frame.props.first_where(prop => prop.thing == :mortarboard)?.place)
-  expect places == [:tower, :tower, :tower, :library, none, :tower]
+  expect places == [:tower, :tower, :tower, :library, none, none]
 }
 
 test "the newt is tiny for just one step of the excessive apology" {

@@ -2,7 +2,7 @@
 import ../day { Day }
 import ../frames { Beat, Frame, Prop, frame_at }
 import ../story
-import ../words { Place }
+import ../words { Person, Place }
 import ./cast { Pose, PropDrawing, Pupil, Sparks }
 import ./newt { Newt, Teapot }
 import ./school { Grounds, School, room }
@@ -33,9 +33,9 @@ pub view Scene(day: Day, growths: Int, beat: Beat) {
           <Sparks/>
         </Placed>
       } else if beat == :closing and not day.is_quiet() {
-        <Ringleaders place={frame.newt_place} pose={:innocent}/>
+        <Ringleaders frame={frame} place={frame.newt_place} pose={:innocent}/>
       } else {
-        <Ringleaders place={:library} pose={:plotting}/>
+        <Ringleaders frame={frame} place={:library} pose={:plotting}/>
       }
     </g>
   </svg>
@@ -67,9 +67,11 @@ view Props(props: [Prop], are_in_use: Bool) {
   }
 }
 
-view Ringleaders(place: Place, pose: Pose) {
+view Ringleaders(frame: Frame, place: Place, pose: Pose) {
+  mina: Person = if frame.is_mortarboard_worn { :teacher } else { :first_year }
+
   <Placed at={staging.pupil_position(place, 0)}><Pupil person={:prefect} pose={pose}/></Placed>
-  <Placed at={staging.pupil_position(place, 1)}><Pupil person={:first_year} pose={pose}/></Placed>
+  <Placed at={staging.pupil_position(place, 1)}><Pupil person={mina} pose={pose}/></Placed>
 }
 
 view RoomName(place: Place) {
