@@ -46,6 +46,14 @@ test "an old report has the newt and the rulebook as they were that day" {
   expect report_title(tab)[0] == "Incident report · day 4"
 }
 
+test "on a phone, the way back doesn't cover an old report's date" {
+  set_time_limit(2m)
+  tab = open_after(careful_term()[..2])
+  tab.resize(340, 700)
+  tab.click("Before term: the newt grew")
+  expect not tab.bounding_box("Back to day 2").overlaps(tab.bounding_box(css(".report .eyebrow")))
+}
+
 test "a new day's report replaces an old one that was left open" {
   tab = open_after(careful_term()[..2])
   tab.click("Before term: the newt grew")
