@@ -63,3 +63,16 @@ test "the page fits a phone, at the start, in the middle and at the end" {
   tab.resize(340, 700)
   expect not tab.overflows_horizontally(css("html"))
 }
+
+test "no button covers any words, at any width" {
+  set_time_limit(5m)
+  tab = open_after(eventful_term()[..each(10, 12)])
+  tab.click("Day 5: the newt grew, 2 lessons canceled")
+  for width in [340, 390, 700, 1000, 1280] {
+    tab.resize(width, 700)
+    words = tab.bounding_boxes(css("h1, h2, h3, p"))
+    for button in tab.bounding_boxes(css("button")) {
+      expect not words.any(it => it.overlaps(button))
+    }
+  }
+}
