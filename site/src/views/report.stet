@@ -13,24 +13,26 @@ import ./phrases { RuleText, Word }
 pub view Report(day: Day, growths: Int) {
   <article class="paper report" aria-label="Report">
     <header>
-      <p class="eyebrow">
-        if day.number == 0 {
-          "Incident report · before term"
-        } else {
-          "Incident report · day {day.number}"
+      <div class="dateline">
+        <p class="eyebrow">
+          if day.number == 0 {
+            "Incident report · before term"
+          } else {
+            "Incident report · day {day.number}"
+          }
+        </p>
+        if day.number != game.today.number {
+          <button class="small" on.click={replay.show(game.today.number)}>
+            "Back to day {game.today.number}"
+          </button>
         }
-      </p>
+      </div>
       <h2 aria-live="polite">{story.headline(day, growths)}</h2>
       <p class="summary">{story.summary(day, growths)}</p>
       if day.earns_star() {
         <p class="award">
           <Icon name={icons.star}/>"A gold star! All {day.lessons_held()} lessons went ahead, too."
         </p>
-      }
-      if day.number != game.today.number {
-        <button class="small back" on.click={replay.show(game.today.number)}>
-          "Back to day {game.today.number}"
-        </button>
       }
     </header>
     if day.plan is some(steps) {
