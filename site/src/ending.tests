@@ -1,5 +1,5 @@
 import test_tabs { css, open_tab, wait }
-import ./games { careful_term, idle_term, tyrants_term }
+import ./games { careful_term, cunning_term, idle_term, tyrants_term }
 import ./playing { open_after, play_evening, saved_text, sleep_on_it }
 import ./term { Decision }
 
@@ -78,4 +78,11 @@ test "the memo's nine stars can be earned at the desk" {
 
   // So the tests that start from a saved careful term start from one that a player could have.
   expect tab.stored(:local, "term") == saved_text(careful_term())
+}
+
+test "ten stars can be earned at the desk too" {
+  tab = open_tab("/")
+  for decision in cunning_term() { play_evening(tab, decision) }
+  expect tab.texts(css(".inspection h3, .inspection dd"))
+    == ["Outstanding", "10", "80 of 80", "a rhinoceros"]
 }

@@ -23,6 +23,69 @@ pub fn careful_term() -> List<Decision> {
   ]
 }
 
+// A head teacher who outdoes the memo, with broad rules that are repealed just before they'd cancel
+// a new lesson. Days 3 to 12 earn stars.
+pub fn cunning_term() -> List<Decision> {
+  [
+    write(Rule { place: :only(:tower), hour: :all_but(:midnight) }),
+    write(Rule {
+      person: :all_but(:teacher),
+      spell: :only(:summon),
+      thing: :all_but(:pumpkin),
+      place: :all_but(:tower),
+    }),
+    write(Rule {
+      person: :all_but(:teacher),
+      spell: :all_but(:transform),
+      place: :only(:classroom),
+    }),
+    write(Rule {
+      person: :all_but(:teacher),
+      spell: :all_but(:transform),
+      thing: :only(:newt),
+      place: :all_but(:tower),
+    }),
+    write(
+      Rule {
+        person: :all_but(:teacher),
+        spell: :all_but(:summon),
+        thing: :all_but(:pumpkin),
+        place: :all_but(:kitchen),
+        hour: :all_but(:noon),
+      },
+      repeals: [2],
+    ),
+    write(Rule { spell: :all_but(:summon), hour: :only(:midnight) }),
+    write(
+      Rule {
+        spell: :all_but(:transform),
+        thing: :all_but(:teapot),
+        place: :only(:classroom),
+        hour: :all_but(:dawn),
+      },
+      repeals: [3],
+    ),
+    write(Rule {
+      spell: :only(:undo),
+      thing: :all_but(:pumpkin),
+      place: :all_but(:classroom),
+      hour: :all_but(:noon),
+    }),
+    write(Rule { thing: :only(:mortarboard), hour: :all_but(:teatime) }),
+    write(Rule {
+      person: :all_but(:teacher),
+      spell: :all_but(:summon),
+      thing: :all_but(:teapot),
+      hour: :only(:dawn),
+    }),
+    write(
+      Rule { thing: :all_but(:clock), place: :only(:tower), hour: :all_but(:midnight) },
+      repeals: [1],
+    ),
+    Decision {},
+  ]
+}
+
 // A head teacher who keeps changing their mind, and has every kind of day.
 pub fn eventful_term() -> List<Decision> {
   careful_term()[..4] + [
