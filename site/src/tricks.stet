@@ -109,6 +109,23 @@ spec fn does_only_what_it_says(act: Act, now: Situation, next: Situation) -> Boo
     and (has_grown == had_grown or (has_grown and act.place == now.newt_place))
 }
 
+// A step that's wrongly refused could make a day quiet that shouldn't be. So a trick that works for
+// somebody works for anyone who's about, at any hour when the wand is cool.
+pub proof fn anyone_can_cast_it(now: Situation, step: Step, person: Person, hour: Hour) {
+  require now.after(step) is not none
+  require person != (if now.has_mortarboard { Person.first_year } else { Person.teacher })
+  require if now.wand_last_used is some(used) { Int(used) < Int(hour) }
+  claim now.after(Step { ..step, person, hour }) is not none
+}
+
+// Nor is any room special. A trick that works somewhere works beside the newt, wherever that is,
+// and one that works away from the newt works in every room.
+pub proof fn any_room_will_do(now: Situation, step: Step, newt_place: Place, place: Place) {
+  require now.after(step) is not none
+  require place == newt_place or step.place != now.newt_place
+  claim Situation { ..now, newt_place }.after(Step { ..step, place }) is not none
+}
+
 spec fn undoes_clock(step: Step) -> Bool {
   step.trick.spell == :undo and step.trick.thing == :clock
 }
