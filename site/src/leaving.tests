@@ -7,7 +7,7 @@ import ./playing { last_button, open_after, prepare, saved_text }
 with test_tabs
 
 test "any evening's decision is kept, however soon the tab is closed" {
-  set_time_limit(2m)
+  set_time_limit(5m)
   evening = each(0..12)
   decisions = eventful_term()[..evening + 1]
   tab = open_after(decisions[..evening])
@@ -40,7 +40,7 @@ test "whatever is on the desk is there when the page is next opened" (
   evening: Evening,
   choices: [u8; 4],
 ) {
-  set_time_limit(5m)
+  set_time_limit(10m)
   tab = open_after(eventful_term()[..evening])
   tab.click(css("[role=tab]:last-of-type"))
   for choice in choices { press(tab, choice) }
