@@ -2,7 +2,7 @@
 
 The class newt is the size of a sofa, and you are the head teacher. Each evening you put one rule together from a person, a spell, an object, a place and an hour. Overnight the pupils look for a legal way to enlarge the newt again, and the teachers find out which lessons you've banned.
 
-Pick tiles until the rule reads as you want, check it against what the lessons need, and pin it up. The next day's plan is acted out in the picture, and the report quotes the word of yours that let the pupils off. You can repeal or amend old rules, and the calendar opens old reports. A quiet day with every lesson held earns a gold star. After twelve days you get the inspector's verdict, and a handbook to copy or print. The term is saved in your browser.
+Pick tiles until the rule reads as you want, check it against what the lessons need, and pin it up. The next day's plan is acted out in the picture, and the report quotes the word of yours that let the pupils off. You can repeal or amend old rules, and the calendar opens old reports. A quiet day with every lesson held earns a gold star. After twelve days you get the inspector's verdict, and a handbook to copy or print. The term, and whatever is on your desk, are saved in your browser.
 
 It's written in Stet, whose pages are experimental and have been tried mostly in Chromium. It needs Node 22.15 or later.
 
@@ -11,9 +11,11 @@ It's written in Stet, whose pages are experimental and have been tried mostly in
     stet test           # runs the tests, a few of them in Chromium
     stet release        # writes the site to site/dist
 
-## An open question
+## Open questions
 
-Should Mina Quibble be able to take the mortarboard off? The game never tells the player that she can, so here she can't, and a rule against teachers binds her for the rest of the day. If she should, it needs a trick of its own, so that the report says so.
+- Should Mina Quibble be able to take the mortarboard off? The game never tells the player that she can, so here she can't, and a rule against teachers binds her for the rest of the day. If she should, it needs a trick of its own, so that the report says so.
+- Should the memo mention ten stars? It says that nine can be done, which is true, and reads like the most. Ten can be done too, so for now the tenth is a surprise.
+- Should "Not technically a school" need a quiet term? It's the verdict whenever most lessons were canceled, so the inspector "has seldom seen a quieter building" even if the newt grew every day. Either his comment or the rule could change.
 
 ## The rules that it keeps
 
@@ -28,6 +30,7 @@ The brief leaves the rest open, and these are the choices made here.
 - Rules see what a thing is at the time. A transformed newt is a teapot, and a pupil in the mortarboard is a teacher. It lands on Mina Quibble, the only first-year in the gang, and stays on for the rest of the day.
 - The newt starts each day in the classroom, and grows at most once a day.
 - An evening allows one new rule and any number of repeals, which all take effect the next day. A rule can't be pinned up if one that's staying in force already forbids all of it.
+- A decision is saved the moment that it's made. Tabs share one term and one desk, and a decision from a tab that has fallen behind is dropped.
 - The desk doesn't warn that a draft will cancel a lesson, since the teachers are meant to discover that.
 - Something new comes on days 5, 7, 9 and 11, and is announced the evening before. The term is the same every time.
 
@@ -54,26 +57,34 @@ These hold for every rulebook, and for every list of saved decisions.
 - A plan has one spell to an hour, in order, and only undoing the clock starts the hours again.
 - A step never calls the teapot a newt or the newt a teapot. There's no teacher before the mortarboard is summoned, and no first-year after.
 - The newt changes rooms only when it's summoned, and the step that gets the pupils their wish is cast in its room.
+- A trick that works for somebody works for anyone who's about, at any hour when the wand is cool. It works beside the newt in any room, and if it works away from the newt, it works everywhere.
 
 **Excuses and drafts.**
 
 - An excuse is about a rule in force that misses the step by exactly one word, and it's about that word. If there's such a rule, an excuse is found: the pettiest, and then the newest. The one exception is that a ban on every spell on a prop isn't quoted for a step on something else.
 - A draft is a duplicate if, and only if, one rule that's staying in force forbids all that it does.
 
-**The page.** Start again is only carried out after you've said yes. Only that and the passing of a night write to storage. These two rest on Stet's experimental model of a page.
+**Saving.**
+
+- Recording a decision never changes an earlier one. It's added if, and only if, the saved term is the one that you were shown, and isn't over.
+- A draft and its repeals apply only on the evening, and after the decisions, that they were written for.
+
+**The page.** Start again is only carried out after you've said yes. Only that, the passing of a night and a change to the desk write to storage. These two rest on Stet's experimental model of a page.
 
 ### Where the proofs stop
 
-- They take the game's own definitions on trust: what "any" and "all but" catch, which tricks make up a scheme and which words they count as, what each lesson needs, when things arrive, the term's length, and which excuses are pettier. Those are only tested.
+- They take the game's own definitions on trust: what "any" and "all but" catch, which tricks make up a scheme, when each can follow another, which words they count as, what each lesson needs, when things arrive, the term's length, and which excuses are pettier. Those are only tested.
 - They begin at the list of decisions. That the desk saves the decision that you made, and that the page replays what's saved, is only tested. So is disabling the button for a duplicate.
+- The claim on storage says who may write, and not what. That a night goes through the proved recording, and that the desk leaves the term alone, is only tested.
 - They end at the values that the views are given. No claim says what's drawn.
 
 ## What's only tested
 
 - All that the page shows: the sentences, the picture, the calendar, the stars, the handbook and the verdict. site/src/inspector.tests reads a report's steps, notes, rules and stars off the screen. It checks them against a timetable and a matcher of its own, and against the proved search. That's done for generated terms, for every day of a term that's played at the desk, and for a ban on each thing that a lesson needs.
-- The rest of the handbook: its order, each rule's history, and the verdict.
-- That nine stars can be earned without canceling a lesson, by clicking only the tiles that each evening offers. Nothing shows that nine is the most.
-- Saving, two tabs at once, storage that's full or unreadable, and fitting a phone.
+- The rest of the handbook: its order, each rule's history, how its totals are split, the newt's size, and the verdict.
+- That nine stars, and ten, can be earned without canceling a lesson, by clicking only the tiles that each evening offers. No test or proof shows that ten is the most.
+- Closing the tab during an evening or a night, two tabs at once, and storage that's full or unreadable.
+- Fitting a phone, with no button over any words.
 - That Print asks for one printout, and that Chromium's print styles then show the whole handbook, across the sheet, and nothing else.
 
 The printout's colors, and where it breaks between sheets, are neither proved nor tested.
@@ -91,7 +102,7 @@ Everything is under site/src.
 | words, rules, lessons, tricks | The school: its words, what a rule forbids, the timetable and the magic |
 | search, day, term | The overnight search, the record of a day, and the term |
 | wording, excuses, story, handbook, frames | What's said and shown about a day, as plain functions |
-| game, replay, printer | The page's state, and its way to the print dialog |
+| saves, game, replay, printer | What's saved, the page's state, and its way to the print dialog |
 | views/, drawings/ | The HTML and the SVG |
 
 The page uses Stet's look, icons, tabs, dialogs, toasts and tooltips. It leaves out three parts that might have fitted.
