@@ -11,12 +11,6 @@ It's written in Stet, whose pages are experimental and have been tried mostly in
     stet test           # runs the tests, a few of them in Chromium
     stet release        # writes the site to site/dist
 
-## Open questions
-
-- Should Mina Quibble be able to take the mortarboard off? The game never tells the player that she can, so here she can't, and a rule against teachers binds her for the rest of the day. If she should, it needs a trick of its own, so that the report says so.
-- Should the memo mention ten stars? It says that nine can be done, which is true, and reads like the most. Ten can be done too, so for now the tenth is a surprise.
-- Should "Not technically a school" need a quiet term? It's the verdict whenever most lessons were canceled, so the inspector "has seldom seen a quieter building" even if the newt grew every day. Either his comment or the rule could change.
-
 ## The rules that it keeps
 
 1. Every step of a loophole is permitted by the rulebook as it stood that day.
@@ -27,7 +21,7 @@ The brief leaves the rest open, and these are the choices made here.
 
 - A rule forbids a spell only if all five of its words fit. "Any" and "all but" also catch things that come to the school later.
 - A short plan has at most seven spells, one to an hour, and follows one scheme at a time. Undoing the clock starts the hours again.
-- Rules see what a thing is at the time. A transformed newt is a teapot, and a pupil in the mortarboard is a teacher. It lands on Mina Quibble, the only first-year in the gang, and stays on for the rest of the day.
+- Rules see what a thing is at the time. A transformed newt is a teapot, and a pupil in the mortarboard is a teacher. It lands on Mina Quibble, the only first-year in the gang, who can't take it off for the rest of the day.
 - The newt starts each day in the classroom, and grows at most once a day.
 - An evening allows one new rule and any number of repeals, which all take effect the next day. A rule can't be pinned up if one that's staying in force already forbids all of it.
 - A decision is saved the moment that it's made. Tabs share one term and one desk, and a decision from a tab that has fallen behind is dropped.
@@ -82,7 +76,7 @@ These hold for every rulebook, and for every list of saved decisions.
 
 - All that the page shows: the sentences, the picture, the calendar, the stars, the handbook and the verdict. site/src/inspector.tests reads a report's steps, notes, rules and stars off the screen. It checks them against a timetable and a matcher of its own, and against the proved search. That's done for generated terms, for every day of a term that's played at the desk, and for a ban on each thing that a lesson needs.
 - The rest of the handbook: its order, each rule's history, how its totals are split, the newt's size, and the verdict.
-- That nine stars, and ten, can be earned without canceling a lesson, by clicking only the tiles that each evening offers. No test or proof shows that ten is the most.
+- That the memo's ten stars can be earned without canceling a lesson, by clicking only the tiles that each evening offers. No test or proof shows that ten is the most.
 - Closing the tab during an evening or a night, two tabs at once, and storage that's full or unreadable.
 - Fitting a phone, with no button over any words.
 - That Print asks for one printout, and that Chromium's print styles then show the whole handbook, across the sheet, and nothing else.

@@ -68,9 +68,8 @@ test "a whole term can be played with the tiles alone" {
     == ["Good", "5", "74 of 80", "an ice cream van"]
 }
 
-test "the memo's nine stars can be earned at the desk" {
+test "nine stars can be earned at the desk" {
   tab = open_tab("/")
-  expect tab.has_text(css(".memo"), "Nine stars can be done.")
   for decision in careful_term() { play_evening(tab, decision) }
   expect tab.texts(css(".score")) == ["9 stars"]
   expect tab.texts(css(".inspection h3, .inspection dd"))
@@ -80,8 +79,9 @@ test "the memo's nine stars can be earned at the desk" {
   expect tab.stored(:local, "term") == saved_text(careful_term())
 }
 
-test "ten stars can be earned at the desk too" {
+test "the memo's ten stars can be earned at the desk too" {
   tab = open_tab("/")
+  expect tab.has_text(css(".memo"), "Ten stars can be done.")
   for decision in cunning_term() { play_evening(tab, decision) }
   expect tab.texts(css(".inspection h3, .inspection dd"))
     == ["Outstanding", "10", "80 of 80", "a rhinoceros"]

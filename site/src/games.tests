@@ -23,7 +23,7 @@ pub fn careful_term() -> List<Decision> {
   ]
 }
 
-// A head teacher who outdoes the memo, with broad rules that are repealed just before they'd cancel
+// A head teacher who matches the memo, with broad rules that are repealed just before they'd cancel
 // a new lesson. Days 3 to 12 earn stars.
 pub fn cunning_term() -> List<Decision> {
   [

@@ -20,7 +20,7 @@ pub view Memo() {
       </li>
       <li>
         <strong>"A quiet day with every lesson held earns a gold star."</strong>
-        " The inspector comes after day {last_day}. Expect a few bad days first. Nine stars can be done."
+        " The inspector comes after day {last_day}. Expect a few bad days first. Ten stars can be done."
       </li>
     </ul>
   </div>
