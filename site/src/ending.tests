@@ -1,6 +1,7 @@
 import test_tabs { css, open_tab, wait }
 import ./games { careful_term, cunning_term, idle_term, tyrants_term }
 import ./playing { open_after, play_evening, saved_text, sleep_on_it }
+import ./rules { Rule }
 import ./term { Decision }
 
 with test_tabs
@@ -38,6 +39,17 @@ test "a head teacher who wrote nothing gets a blank handbook, and can try again"
   tab.click("Start again")
   tab.click("Feed the newt")
   expect tab.is_visible("Pin up Rule 1")
+}
+
+test "a school without lessons gets the same comment, whether or not it was quiet" {
+  (rule, newt) = each((Rule { spell: :all_but(:enlarge) }, "the school"), (Rule {}, "a sofa"))
+  tab = open_after([Decision { rule }] + idle_term()[..11])
+  expect tab.texts(css(".inspection h3, .inspection dd"))
+    == ["Not technically a school", "0", "0 of 80", newt]
+  expect tab.has_text(
+    css(".inspection"),
+    "The inspector counted more lessons canceled than held, and wonders what the building is for.",
+  )
 }
 
 test "a whole term can be played with the tiles alone" {
