@@ -34,6 +34,31 @@ test "it's still a school until more lessons are canceled than held" {
   expect Tally { ..half, lessons_held: 39, lessons_canceled: 41 }.verdict() == :closed
 }
 
+// The things that the inspector might report as fact, and whether each is true of a term.
+fn findings(totals: Tally) -> List<(Text, Bool)> {
+  [
+    ("quiet", totals.quiet_days > 6),
+    ("watertight", totals.quiet_days > 6),
+    ("Learning takes place", totals.lessons_held >= totals.lessons_canceled),
+    ("Order was achieved at least once", totals.stars > 0),
+    ("lessons or a stable newt", totals.lessons_held > 0 and totals.quiet_days > 0),
+    ("yet to manage both", totals.stars == 0),
+    ("remarkable grasp of the rules", totals.quiet_days < 6),
+    ("more lessons canceled than held", totals.lessons_canceled > totals.lessons_held),
+  ]
+}
+
+test "whatever the term was like, the inspector's comment agrees with its figures" {
+  (quiet_days, lessons_held) = (each(0..13), each(0, 39, 40, 41, 80))
+  (growths, lessons_canceled) = (13 - quiet_days, 80 - lessons_held)
+  for stars in 0..=quiet_days {
+    totals = Tally { stars, quiet_days, lessons_held, lessons_canceled, growths }
+    said = findings(totals).filter(((words, _)) => totals.verdict().comment.contains(words))
+    expect not said.is_empty()
+    expect said.filter(((_, is_true)) => not is_true) == []
+  }
+}
+
 test "the handbook remembers why each rule was written, what it cost and when it went" {
   term = Term.replay([
     Decision { rule: Rule { spell: :only(:enlarge), thing: :only(:newt) } },
