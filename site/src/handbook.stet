@@ -113,7 +113,7 @@ pub table Verdict | title: Str                      | comment: Str {
   satisfactory    | "Satisfactory"                  | "Order was achieved at least once. The inspector was told that he had just missed it."
   poor            | "Requires improvement"          | "The school can offer lessons or a stable newt, but has yet to manage both."
   overrun         | "A newt with a school attached" | "The pupils show a remarkable grasp of the rules. The inspector thanks the newt for having him."
-  closed          | "Not technically a school"      | "The inspector has seldom seen a quieter building, and wonders what it’s for."
+  closed          | "Not technically a school"      | "The inspector counted more lessons canceled than held, and wonders what the building is for."
 }
 
 pub fn Tally.verdict(self) -> Verdict {
