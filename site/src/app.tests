@@ -1,6 +1,8 @@
 import test_tabs { css, open_tab, wait }
 import ./games { careful_term, tyrants_term }
 import ./playing { open_after, report_title, saved_text, sleep_on_it }
+import ./rules { Rule }
+import ./term { Decision }
 
 with test_tabs
 
@@ -26,6 +28,12 @@ test "a report lists each step, with the pupils' excuse" {
     "“Rule 1 says ‘enlarge.’ I merely cast Summon.”",
     "“Rule 2 says ‘outside the kitchen.’ We were in the kitchen.”",
   ]
+}
+
+test "an excuse quotes the spells that a rule bans, without the words around them" {
+  tab = open_after([Decision { rule: Rule { spell: :all_but(:enlarge) } }])
+  expect tab.texts(css(".excuse"))
+    == ["“Rule 1 says ‘any spell but Enlarge.’ I merely cast Enlarge.”"]
 }
 
 test "a quiet day has no steps, and each canceled lesson names its rule" {
