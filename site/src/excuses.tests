@@ -21,6 +21,17 @@ test "an excuse quotes the one word that doesn't fit" {
     == "Rule 1 says ‘at noon.’ It was dawn. I checked."
 }
 
+test "any quotation is a whole phrase from the rule's own sentence" (rule: Rule) {
+  for slot in Slot.all {
+    speech = Excuse { clause: Clause { number: 1, rule }, slot }.speech(act)
+    quoted = speech.cut_text(".’").0.replace("Rule 1 says ‘", "")
+    expect not quoted.is_empty() and wording.sentence(rule).contains(quoted)
+
+    // These only join one phrase to the next.
+    expect quoted.split(' ').list().filter(word => word is "may" | "cast" | "on") == []
+  }
+}
+
 test "a rule that misses by two words needs no excuse" {
   expect speech_against([Rule { thing: :only(:newt), hour: :only(:noon) }]) is none
   expect speech_against([]) is none
