@@ -61,7 +61,7 @@ table pettiness(slot: Slot) -> Int {
 }
 
 pub fn Excuse.speech(self, act: Act) -> Text {
-  quoted = wording.phrase(@clause.rule, @slot)
+  quoted = wording.quotation(@clause.rule, @slot)
   "Rule {@clause.number} says ‘{quoted}.’ {retort(act, @slot)}"
 }
 

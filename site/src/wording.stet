@@ -4,6 +4,12 @@ import ./words { Act }
 
 // The part of a rule's sentence that one of its five words makes.
 pub fn phrase(rule: Rule, slot: Slot) -> Text {
+  words = quotation(rule, slot)
+  if slot == :spell and rule.spell is not :only(_) { "cast {words} on" } else { words }
+}
+
+// That part as it's quoted by itself.
+pub fn quotation(rule: Rule, slot: Slot) -> Text {
   match slot {
     :person => match rule.person {
       :all => "Nobody"
@@ -11,9 +17,9 @@ pub fn phrase(rule: Rule, slot: Slot) -> Text {
       :all_but(person) => "Nobody but {person.phrase}"
     }
     :spell => match rule.spell {
-      :all => "cast any spell on"
+      :all => "any spell"
       :only(spell) => spell.name
-      :all_but(spell) => "cast any spell but {spell.label} on"
+      :all_but(spell) => "any spell but {spell.label}"
     }
     :thing => match rule.thing {
       :all => "anything"
