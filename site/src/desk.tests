@@ -1,6 +1,6 @@
 import test_tabs { css, open_tab, wait }
 import ./games { careful_term }
-import ./playing { open_after, report_title, sleep_on_it }
+import ./playing { open_after, report_title, saved_text, sleep_on_it }
 
 with test_tabs
 
@@ -71,6 +71,32 @@ test "a draft and its repeals are still on the desk after a reload" {
   tab.reload()
   expect tab.texts(css(".draft")) == ["Nobody may enlarge the newt in the tower at any hour."]
   expect tab.texts(css(".repeals")) == ["To be repealed tonight: Rule 1"]
+}
+
+test "marking every rule for repeal leaves the saved term as it was" {
+  tab = open_after(careful_term()[..5])
+  tab.click("Rules in force (5)")
+  for number in 1..=5 { tab.click("Repeal Rule {number}") }
+  tab.reload()
+  expect report_title(tab)[0] == "Incident report · day 5"
+  expect tab.texts(css(".repeals"))
+    == ["To be repealed tonight: Rule 1, Rule 2, Rule 3, Rule 4, Rule 5"]
+  expect tab.stored(:local, "term") == saved_text(careful_term()[..5])
+}
+
+test "a desk that can't be saved says so once, and is saved whole when there's room" {
+  warning = "Your changes couldn't be saved on this device."
+  tab = open_tab("/")
+  tab.set_storage_full(true)
+  for tile in ["Prefect", "Tower"] { tab.click(tile) }
+  wait(1m)
+  expect tab.screen().lines().count(line => line.contains(warning)) == 1
+  tab.set_storage_full(false)
+  tab.click("Dusk")
+  wait(1s)
+  expect not tab.screen().contains(warning)
+  tab.reload()
+  expect tab.texts(css(".draft")) == ["No prefect may enlarge the newt in the tower at dusk."]
 }
 
 test "tabs share a draft, which is dropped when one of them moves on a day" {
