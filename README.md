@@ -63,13 +63,17 @@ These hold for every rulebook, and for every list of saved decisions.
 - Recording a decision never changes an earlier one. It's added if, and only if, the saved term is the one that you were shown, and isn't over.
 - A draft and its repeals apply only on the evening, and after the decisions, that they were written for.
 
-**The page.** Start again is only carried out after you've said yes. Only that, the passing of a night and a change to the desk write to storage. These two rest on Stet's experimental model of a page.
+**The page.** Only a night or Start again changes the saved term, and Start again is only carried out after you've said yes. Both rest on Stet's experimental model of a page, and the first rests on three checks.
+
+- The compiler follows every route to a write. Apart from a night and Start again, the claims in site/src/app.stet allow only `save_papers`, in site/src/game.stet.
+- The compiler also holds `save_papers` to a plain `Storage.set`, so it can't write through any slot, or through the browser's own API.
+- The prover shows that the key of that call is "desk". It isn't asked about a slot's key, which it gets wrong.
 
 ### Where the proofs stop
 
 - They take the game's own definitions on trust: what "any" and "all but" catch, which tricks make up a scheme, when each can follow another, which words they count as, what each lesson needs, when things arrive, the term's length, and which excuses are pettier. Those are only tested.
 - They begin at the list of decisions. That the desk saves the decision that you made, and that the page replays what's saved, is only tested. So is disabling the button for a duplicate.
-- The claim on storage says who may write, and not what. That a night goes through the proved recording, and that the desk leaves the term alone, is only tested.
+- The claims on storage say who may write the term, and not what. That a night goes through the proved recording, and that only the desk's last two buttons begin one, is only tested.
 - They end at the values that the views are given. No claim says what's drawn.
 
 ## What's only tested

@@ -14,9 +14,12 @@ import ./views/report { Report }
 
 with Printer = BrowserPrinter {}
 
-// Start again always asks first, and nothing else but a night or the desk changes what's saved.
+// Only a night or Start again changes the saved term, since save_papers claims to leave it alone.
+claim never uses Storage.set except [game.pass_night, game.save_papers, game.start_again]
+
+// Each of the two has just one way in, and Start again always asks first.
+claim never uses Storage.set except [desk.go_to_bed, game.save_papers, masthead.ask_to_start_again]
 claim before game.start_again() { dialog.confirm returned true }
-claim never uses Storage.set except [game.pass_night, game.put_on_desk, game.start_again]
 
 view Page() {
   <div class="light game">
