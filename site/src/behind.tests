@@ -1,8 +1,9 @@
 // A tab that's frozen, or in the browser's back/forward cache, doesn't hear what other tabs save.
 import json
-import test_tabs { BrowserTab, css }
-import ./games { careful_term }
+import test_tabs { BrowserTab, css, open_tab }
+import ./games { careful_term, tyrants_term }
 import ./playing { open_after, report_title, saved_text, sleep_on_it }
+import ./rules { Rule }
 import ./saves { Papers }
 
 with test_tabs
@@ -44,4 +45,88 @@ test "a tab that's behind says that its rule wasn't pinned up" {
   tab.click("Rules in force (2)")
   expect tab.texts(css(".clause"))[1]
     == "Rule 2. Nobody may summon the pumpkin outside the kitchen at any hour."
+}
+
+// Every kind of control is on offer on this evening.
+fn open_busy_evening() -> BrowserTab {
+  tab = open_after(careful_term()[..2])
+  for button in ["Rules in force (2)", "Repeal Rule 2"] { tab.click(button) }
+  tab
+}
+
+fn evening_shown(tab: BrowserTab) -> (List<Text>, Bool) {
+  (tab.texts(css(".report, .desk, .handbook")), tab.count(css(".desk :checked")) > 0)
+}
+
+test "whatever is pressed, and however the term has moved on, the tab only catches up and says so" {
+  set_time_limit(5m)
+  tab = open_busy_evening()
+  after = each(
+    careful_term()[..3].list(),
+    careful_term(),
+    tyrants_term()[..0].list(),
+    tyrants_term()[..2].list(),
+  )
+  play_unheard(tab, Papers { after, draft: Rule { hour: :only(:dusk) } })
+  theirs = all_saved(tab)
+  sleep_on_it(
+    tab,
+    each(
+      "Tower",
+      "Any hour",
+      "All but this place",
+      "Repeal Rule 1",
+      "Keep Rule 2",
+      "Amend Rule 1",
+      "Pin up Rule 3",
+      "No new rule tonight",
+    ),
+  )
+  expect all_saved(tab) == theirs
+  expect tab.count(css(".toast")) == 1 and tab.is_visible(moved_on)
+  expect evening_shown(tab) == evening_shown(open_tab("/"))
+}
+
+test "a double click in a tab that's behind doesn't decide the evening that it catches up to" {
+  tab = open_after(careful_term()[..1])
+  play_unheard(tab, Papers { after: careful_term()[..2] })
+  theirs = all_saved(tab)
+  tab.double_click(each(css(".pin"), "No new rule tonight"))
+  expect all_saved(tab) == theirs
+}
+
+test "a tab that has only missed this evening's desk adds to it, and says nothing" {
+  (control, draft, repeals) = each(
+    ("Tower", "cast any spell on anything in the tower at dusk", "Rule 1, Rule 2"),
+    ("Repeal Rule 1", "cast any spell on anything anywhere at dusk", "Rule 1, Rule 2"),
+    ("Keep Rule 2", "cast any spell on anything anywhere at dusk", "Rule 1"),
+    ("Amend Rule 2", "summon the pumpkin outside the kitchen at any hour", "Rule 1, Rule 2"),
+  )
+
+  tab = open_busy_evening()
+  play_unheard(tab, Papers {
+    after: careful_term()[..2],
+    draft: Rule { hour: :only(:dusk) },
+    repeals: [1, 2],
+  })
+
+  tab.click(control)
+  expect tab.count(css(".toast")) == 0
+  tab.reload()
+  expect tab.texts(css(".draft, .repeals"))
+    == ["Nobody may {draft}.", "To be repealed tonight: {repeals}"]
+}
+
+test "a tab whose own term couldn't be saved leaves another's term and desk alone" {
+  tab = open_tab("/")
+  tab.set_storage_full(true)
+  sleep_on_it(tab, "Pin up Rule 1")
+  tab.set_storage_full(false)
+  play_unheard(tab, Papers { after: careful_term()[..2], repeals: [1] })
+  theirs = all_saved(tab)
+  tab.click("Tower")
+  expect tab.texts(css(".draft .slot-place")) == ["in the tower"]
+  sleep_on_it(tab, "Pin up Rule 2")
+  expect all_saved(tab) == theirs
+  expect tab.screen().contains("Your changes couldn't be saved on this device.")
 }
