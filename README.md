@@ -24,7 +24,11 @@ The brief leaves the rest open, and these are the choices made here.
 - Rules see what a thing is at the time. A transformed newt is a teapot, and a pupil in the mortarboard is a teacher. It lands on Mina Quibble, the only first-year in the gang, who can't take it off for the rest of the day.
 - The newt starts each day in the classroom, and grows at most once a day.
 - An evening allows one new rule and any number of repeals, which all take effect the next day. A rule can't be pinned up if one that's staying in force already forbids all of it.
-- A decision is saved the moment that it's made. Tabs share one term and one desk, and a decision from a tab that has fallen behind is dropped.
+- Amend replaces the draft without asking.
+- A decision is saved the moment that it's made. Tabs share one term and one desk.
+- A tab that has fallen behind on the term saves nothing, unless you say yes to Start again there. At the first attempt to change the term or the desk, it catches up, and says for ten seconds that this wasn't done.
+- A tab that has only missed a change to this evening's desk says nothing. A tile or a repeal there changes the newest desk, and a night takes the draft and the repeals that the tab was showing.
+- If the browser won't save the term, the page says so, and play goes on in that tab alone. It saves no desk until its term has been saved.
 - The desk doesn't warn that a draft will cancel a lesson, since the teachers are meant to discover that.
 - Something new comes on days 5, 7, 9 and 11, and is announced the evening before. The term is the same every time.
 
@@ -69,6 +73,8 @@ These hold for every rulebook, and for every list of saved decisions.
 - The compiler also holds `save_papers` to a plain `Storage.set`, so it can't write through any slot, or through the browser's own API.
 - The prover shows that the key of that call is "desk". It isn't asked about a slot's key, which it gets wrong.
 
+Start again aside, the desk is only saved after the same press has looked for a newer term and found none. The looking itself is only tested.
+
 ### Where the proofs stop
 
 - They take the game's own definitions on trust: what "any" and "all but" catch, which tricks make up a scheme, when each can follow another, which words they count as, what each lesson needs, when things arrive, the term's length, and which excuses are pettier. Those are only tested.
@@ -81,7 +87,7 @@ These hold for every rulebook, and for every list of saved decisions.
 - All that the page shows: the sentences, the picture, the calendar, the stars, the handbook and the verdict. site/src/inspector.tests reads a report's steps, notes, rules and stars off the screen. It checks them against a timetable and a matcher of its own, and against the proved search. That's done for generated terms, for every day of a term that's played at the desk, and for a ban on each thing that a lesson needs.
 - The rest of the handbook: its order, each rule's history, how its totals are split, the newt's size, and the verdict.
 - That the memo's ten stars can be earned without canceling a lesson, by clicking only the tiles that each evening offers. No test or proof shows that ten is the most.
-- Closing the tab during an evening or a night, two tabs at once, and storage that's full or unreadable.
+- Closing the tab during an evening or a night, two tabs at once, each kind of control in a tab that has fallen behind, and storage that's full or unreadable.
 - Fitting a phone, with no button over any words.
 - That Print asks for one printout, and that Chromium's print styles then show the whole handbook, across the sheet, and nothing else.
 

@@ -21,6 +21,11 @@ claim never uses Storage.set except [game.pass_night, game.save_papers, game.sta
 claim never uses Storage.set except [desk.go_to_bed, game.save_papers, masthead.ask_to_start_again]
 claim before game.start_again() { dialog.confirm returned true }
 
+// Without that yes, the desk is only saved by a tab that has just found the term as it was showing.
+claim before game.save_papers(_) {
+  game.catch_up returned :same_evening or dialog.confirm returned true
+}
+
 view Page() {
   <div class="light game">
     <Masthead/>

@@ -30,8 +30,27 @@ pub live draft = @papers.draft else Rule.against(@term.last_offense())
 pub live repeals = @papers.repeals
 pub live duplicate = @today.rulebook.duplicate_of(@draft, @repeals)
 
+type News = same_evening | moved_on
+
+// A frozen tab doesn't hear what others save, so it has to look before it changes anything. If the
+// term isn't the one that it was showing, this tells the player, and the caller must do no more.
+fn catch_up() -> News {
+  seen = copy @saved.value
+  @saved.read_again()
+  @desk.read_again()
+  if @saved.value == seen { return :same_evening }
+
+  toasts.show(
+    "The term has moved on in another tab, so that wasn't done.",
+    kind: :warning,
+    duration: 10s,
+  )
+  :moved_on
+}
+
 fn put_on_desk(changed: Papers) {
-  is_saved = save_papers(changed)
+  // Papers for an evening that isn't saved mustn't replace those for the one that is.
+  is_saved = not @saved.has_failed and save_papers(changed)
   @desk.read_again()
   @unsaved_papers = if is_saved { none } else { changed }
 }
@@ -47,7 +66,7 @@ fn save_papers(changed: Papers) -> Bool {
 
 task warn_of_unsaved_papers {
   // The term's slot says the same when it can't save.
-  run while @unsaved_papers is not none and not @saved.has_failed
+  run while @unsaved_papers?.after == @saved.value.decisions and not @saved.has_failed
 
   await warn("Your changes couldn't be saved on this device.")
 }
@@ -55,21 +74,29 @@ task warn_of_unsaved_papers {
 // The warning stays until it's dismissed, or its caller is stopped.
 fn warn(text: Str) { _ = await toasts.show_with_button(text, "Noted", kind: :warning, duration: 0s) }
 
-pub fn set_draft(rule: Rule) { put_on_desk(Papers { ..@papers, draft: rule }) }
+pub fn change_draft(change: fn(Rule) -> Rule) {
+  if catch_up() is :moved_on { return }
+  put_on_desk(Papers { ..@papers, draft: change(@draft) })
+}
 
 pub fn repeal(number: Int) {
-  if @repeals.has(number) { return }
-  put_on_desk(Papers { ..@papers, repeals: (@repeals + [number]).sorted() })
+  if catch_up() is :moved_on { return }
+  put_on_desk(Papers { ..@papers, repeals: repeals_with(number) })
 }
 
 pub fn keep(number: Int) {
+  if catch_up() is :moved_on { return }
   put_on_desk(Papers { ..@papers, repeals: @repeals.filter(other => other != number) })
 }
 
 // To amend a rule is to repeal it, and write another that starts from its words.
 pub fn amend(clause: Clause) {
-  repeal(clause.number)
-  set_draft(clause.rule)
+  if catch_up() is :moved_on { return }
+  put_on_desk(Papers { ..@papers, draft: clause.rule, repeals: repeals_with(clause.number) })
+}
+
+fn repeals_with(number: Int) -> List<Int> {
+  if @repeals.has(number) { @repeals } else { (@repeals + [number]).sorted() }
 }
 
 pub action pass_night(rule: Rule?) {
@@ -77,7 +104,10 @@ pub action pass_night(rule: Rule?) {
 
   seen = copy @saved.value.decisions
   @before_tonight = seen
+
+  // The repeals are the ones that were shown, whatever catching up finds on the desk.
   decision = Decision { rule, repeals: @repeals }
+  if catch_up() is :moved_on { return }
   @saved.change(it => it.record(seen, decision))
   await sleep(night_length)
 }

@@ -24,7 +24,8 @@ pub view Desk() {
           "To be repealed tonight: {game.repeals.map(it => "Rule {it}").join(", ")}"
         </p>
       }
-      <div class="decide">
+      // Each evening has its own buttons, so that a double click can't run on into another.
+      <div class="decide" key={(game.today.number, game.today.rulebook.clauses)}>
         <button
           class="pin"
           class.primary={game.duplicate is none}
@@ -70,7 +71,7 @@ view WordRows(draft: Rule, day: Int) {
     slot={:person}
     words={Person.all.filter(it => it.first_day <= day)}
     scope={draft.person}
-    on.pick={game.set_draft(Rule { ..game.draft, person: value })}
+    on.pick={game.change_draft(it => Rule { ..it, person: value })}
   >
     view label(person) { {person.label} }
   </WordRow>
@@ -78,7 +79,7 @@ view WordRows(draft: Rule, day: Int) {
     slot={:spell}
     words={Spell.all.filter(it => it.first_day <= day)}
     scope={draft.spell}
-    on.pick={game.set_draft(Rule { ..game.draft, spell: value })}
+    on.pick={game.change_draft(it => Rule { ..it, spell: value })}
   >
     view label(spell) { {spell.label} }
   </WordRow>
@@ -86,7 +87,7 @@ view WordRows(draft: Rule, day: Int) {
     slot={:thing}
     words={Thing.all.filter(it => it.first_day <= day)}
     scope={draft.thing}
-    on.pick={game.set_draft(Rule { ..game.draft, thing: value })}
+    on.pick={game.change_draft(it => Rule { ..it, thing: value })}
   >
     view label(thing) { {thing.label} }
   </WordRow>
@@ -94,7 +95,7 @@ view WordRows(draft: Rule, day: Int) {
     slot={:place}
     words={Place.all}
     scope={draft.place}
-    on.pick={game.set_draft(Rule { ..game.draft, place: value })}
+    on.pick={game.change_draft(it => Rule { ..it, place: value })}
   >
     view label(place) { {place.label} }
   </WordRow>
@@ -102,7 +103,7 @@ view WordRows(draft: Rule, day: Int) {
     slot={:hour}
     words={Hour.all}
     scope={draft.hour}
-    on.pick={game.set_draft(Rule { ..game.draft, hour: value })}
+    on.pick={game.change_draft(it => Rule { ..it, hour: value })}
   >
     view label(hour) { {hour.label} }
   </WordRow>
