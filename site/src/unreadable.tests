@@ -1,5 +1,6 @@
-import test_tabs { BrowserTab, open_blank_tab }
-import ./playing { report_title, sleep_on_it }
+import test_tabs { BrowserTab, open_blank_tab, open_tab, wait }
+import ./games { careful_term, idle_term }
+import ./playing { report_title, saved_text, sleep_on_it }
 
 with test_tabs
 
@@ -21,4 +22,50 @@ test "the page says that a term couldn't be read, until the first night" {
   tab.reload()
   expect report_title(tab)[0] == "Incident report · day 1"
   expect not tab.is_visible(lost)
+}
+
+test "however a term is damaged, the message stays until it's dismissed, and the text is kept" {
+  set_time_limit(2m)
+  whole = saved_text(careful_term())
+  damaged = each(
+    whole.first_bytes(100),
+    whole.replace("newt", "toad"),
+    saved_text(idle_term() + idle_term()[..1]),
+    "",
+    "null",
+    `{"decisions":3}`,
+  )
+
+  tab = open_with(damaged)
+  tab.click("Tower")
+  tab.reload()
+  tab.click("Prefect")
+  wait(10m)
+  expect tab.is_visible(lost)
+  tab.click(each("Noted", "Dismiss"))
+  tab.click("Dusk")
+  wait(1s)
+  expect not tab.is_visible(lost)
+  expect tab.stored(:local, "term") == damaged
+}
+
+test "a first visit says nothing of a lost term" { expect not open_tab("/").is_visible(lost) }
+
+test "the message is gone after a night and after Start again, even if neither could be saved" {
+  tab = open_with("nonsense")
+  tab.set_storage_full(each(false, true))
+  expect tab.is_visible(lost)
+  sleep_on_it(tab, "No new rule tonight")
+  expect not tab.is_visible(lost)
+  for button in ["Start again", "Feed the newt"] { tab.click(button) }
+  expect report_title(tab)[0] == "Incident report · before term"
+  expect not tab.is_visible(lost)
+}
+
+test "a term that's damaged while the page is open is reported too" {
+  tab = open_with(saved_text(careful_term()[..2]))
+  expect not tab.is_visible(lost)
+  tab.store(:local, "term", "nonsense", is_heard: each(true, false))
+  tab.click("Tower")
+  expect tab.is_visible(lost)
 }
