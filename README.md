@@ -95,7 +95,9 @@ The printout's colors, and where it breaks between sheets, are neither proved no
 
 ## What's checked as it runs
 
-A saved term that can't be read, or has more than twelve decisions, is set aside for a new one. The views and the picture aren't proved never to panic, so their indexes are checked as they're drawn.
+A saved term that can't be read, or has more than twelve decisions, is set aside for a new one. The page says so until you dismiss that or pass the first night. Dismissing it saves nothing, so a reload before that night says it again.
+
+The views and the picture aren't proved never to panic, so their indexes are checked as they're drawn.
 
 ## Where things are
 

@@ -64,6 +64,13 @@ fn save_papers(changed: Papers) -> Bool {
   Storage.set(:local, "desk", json.encode(changed))
 }
 
+task warn_of_unreadable_term {
+  // A new term that the browser won't save is `found`, though the old text is still there.
+  run while @saved.is_unreadable and @saved.found is none
+
+  await warn("Your saved term couldn't be read, so this is a new one.")
+}
+
 task warn_of_unsaved_papers {
   // The term's slot says the same when it can't save.
   run while @unsaved_papers?.after == @saved.value.decisions and not @saved.has_failed

@@ -62,10 +62,12 @@ test "the message is gone after a night and after Start again, even if neither c
   expect not tab.is_visible(lost)
 }
 
-test "a term that's damaged while the page is open is reported too" {
-  tab = open_with(saved_text(careful_term()[..2]))
-  expect not tab.is_visible(lost)
+test "a tab that's open when its term is damaged has lost nothing, and saves it again at night" {
+  tab = open_with(saved_text(idle_term()[..2]))
   tab.store(:local, "term", "nonsense", is_heard: each(true, false))
   tab.click("Tower")
-  expect tab.is_visible(lost)
+  expect report_title(tab)[0] == "Incident report · day 2"
+  expect not tab.is_visible(lost)
+  sleep_on_it(tab, "No new rule tonight")
+  expect tab.stored(:local, "term") == saved_text(idle_term()[..3])
 }
