@@ -1,6 +1,6 @@
 import test_tabs { css, wait }
 import ./games { careful_term }
-import ./playing { open_after, report_title }
+import ./playing { open_after, report_title, saved_text }
 
 with test_tabs
 
@@ -15,4 +15,34 @@ test "the way back and Start again each put the focus on the report that's now s
   expect tab.is_focused(css(".report"))
   wait(5s)
   expect tab.is_focused(css(".report"))
+}
+
+test "something has the focus after each kind of button" {
+  set_time_limit(2m)
+  buttons = each(
+    "Day 1: the newt grew, Back to day 3",
+    "How to play, Noted",
+    "Start again, Cancel",
+    "Start again, Feed the newt",
+    "Skip, Replay, Show step 1",
+    "Tower, Any hour, Pin up Rule 4",
+    "No new rule tonight, Start again, Feed the newt",
+    "Rules in force (3), Repeal Rule 1, Keep Rule 1, Amend Rule 1",
+  )
+
+  tab = open_after(careful_term()[..3])
+  for button in buttons.split_text(", ") {
+    tab.press_in(button, "enter")
+    wait(2s)
+    expect tab.count(css(".game :focus:not(:disabled)")) == 1
+  }
+}
+
+test "something has the focus when the term moves on and takes the button away" {
+  set_time_limit(2m)
+  tab = open_after(careful_term()[..5])
+  tab.click("Rules in force (5)")
+  tab.store(:local, "term", saved_text(careful_term()[..each(0, 12)]), is_heard: false)
+  tab.press_in(each("Mirror", "Repeal Rule 1", "Amend Rule 1", "No new rule tonight"), "enter")
+  expect tab.count(css(".game :focus:not(:disabled)")) == 1
 }
