@@ -29,6 +29,7 @@ The brief leaves the rest open, and these are the choices made here.
 - A tab that has fallen behind on the term saves nothing, unless you say yes to Start again there. At the first attempt to change the term or the desk, it catches up, and says for ten seconds that this wasn't done.
 - A tab that has only missed a change to this evening's desk says nothing. A tile or a repeal there changes the newest desk, and a night takes the draft and the repeals that the tab was showing.
 - If the browser won't save the term, the page says so, and play goes on in that tab alone. It saves no desk until its term has been saved.
+- "Back to day 3" and Start again both put the focus on the report.
 - The desk doesn't warn that a draft will cancel a lesson, since the teachers are meant to discover that.
 - Something new comes on days 5, 7, 9 and 11, and is announced the evening before. The term is the same every time.
 
@@ -88,6 +89,7 @@ Start again aside, the desk is only saved after the same press has looked for a 
 - The rest of the handbook: its order, each rule's history, how its totals are split, the newt's size, and the verdict.
 - That the memo's ten stars can be earned without canceling a lesson, by clicking only the tiles that each evening offers. No test or proof shows that ten is the most.
 - Closing the tab during an evening or a night, two tabs at once, each kind of control in a tab that has fallen behind, and storage that's full or unreadable.
+- That something has the focus after each kind of button.
 - Fitting a phone, with no button over any words.
 - That Print asks for one printout, and that Chromium's print styles then show the whole handbook, across the sheet, and nothing else.
 

@@ -22,7 +22,7 @@ html, body { background: var(--night) }
 p, h1, h2, h3 { margin: 0 }
 
 .game { max-width: 88rem; margin: 0 auto; padding: 0 1.25rem 2rem; background: none; color: var(--ink); line-height: 1.35 }
-.game > main { display: grid; grid-template-columns: minmax(0, 11fr) minmax(min(35rem, 50%), 9fr); gap: 1rem; align-items: start }
+.game > main { display: grid; grid-template-columns: minmax(0, 11fr) minmax(min(35rem, 50%), 9fr); gap: 1rem; align-items: start; outline: none }
 .column { display: grid; grid-template-columns: minmax(0, 1fr); gap: 1rem }
 
 .paper { padding: 1rem 1.25rem; border-radius: 0.4rem; background: var(--paper); box-shadow: 0 3px 0 #0004 }

@@ -29,7 +29,8 @@ claim before game.save_papers(_) {
 view Page() {
   <div class="light game">
     <Masthead/>
-    <main>
+    // This takes the focus if the desk has it when another tab ends the term.
+    <main tabindex="-1">
       <div class="column">
         <Picture/>
         <Report day={replay.day} growths={replay.growths}/>

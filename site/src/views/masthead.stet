@@ -40,5 +40,6 @@ action ask_to_start_again() {
     is_destructive: true,
   ) {
     game.start_again()
+    Window.focus("report")
   }
 }

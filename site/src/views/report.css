@@ -1,3 +1,4 @@
+.report { outline-color: var(--gold); scroll-margin: 1rem }
 .dateline { display: flex; gap: 0.5rem; align-items: center; justify-content: space-between }
 .dateline button { flex: none; margin-top: -0.5rem }
 .award { display: flex; gap: 0.5rem; align-items: center; margin-top: 0.7rem; padding: 0.5rem 0.8rem; border-radius: 0.3rem; background: #fde9a8; font-weight: 700 }

@@ -11,7 +11,7 @@ import ../wording
 import ./phrases { RuleText, Word }
 
 pub view Report(day: Day, growths: Int) {
-  <article class="paper report" aria-label="Report">
+  <article id="report" tabindex="-1" class="paper report" aria-label="Report">
     <header>
       <div class="dateline">
         <p class="eyebrow">
@@ -22,7 +22,7 @@ pub view Report(day: Day, growths: Int) {
           }
         </p>
         if day.number != game.today.number {
-          <button class="small" on.click={replay.show(game.today.number)}>
+          <button class="small" on.click={go_back_to_today()}>
             "Back to day {game.today.number}"
           </button>
         }
@@ -48,6 +48,11 @@ pub view Report(day: Day, growths: Int) {
     }
     <RulesThatDay day={day}/>
   </article>
+}
+
+fn go_back_to_today() {
+  replay.show(game.today.number)
+  Window.focus("report")
 }
 
 view PlanStep(day: Day, step: Step, index: Size) {
