@@ -5,6 +5,7 @@ import ./games { careful_term, tyrants_term }
 import ./playing { open_after, report_title, saved_text, sleep_on_it }
 import ./rules { Rule }
 import ./saves { Papers }
+import ./term { Decision }
 
 with test_tabs
 
@@ -115,6 +116,23 @@ test "a tab that has only missed this evening's desk adds to it, and says nothin
   tab.reload()
   expect tab.texts(css(".draft, .repeals"))
     == ["Nobody may {draft}.", "To be repealed tonight: {repeals}"]
+}
+
+test "a night repeals the rules that its tab showed as marked, and no others" {
+  tab = open_busy_evening()
+  play_unheard(tab, Papers { after: careful_term()[..2], repeals: [1] })
+  sleep_on_it(tab, "No new rule tonight")
+  expect tab.stored(:local, "term") == saved_text(careful_term()[..2] + [Decision { repeals: [2] }])
+  expect tab.count(css(".toast")) == 0
+}
+
+test "a yes to Start again clears the term and the desk, even in a tab that's behind" {
+  tab = open_busy_evening()
+  play_unheard(tab, Papers { after: careful_term()[..3], repeals: [1] })
+  for button in ["Start again", "Feed the newt"] { tab.click(button) }
+  expect tab.stored(:local, "term") == saved_text([])
+  expect tab.stored(:local, "desk") == json.encode(Papers {})
+  expect tab.count(css(".toast")) == 0
 }
 
 test "a tab whose own term couldn't be saved leaves another's term and desk alone" {
