@@ -79,7 +79,9 @@ task warn_of_unsaved_papers {
 }
 
 // The warning stays until it's dismissed, or its caller is stopped.
-fn warn(text: Str) { _ = await toasts.show_with_button(text, "Noted", kind: :warning, duration: 0s) }
+fn warn(text: Str) {
+  _ = await toasts.show_with_button(text, "Noted", kind: :warning, duration: 0s)
+}
 
 pub fn change_draft(change: fn(Rule) -> Rule) {
   if catch_up() is :moved_on { return }
