@@ -2,7 +2,7 @@
 
 The class newt is the size of a sofa, and you are the head teacher. Each evening you put one rule together from a person, a spell, an object, a place and an hour. Overnight the pupils look for a legal way to enlarge the newt again, and the teachers find out which lessons you've banned.
 
-Pick tiles until the rule reads as you want, check it against what the lessons need, and pin it up. The next day's plan is acted out in the picture, and the report quotes the word of yours that let the pupils off. You can repeal or amend old rules, and the calendar opens old reports. A quiet day with every lesson held earns a gold star. After twelve days you get the inspector's verdict, and a handbook to copy or print. The term, and whatever is on your desk, are saved in your browser.
+Pick tiles until the rule reads as you want, check it against what the lessons need, and pin it up. The next day's plan is acted out in the picture, and the report quotes the word of yours that let the pupils off. You can repeal or amend old rules, and the calendar opens old reports. A quiet day with every lesson held earns a gold star. After twelve days you get the inspector's verdict, and a handbook to copy or print. That was autumn. Your rules stay in force for spring and summer, when the lessons and the newt start to move. The year, and whatever is on your desk, are saved in your browser.
 
 It's written in Stet, whose pages are experimental and have been tried mostly in Chromium. It needs Node 22.15 or later.
 
@@ -16,13 +16,31 @@ It's written in Stet, whose pages are experimental and have been tried mostly in
 1. Every step of a loophole is permitted by the rulebook as it stood that day.
 2. A lesson is canceled only if a named rule forbids something that it needs.
 3. If the pupils find no plan, the report admits to a quiet day.
+4. Every day's loophole, cancellations and star answer to that day's own rulebook, timetable and newt's room.
+5. Nothing in a later term changes a finished term's reports, stars or verdict.
+6. A game that was saved when there was only one term opens as autumn, with the same plans, stars and verdict, and can go on.
+
+### The year
+
+- Autumn, spring and summer have days 1 to 12 each, and their own stars, figures and verdict. Rules stay in force from term to term, and their numbers run on. Each holiday the vet gets the newt back to the size of a sofa.
+- Something new comes on days 5, 7, 9 and 11 of autumn. Something moves on days 1, 4, 7 and 10 of spring and summer, as site/src/moves.stet lists, and stays there until it's moved again. Each is announced the evening before, and the year is the same every time.
+- After autumn and spring, whatever the verdict, the handbook offers to go on. That opens the desk for an ordinary evening, and saves nothing. So until that night, a reload or another tab shows the handbook, and the draft and repeals are kept.
+- Summer ends the game. Start again asks first, and goes back to before autumn.
+- A spring or summer day is named with its term, as "spring 3". A plain "day 3" is autumn's.
+- The calendar and the stars show the term of the report that's open. A term can be picked once its day 1 has come, which opens its latest report.
+- The notice board has tomorrow's timetable in order of hour, marks what moves, and says where the newt will start. It strikes out a need that a rule in force forbids in tomorrow's room and hour, while its "Canceled today" stamp is about today's.
+- A canceled lesson's note and stamp name every rule that forbids any of its needs, lowest number first, and the note gives a need that each forbids. The handbook blames each of them, but the totals count the lesson once.
+- The handbook covers the finished terms, and stands as at the last verdict. It can be opened in the desk's place during a later term, and gives way to the desk when a new day comes.
+- A rule that's written after a quiet day, on the evening of an announcement, is "Written in dread of" all that was announced.
+
+### The rest
 
 The brief leaves the rest open, and these are the choices made here.
 
 - A rule forbids a spell only if all five of its words fit. "Any" and "all but" also catch things that come to the school later.
 - A short plan has at most seven spells, one to an hour, and follows one scheme at a time. Undoing the clock starts the hours again.
 - Rules see what a thing is at the time. A transformed newt is a teapot, and a pupil in the mortarboard is a teacher. It lands on Mina Quibble, the only first-year in the gang, who can't take it off for the rest of the day.
-- The newt starts each day in the classroom, and grows at most once a day.
+- The newt starts each day in its own room, which in autumn is the classroom, and grows at most once a day.
 - An evening allows one new rule and any number of repeals, which all take effect the next day. A rule can't be pinned up if one that's staying in force already forbids all of it.
 - Amend replaces the draft without asking.
 - A decision is saved the moment that it's made. Tabs share one term and one desk.
@@ -31,7 +49,6 @@ The brief leaves the rest open, and these are the choices made here.
 - If the browser won't save the term, the page says so, and play goes on in that tab alone. It saves no desk until its term has been saved.
 - "Back to day 3" and Start again both put the focus on the report.
 - The desk doesn't warn that a draft will cancel a lesson, since the teachers are meant to discover that.
-- Something new comes on days 5, 7, 9 and 11, and is announced the evening before. The term is the same every time.
 
 ## What's proved
 
