@@ -78,6 +78,7 @@ test "a whole term can be played with the tiles alone" {
   // The last rule cancels Deportment four times, and the fourth cancels History twice.
   expect tab.texts(css(".inspection h3, .inspection dd"))
     == ["Good", "5", "74 of 80", "an ice cream van"]
+  expect tab.texts(css(".comment")) == ["Learning takes place, often around the newt."]
 }
 
 test "nine stars can be earned at the desk" {

@@ -109,7 +109,7 @@ pub fn Tally.newt(self) -> Text { story.newt_sizes[@growths].comparison }
 
 pub table Verdict | title: Str                      | comment: Str {
   outstanding     | "Outstanding"                   | "The rules are watertight, and so is the newt. Miss Quibble has left to study law."
-  good            | "Good"                          | "Learning takes place on most days, often around the newt."
+  good            | "Good"                          | "Learning takes place, often around the newt."
   satisfactory    | "Satisfactory"                  | "Order was achieved at least once. The inspector was told that he had just missed it."
   poor            | "Requires improvement"          | "The school can offer lessons or a stable newt, but has yet to manage both."
   overrun         | "A newt with a school attached" | "The pupils show a remarkable grasp of the rules. The inspector thanks the newt for having him."
