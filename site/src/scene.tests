@@ -1,6 +1,6 @@
 import test_tabs { BrowserTab, css, wait }
 import ./games { careful_term, idle_term }
-import ./playing { open_after }
+import ./playing { open_after, saved_text }
 import ./rules { Rule }
 import ./term { Decision }
 import ./words { Person }
@@ -112,4 +112,16 @@ test "the caster and the newt are drawn in the rooms that the report gives" {
   tab.click("Show step 3")
   wait(2s)
   expect is_drawn_in(tab, ".picture .newt", ".wall-kitchen")
+}
+
+test "the sleeping newt's snores are clear of the blackboard's words, at every size" {
+  set_time_limit(2m)
+  tab = open_after([])
+  tab.resize(1440, 900)
+  for evening in 0..12 {
+    tab.store(:local, "term", saved_text(idle_term()[..evening] + [Decision { rule: Rule {} }]))
+    wait(2s)
+    (snore, lines) = (tab.bounding_box(css(".snore")), tab.bounding_boxes(css(".chalk")))
+    expect lines.size == 2 and not lines.any(line => line.overlaps(snore))
+  }
 }

@@ -3,7 +3,7 @@
 pub const length = 200.0
 pub const height = 76.0
 
-pub view Newt(is_asleep: Bool) {
+pub view Newt(is_asleep: Bool, snores_ahead: Bool = false) {
   <g class="newt">
     <Leg x={80} is_far={true}/>
     <Leg x={138} is_far={true}/>
@@ -32,7 +32,11 @@ pub view Newt(is_asleep: Bool) {
     <path class="line" d="M 5 -29 Q 22 -19 42 -29 M 9 -39 v 0.5 M 16 -38 v 0.5"/>
     <Eye x={17} y={-53} is_shut={is_asleep}/>
     <Eye x={39} y={-53} is_shut={is_asleep}/>
-    if is_asleep { <text class="snore" x="52" y="-68">"z z z"</text> }
+    if is_asleep and snores_ahead {
+      <text class="snore" x="-10" y="-44" text-anchor="end">"z z z"</text>
+    } else if is_asleep {
+      <text class="snore" x="52" y="-68">"z z z"</text>
+    }
   </g>
 }
 

@@ -18,6 +18,11 @@ pub fn newt_position(frame: Frame) -> Position {
   Position { x, y: max(inside.floor, newt.height * scale + 8.0), scale }
 }
 
+// Whether the blackboard is just over the newt's head, where its snores would otherwise go.
+pub fn is_below_blackboard(frame: Frame) -> Bool {
+  frame.newt_place == :classroom and newt_scale(frame) < 1.6
+}
+
 pub fn pupil_position(place: Place, rank: Int) -> Position {
   Position { x: room(place).left + 24.0 + 42.0 * F64(rank), y: room(place).floor - 1.0 }
 }
