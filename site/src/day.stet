@@ -1,6 +1,6 @@
 // The record of one day of term. Its claims include the game's three promises, and since no other
 // file can build or change a Day, they hold for every day that the page shows.
-import ./lessons { Cancellation, Lesson, can_be_held, cancellations, is_justified, timetable }
+import ./lessons { Cancellation, Lesson, can_be_held, cancellations, is_justified, names_every_rule, timetable }
 import ./rules { Rulebook }
 import ./search { find_loophole, is_loophole, needs_at_least }
 import ./tricks { Step }
@@ -20,6 +20,8 @@ pub type Day {
   }
   // A lesson is canceled only if a named rule forbids something that it needs.
   claim every cancellation in @canceled { is_justified(cancellation, @rulebook) }
+  // No rule that's in a lesson's way goes unnamed, so repealing those that are brings it back.
+  claim every cancellation in @canceled { names_every_rule(cancellation, @rulebook) }
   // The head teacher is never blamed for a lesson that hasn't started, and never gets away with one
   // that broke a rule.
   claim every lesson: Lesson {

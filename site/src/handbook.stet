@@ -38,7 +38,7 @@ pub fn entries(term: Term) -> List<Entry> {
         repealed_on: term.days[number..].first_where(
           day => not day.rulebook.clauses.has(clause)
         )?.number,
-        lessons_canceled: term.days.sum(day => day.canceled.count(it => it.clause == clause)),
+        lessons_canceled: term.days.sum(day => day.canceled.count(it => it.blames(clause))),
       })
     }
   }

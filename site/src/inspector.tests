@@ -88,18 +88,23 @@ fn rules_after(decisions: [Decision]) -> Map<Int, Rule> {
   in_force
 }
 
-// Every true note that the teacher could write. There's none if the lesson goes ahead.
-fn complaints(lesson: Class, in_force: Map<Int, Rule>) -> List<Text> {
-  var notes = List<Text>()
-  for need in lesson.needs {
-    for number, rule in in_force {
-      if forbids(rule, need) {
-        notes.push("{lesson.title}. {lesson.teacher} needs {need}, and Rule {number} forbids it.")
-      }
+// The note that the teacher should write. There's none if the lesson goes ahead.
+fn complaint(lesson: Class, in_force: Map<Int, Rule>) -> Text? {
+  var note = "{lesson.title}.", last_need: Text? = none
+  for number, rule in in_force {
+    need = lesson.needs.first_where(it => forbids(rule, it)) else continue
+    note += if last_need is none {
+      " {lesson.teacher} needs {need}, and Rule {number} forbids it."
+    } else if last_need == need {
+      " So does Rule {number}."
+    } else {
+      " {lesson.teacher} also needs {need}, and Rule {number} forbids it."
     }
+
+    last_need = need
   }
 
-  notes
+  if last_need is none { none } else { note }
 }
 
 // What should have happened on the day after some decisions. A quiet day has no steps.
@@ -110,7 +115,7 @@ fn day_after(decisions: [Decision]) -> Expected {
   var book = Rulebook()
   for _, rule in in_force { book.add(rule) }
   steps = find_loophole(book, decisions.size) else []
-  lost = classes_on(decisions.size).filter(lesson => not complaints(lesson, in_force).is_empty())
+  lost = classes_on(decisions.size).filter(lesson => complaint(lesson, in_force) is not none)
   Expected { has_star: steps.is_empty() and lost.is_empty(), in_force, steps, lost }
 }
 
@@ -125,9 +130,7 @@ pub fn check_report(tab: BrowserTab, decisions: [Decision]) {
   expect deeds.is_empty() == tab.has_text(css(".summary"), "found no plan")
   for deed in deeds { expect in_force.all((_, rule) => not forbids(rule, deed)) }
 
-  notes = tab.texts(css(".cancellations li"))
-  expect notes.size == lost.size
-  for i, lesson in lost { expect complaints(lesson, in_force).has(notes[i]) }
+  expect tab.texts(css(".cancellations li")) == lost.filter_map(it => complaint(it, in_force))
   expect tab.texts(css(".signs .canceled")).sorted() == lost.map(it => "No {it.title}").sorted()
 
   award = "A gold star! All {classes_on(decisions.size).size} lessons went ahead, too."

@@ -85,28 +85,58 @@ pub spec fn can_be_held(lesson: Lesson, book: Rulebook) -> Bool {
 }
 
 // The lesson needs `act`, which `clause` forbids.
-pub data Cancellation { key lesson: Lesson, act: Act, clause: Clause }
+pub data Objection { act: Act, clause: Clause }
+
+pub data Cancellation { key lesson: Lesson, objections: List<Objection> }
 
 // A lesson is canceled only if a named rule forbids something that it needs.
 pub spec fn is_justified(cancellation: Cancellation, book: Rulebook) -> Bool {
-  book.clauses.has(cancellation.clause)
-    and cancellation.clause.rule.forbids(cancellation.act)
-    and cancellation.lesson.acts().has(cancellation.act)
+  cancellation.objections.size > 0 and every objection in cancellation.objections {
+    book.clauses.has(objection.clause)
+      and objection.clause.rule.forbids(objection.act)
+      and cancellation.lesson.acts().has(objection.act)
+  }
+}
+
+// Each rule that forbids any of the lesson's needs is named once, lowest number first.
+pub spec fn names_every_rule(cancellation: Cancellation, book: Rulebook) -> Bool {
+  named = cancellation.objections
+  is_in_order = every later in 0..named.size {
+    every earlier in 0..later { named[earlier].clause.number < named[later].clause.number }
+  }
+
+  is_in_order and every clause in book.clauses {
+    every act in cancellation.lesson.acts() {
+      if clause.rule.forbids(act) { named.any(objection => objection.clause == clause) }
+    }
+  }
+}
+
+pub fn Cancellation.blames(self, clause: Clause) -> Bool {
+  @objections.any(objection => objection.clause == clause)
 }
 
 fn Lesson.cancellation(self, book: Rulebook) -> Cancellation? {
-  claim if result is some(found) { found.lesson == self and is_justified(found, book) }
-  claim (result is none) == can_be_held(self, book)
-
-  for act in @acts() {
-    if book.objection(act) is some(clause) { return Cancellation { lesson: self, act, clause } }
+  claim if result is some(found) {
+    found.lesson == self and is_justified(found, book) and names_every_rule(found, book)
   }
 
-  none
+  claim (result is none) == can_be_held(self, book)
+
+  acts = @acts()
+  var objections = List<Objection>()
+  for clause in book.clauses {
+    if acts.first_where(act => clause.rule.forbids(act)) is some(act) {
+      objections.push(Objection { act, clause })
+    }
+  }
+
+  if objections.is_empty() { none } else { Cancellation { lesson: self, objections } }
 }
 
 pub fn cancellations(book: Rulebook, day: Int) -> List<Cancellation> {
   claim every found in result { found.lesson.first_day <= day and is_justified(found, book) }
+  claim every found in result { names_every_rule(found, book) }
 
   // No lesson goes ahead in breach of a rule, and none is canceled twice.
   claim every lesson in timetable(day) {

@@ -24,9 +24,18 @@ test "a cancellation names the rule, and the need that it forbids" {
   book.add(Rule { spell: :only(:enlarge), thing: :only(:newt) })
   book.add(Rule { person: :only(:prefect), place: :only(:tower) })
   [found] = cancellations(book, 1) else panic("one lesson should be canceled")
-  expect found.lesson == :astronomy and found.clause.number == 2
-  expect found.act
+  expect found.lesson == :astronomy and found.objections.map(it => it.clause.number) == [2]
+  expect found.objections[0].act
     == Act { person: :prefect, spell: :summon, thing: :teapot, place: :tower, hour: :midnight }
+}
+
+test "each rule is named once, lowest number first, whichever need it forbids" {
+  var book = Rulebook()
+  book.add(Rule { person: :only(:prefect), place: :only(:tower) })
+  book.add(Rule { spell: :only(:enlarge), thing: :only(:newt) })
+  book.add(Rule { place: :only(:tower) })
+  [found] = cancellations(book, 1) else panic("one lesson should be canceled")
+  expect found.objections.map(it => (it.clause.number, it.act.thing)) == [(1, :teapot), (3, :newt)]
 }
 
 test "no lesson needs a word before it has come to the school" (lesson: Lesson) {

@@ -1,6 +1,6 @@
 import test_tabs { css, open_tab }
 import ./games { careful_term, tyrants_term }
-import ./playing { open_after, sleep_on_it }
+import ./playing { open_after, play_evening, sleep_on_it }
 import ./rules { Rule }
 import ./term { Decision }
 
@@ -72,4 +72,36 @@ test "each canceled lesson blames its own rule, on the timetable and in the repo
     == ["Canceled today by Rule 2", "Canceled today by Rule 1"]
   expect tab.texts(css(".cancellations strong"))
     == ["Astronomy.", "Rule 2", "Literature.", "Rule 1"]
+}
+
+test "a lesson that two rules cancel names and blames both, but is counted once" {
+  tab = open_tab("/")
+  play_evening(tab, Decision { rule: Rule { thing: :only(:teapot) } })
+  play_evening(tab, Decision { rule: Rule { thing: :only(:newt) } })
+  expect tab.is_visible("4 lessons canceled")
+  expect tab.texts(css(".cancellations li")) == [
+    "Astronomy. Dr. Vesper needs a prefect to summon the teapot in the tower at midnight, and Rule 1 forbids it. Dr. Vesper also needs a first-year to summon the newt in the tower at midnight, and Rule 2 forbids it.",
+    "Cookery. Mrs. Dollop needs a prefect to enlarge the teapot in the kitchen at dawn, and Rule 1 forbids it.",
+    "Transformation. Professor Otherwise needs a teacher to undo the teapot in the classroom at noon, and Rule 1 forbids it. Professor Otherwise also needs a prefect to transform the newt in the classroom at noon, and Rule 2 forbids it.",
+    "Gardening. Miss Mulch needs a teacher to summon the teapot in the greenhouse at teatime, and Rule 1 forbids it.",
+  ]
+
+  (one, both) = ("Canceled today by Rule 1", "Canceled today by Rule 1, Rule 2")
+  expect tab.texts(css(".lessons .stamp")) == [both, one, both, one]
+
+  for _ in 0..10 { play_evening(tab, Decision {}) }
+  expect tab.texts(css(".inspection dd"))[1] == "26 of 80"
+  expect tab.has_text(css(".handbook li:first-child"), "Blamed for 48 lost lessons.")
+  expect tab.has_text(css(".handbook li:last-child"), "Blamed for 28 lost lessons.")
+}
+
+test "a note gives a need once for two rules running that forbid it" {
+  tab = open_after([
+    Decision { rule: Rule { place: :only(:library) } },
+    Decision { rule: Rule { hour: :only(:dusk) } },
+  ])
+
+  expect tab.texts(css(".cancellations li")) == [
+    "Literature. Mr. Folio needs a first-year to transform the pumpkin in the library at dusk, and Rule 1 forbids it. So does Rule 2.",
+  ]
 }

@@ -146,14 +146,6 @@ pub fn Rulebook.permits(self, act: Act) -> Bool {
   @clauses.all(clause => not clause.rule.forbids(act))
 }
 
-// The oldest rule in force that forbids the act.
-pub fn Rulebook.objection(self, act: Act) -> Clause? {
-  claim (result is none) == @permits(act)
-  claim if result is some(clause) { @clauses.has(clause) and clause.rule.forbids(act) }
-
-  @clauses.first_where(clause => clause.rule.forbids(act))
-}
-
 // A rule that's staying in force, and leaves the draft with nothing to add.
 pub fn Rulebook.duplicate_of(self, draft: Rule, repeals: [Int]) -> Clause? {
   claim if result is some(clause) { @clauses.has(clause) and makes_idle(clause, draft, repeals) }

@@ -22,15 +22,15 @@ test "an exception lets off just the word that it names" (act: Act) {
   expect Rule { person: :all_but(:teacher) }.forbids(act) == (act.person != :teacher)
 }
 
-test "the oldest rule in force is the one that objects" {
+test "an act is permitted once every rule against it has been repealed" {
   var book = Rulebook()
-  expect book.objection(first_offense) is none
+  expect book.permits(first_offense)
   book.add(Rule { hour: :only(:noon) })
   book.add(Rule { thing: :only(:newt) })
   book.add(Rule { spell: :only(:enlarge) })
-  expect book.objection(first_offense)?.number == 2
+  expect not book.permits(first_offense)
   book.repeal([2])
-  expect book.objection(first_offense)?.number == 3
+  expect not book.permits(first_offense)
   book.repeal([3])
   expect book.permits(first_offense)
 }

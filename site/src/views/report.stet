@@ -89,13 +89,20 @@ fn show_step(index: Size) {
 }
 
 view StaffNote(cancellation: Cancellation) {
-  Cancellation { lesson, act, clause } = cancellation
+  Cancellation { lesson, objections } = cancellation
 
   <li>
     <strong>"{lesson.title}."</strong>
-    " {lesson.teacher} needs {wording.requirement(act)}, and "
-    <strong>"Rule {clause.number}"</strong>
-    " forbids it."
+    for i, objection in objections key i {
+      if i > 0 and objection.act == objections[i - 1].act {
+        " So does " <strong>"Rule {objection.clause.number}"</strong> "."
+      } else {
+        needs = if i == 0 { "needs" } else { "also needs" }
+        " {lesson.teacher} {needs} {wording.requirement(objection.act)}, and "
+        <strong>"Rule {objection.clause.number}"</strong>
+        " forbids it."
+      }
+    }
   </li>
 }
 
