@@ -2,7 +2,7 @@ import test_tabs { css, open_tab, wait }
 import ./games { careful_term, tyrants_term }
 import ./playing { open_after, report_title, saved_text, sleep_on_it }
 import ./rules { Rule }
-import ./term { Decision }
+import ./year { Decision }
 
 with test_tabs
 

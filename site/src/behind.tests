@@ -5,7 +5,7 @@ import ./games { careful_term, tyrants_term }
 import ./playing { open_after, report_title, saved_text, sleep_on_it }
 import ./rules { Rule }
 import ./saves { Papers }
-import ./term { Decision }
+import ./year { Decision }
 
 with test_tabs
 

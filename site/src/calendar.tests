@@ -2,7 +2,7 @@ import test_tabs { css, wait }
 import ./games { careful_term }
 import ./playing { open_after, report_title, sleep_on_it }
 import ./rules { Rule }
-import ./term { Decision }
+import ./year { Decision }
 
 with test_tabs
 

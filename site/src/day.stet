@@ -1,6 +1,8 @@
 // The record of one day of term. Its claims include the game's three promises, and since no other
 // file can build or change a Day, they hold for every day that the page shows.
-import ./lessons { Cancellation, Lesson, can_be_held, cancellations, is_justified, names_every_rule, timetable }
+import ./lessons {
+  Cancellation, Lesson, can_be_held, cancellations, is_justified, names_every_rule, timetable,
+}
 import ./rules { Rulebook }
 import ./search { find_loophole, is_loophole, needs_at_least }
 import ./tricks { Step }

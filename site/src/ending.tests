@@ -2,7 +2,7 @@ import test_tabs { css, open_tab, wait }
 import ./games { careful_term, cunning_term, idle_term, tyrants_term }
 import ./playing { open_after, play_evening, saved_text, sleep_on_it }
 import ./rules { Rule }
-import ./term { Decision }
+import ./year { Decision }
 
 with test_tabs
 

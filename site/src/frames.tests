@@ -1,12 +1,12 @@
 import ./games { careful_term }
 import ./rules { Rule }
-import ./term { Decision, Term }
+import ./year { Decision, Year }
 
 fn frames_of(decisions: [Decision]) -> List<Frame> {
-  term = Term.replay(decisions)
-  day = term.today()
+  year = Year.replay(decisions)
+  day = year.today()
   beats = [Beat.opening] + List.filled_by(day.steps().size, i => Beat.step(i)) + [Beat.closing]
-  beats.map(beat => frame_at(day, term.growths_by(day.number), beat))
+  beats.map(beat => frame_at(day, year.growths_by(day.number), beat))
 }
 
 test "the pumpkin grows in the greenhouse, and follows the newt to the kitchen" {

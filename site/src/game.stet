@@ -6,7 +6,7 @@ import storage
 import widgets/toasts
 import ./rules { Clause, Rule }
 import ./saves { Papers, Saved }
-import ./term { Decision, Term }
+import ./year { Decision, Year }
 
 const night_length = 1200ms
 
@@ -20,13 +20,13 @@ var unsaved_papers: Papers? = none
 var before_tonight: List<Decision> = []
 live decisions = if pass_night.running { @before_tonight } else { @saved.value.decisions }
 
-pub live term = Term.replay(@decisions)
-pub live today = @term.today()
+pub live year = Year.replay(@decisions)
+pub live today = @year.today()
 
 live papers = (@unsaved_papers else @desk.value).on_evening_after(@decisions)
 
 // Until the head teacher changes it, the draft bans exactly what was last done to the newt.
-pub live draft = @papers.draft else Rule.against(@term.last_offense())
+pub live draft = @papers.draft else Rule.against(@year.last_offense())
 pub live repeals = @papers.repeals
 pub live duplicate = @today.rulebook.duplicate_of(@draft, @repeals)
 

@@ -1,6 +1,6 @@
 // Whole terms, for other tests to play.
 import ./rules { Rule }
-import ./term { Decision }
+import ./year { Decision }
 
 fn write(rule: Rule, repeals: [Int] = []) -> Decision { Decision { rule, repeals } }
 

@@ -3,42 +3,42 @@ import ./day { Day, deserves_star }
 import ./lessons { timetable }
 import ./rules { Clause }
 import ./story
-import ./term { Term }
+import ./year { Year }
 import ./tricks { Trick }
 import ./wording
 
 // `repealed_on` is the first day on which the rule was no longer in force.
 pub data Entry { clause: Clause, occasion: Text, repealed_on: Int?, lessons_canceled: Int }
 
-pub fn entries(term: Term) -> List<Entry> {
+pub fn entries(year: Year) -> List<Entry> {
   // Every rule that was ever in force is listed, and no other.
-  claim every day in term.days {
+  claim every day in year.days {
     every clause in day.rulebook.clauses { result.any(entry => entry.clause == clause) }
   }
 
-  claim every entry in result { term.days.any(day => day.rulebook.clauses.has(entry.clause)) }
+  claim every entry in result { year.days.any(day => day.rulebook.clauses.has(entry.clause)) }
 
   // A rule is struck out if it's no longer in force, and only then.
-  claim every entry in result { is_marked_truly(entry, term) }
+  claim every entry in result { is_marked_truly(entry, year) }
 
   var found = List<Entry>()
-  for number in 1..term.days.size {
-    eve = term.days[number - 1]
-    for clause in term.days[number].rulebook.clauses {
+  for number in 1..year.days.size {
+    eve = year.days[number - 1]
+    for clause in year.days[number].rulebook.clauses {
       if eve.rulebook.clauses.has(clause) { continue }
 
       // A rule that's in force at the end has been in force all along.
-      prove if term.today().rulebook.clauses.has(clause) {
-        every later in number..term.days.size { term.days[later].rulebook.clauses.has(clause) }
+      prove if year.today().rulebook.clauses.has(clause) {
+        every later in number..year.days.size { year.days[later].rulebook.clauses.has(clause) }
       }
 
       found.push(Entry {
         clause,
         occasion: occasion(eve),
-        repealed_on: term.days[number..].first_where(
+        repealed_on: year.days[number..].first_where(
           day => not day.rulebook.clauses.has(clause)
         )?.number,
-        lessons_canceled: term.days.sum(day => day.canceled.count(it => it.blames(clause))),
+        lessons_canceled: year.days.sum(day => day.canceled.count(it => it.blames(clause))),
       })
     }
   }
@@ -46,8 +46,8 @@ pub fn entries(term: Term) -> List<Entry> {
   found
 }
 
-spec fn is_marked_truly(entry: Entry, term: Term) -> Bool {
-  (entry.repealed_on is none) == term.today().rulebook.clauses.has(entry.clause)
+spec fn is_marked_truly(entry: Entry, year: Year) -> Bool {
+  (entry.repealed_on is none) == year.today().rulebook.clauses.has(entry.clause)
 }
 
 fn occasion(eve: Day) -> Text {
@@ -84,22 +84,22 @@ pub data Tally {
   growths: Int,
 }
 
-pub fn tally(term: Term) -> Tally {
-  claim result.stars == term.days.count(day => deserves_star(day.rulebook, day.number))
+pub fn tally(year: Year) -> Tally {
+  claim result.stars == year.days.count(day => deserves_star(day.rulebook, day.number))
 
   // Each lesson of term is either held or canceled, and on each day the newt grows or all is quiet.
   claim result.lessons_held + result.lessons_canceled
-    == term.days[1..].sum(day => timetable(day.number).size)
-  claim result.growths + result.quiet_days == term.days.size
+    == year.days[1..].sum(day => timetable(day.number).size)
+  claim result.growths + result.quiet_days == year.days.size
 
-  days = term.days[1..]
+  days = year.days[1..]
 
   Tally {
-    stars: term.stars(),
+    stars: year.stars(),
     quiet_days: days.count(day => day.is_quiet()),
     lessons_held: days.sum(day => day.lessons_held()),
     lessons_canceled: days.sum(day => day.canceled.size),
-    growths: term.growths_by(term.today().number),
+    growths: year.growths_by(year.today().number),
   }
 }
 
@@ -125,8 +125,8 @@ pub fn Tally.verdict(self) -> Verdict {
 }
 
 // The handbook as it's copied, to send to a friend.
-pub fn as_text(term: Term) -> Text {
-  totals = tally(term)
+pub fn as_text(year: Year) -> Text {
+  totals = tally(year)
   var lines: List<Text> = [
     "ONE MORE SCHOOL RULE: THE HANDBOOK",
     "Inspector’s verdict: {totals.verdict().title}",
@@ -134,7 +134,7 @@ pub fn as_text(term: Term) -> Text {
     "",
   ]
 
-  for entry in entries(term) {
+  for entry in entries(year) {
     lines.push("{entry.clause.number}. {wording.sentence(entry.clause.rule)} ({entry.history()})")
   }
 

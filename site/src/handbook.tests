@@ -1,15 +1,15 @@
 import ./games { careful_term, idle_term, tyrants_term }
 import ./rules { Rule }
-import ./term { Decision }
+import ./year { Decision }
 
 test "the careful, the idle and the tyrant each get their own verdict" {
-  careful = tally(Term.replay(careful_term()))
+  careful = tally(Year.replay(careful_term()))
   expect careful
     == Tally { stars: 9, quiet_days: 9, lessons_held: 80, lessons_canceled: 0, growths: 4 }
   expect careful.verdict() == :outstanding
-  expect tally(Term.replay(idle_term())).verdict() == :overrun
+  expect tally(Year.replay(idle_term())).verdict() == :overrun
 
-  tyrant = tally(Term.replay(tyrants_term()))
+  tyrant = tally(Year.replay(tyrants_term()))
   expect tyrant
     == Tally { stars: 0, quiet_days: 12, lessons_held: 0, lessons_canceled: 80, growths: 1 }
   expect tyrant.verdict() == :closed
@@ -60,14 +60,14 @@ test "whatever the term was like, the inspector's comment agrees with its figure
 }
 
 test "the handbook remembers why each rule was written, what it cost and when it went" {
-  term = Term.replay([
+  year = Year.replay([
     Decision { rule: Rule { spell: :only(:enlarge), thing: :only(:newt) } },
     Decision { rule: Rule { spell: :only(:enlarge) } },
     Decision {},
     Decision { rule: Rule { hour: :only(:dusk) }, repeals: [2] },
   ])
 
-  expect entries(term).map(entry => entry.history()) == [
+  expect entries(year).map(entry => entry.history()) == [
     "Written after a Perfectly Ordinary Enlargement.",
     "Written after the Affair of the Pumpkin. Blamed for 4 lost lessons. Repealed from day 4.",
     "Written after a quiet day, on a feeling. Blamed for 1 lost lesson.",
@@ -75,7 +75,7 @@ test "the handbook remembers why each rule was written, what it cost and when it
 }
 
 test "every rule that's written is in the handbook once, in order" (decisions: [Decision; 4]) {
-  listed = entries(Term.replay(decisions))
+  listed = entries(Year.replay(decisions))
   expect listed.map(entry => entry.clause.rule) == decisions.filter_map(decision => decision.rule)
   expect listed.map(entry => entry.clause.number) == List.filled_by(listed.size, i => i + 1)
 }

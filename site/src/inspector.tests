@@ -4,7 +4,7 @@
 import test_tabs { BrowserTab, css }
 import ./rules { Rule, Rulebook, Scope }
 import ./search { find_loophole }
-import ./term { Decision }
+import ./year { Decision }
 import ./tricks { Step }
 import ./wording
 

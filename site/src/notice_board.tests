@@ -2,7 +2,7 @@ import test_tabs { css, open_tab }
 import ./games { careful_term, tyrants_term }
 import ./playing { open_after, play_evening, sleep_on_it }
 import ./rules { Rule }
-import ./term { Decision }
+import ./year { Decision }
 
 with test_tabs
 

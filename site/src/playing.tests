@@ -2,7 +2,7 @@
 import json
 import test_tabs { BrowserTab, css, open_blank_tab, wait }
 import ./rules { Rule, Scope }
-import ./term { Decision }
+import ./year { Decision }
 
 pub fn saved_text(decisions: [Decision]) -> Text {
   "\{\"decisions\":{json.encode(decisions.list())}}"

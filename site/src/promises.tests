@@ -4,7 +4,7 @@ import ./inspector { check_report, check_stars, classes_on }
 import ./lessons { Lesson }
 import ./playing { open_after, play_evening, saved_text }
 import ./rules { Rule }
-import ./term { Decision }
+import ./year { Decision }
 
 with test_tabs
 

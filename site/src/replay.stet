@@ -9,8 +9,8 @@ const step_length = 2200ms
 // An earlier day that has been picked from the calendar.
 var looking_back: Int? = none
 
-pub live day = game.term.days.get(@looking_back else game.today.number) else game.today
-pub live growths = game.term.growths_by(@day.number)
+pub live day = game.year.days.get(@looking_back else game.today.number) else game.today
+pub live growths = game.year.growths_by(@day.number)
 
 // The beat is kept with the plan that it belongs to, since the day can change under it.
 var cursor: (List<Step>, Beat) = ([], :opening)

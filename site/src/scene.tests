@@ -2,7 +2,7 @@ import test_tabs { BrowserTab, css, wait }
 import ./games { careful_term, idle_term }
 import ./playing { open_after, saved_text }
 import ./rules { Rule }
-import ./term { Decision }
+import ./year { Decision }
 import ./words { Person }
 
 with test_tabs

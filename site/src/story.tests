@@ -1,17 +1,17 @@
 import ./games { idle_term, tyrants_term }
 import ./lessons { Lesson }
-import ./term { Term, last_day }
+import ./year { Year, last_day }
 
 test "the newt starts as a sofa, and has a new size for every day of term" {
-  term = Term.replay(idle_term())
-  headlines = term.days.map(day => headline(day, term.growths_by(day.number)))
+  year = Year.replay(idle_term())
+  headlines = year.days.map(day => headline(day, year.growths_by(day.number)))
   expect headlines[0] == "The newt is now the size of a sofa"
   expect headlines[last_day] == "The newt is now the size of the school"
   expect Set.of(headlines).size == last_day + 1
 }
 
 test "a day with no plan is admitted to be quiet" {
-  day = Term.replay(tyrants_term()).days[5]
+  day = Year.replay(tyrants_term()).days[5]
   expect headline(day, 1) == "A quiet day"
   expect summary(day, 1)
     == "The pupils searched all night and found no plan. The newt slept. The newt is still the size of a sofa."

@@ -22,7 +22,10 @@ pub view Scene(day: Day, growths: Int, beat: Beat) {
         if frame.is_teapot {
           <Teapot/>
         } else {
-          <Newt is_asleep={day.is_quiet() or beat == :night} snores_ahead={staging.is_below_blackboard(frame)}/>
+          <Newt
+            is_asleep={day.is_quiet() or beat == :night}
+            snores_ahead={staging.is_below_blackboard(frame)}
+          />
         }
       </Placed>
       for place in Place.all { <RoomSigns day={day} place={place}/> }

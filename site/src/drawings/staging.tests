@@ -1,9 +1,9 @@
 import ../frames { frame_at }
 import ../story
-import ../term { Term }
+import ../year { Year }
 
 test "the newt is drawn larger at every size, and never leaves the picture" {
-  var frame = frame_at(Term().today(), 1, :closing), previous = 0.0
+  var frame = frame_at(Year().today(), 1, :closing), previous = 0.0
   frame.newt_place = each(Place.all)
   for growths in 0..story.newt_sizes.size {
     frame.growths = growths

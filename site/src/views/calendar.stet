@@ -3,12 +3,12 @@ import icons { Icon }
 import ../day { Day }
 import ../game
 import ../replay
-import ../term { last_day }
+import ../year { last_day }
 
 pub view Calendar() {
   <nav class="calendar" aria-label="Days of term">
     for number in 0..=last_day {
-      if game.term.days.get(number) is some(day) {
+      if game.year.days.get(number) is some(day) {
         <PastDay day={day}/>
       } else {
         <span class="day future">{number}</span>

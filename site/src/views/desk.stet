@@ -56,7 +56,7 @@ fn advice() -> Text {
   if game.today.is_quiet() { return "Today was quiet, so there’s no plan to try this on." }
 
   // The first narrow rule goes by without a warning, since its failure is the best explanation.
-  if game.today.number > 0 and game.draft == Rule.against(game.term.last_offense()) {
+  if game.today.number > 0 and game.draft == Rule.against(game.year.last_offense()) {
     return "This bans only that exact spell. Try “Any” in a row or two."
   }
 

@@ -8,7 +8,7 @@ import ../printer { Printer }
 import ./phrases { RuleText }
 
 pub view Handbook() {
-  live entries = handbook.entries(game.term)
+  live entries = handbook.entries(game.year)
 
   <article class="paper handbook" aria-label="The handbook">
     <header>
@@ -16,7 +16,7 @@ pub view Handbook() {
       <h2>"The School Handbook"</h2>
       <p>"Nothing Herein Is About Any Particular Newt"</p>
     </header>
-    <Inspection tally={handbook.tally(game.term)}/>
+    <Inspection tally={handbook.tally(game.year)}/>
     if @entries.is_empty() {
       <p class="blank">"This page is intentionally left blank. So are the others."</p>
     }
@@ -60,7 +60,7 @@ view Article(entry: Entry) {
 action copy_handbook() {
   skip if running
 
-  if await Clipboard.write(handbook.as_text(game.term)) {
+  if await Clipboard.write(handbook.as_text(game.year)) {
     toasts.show("The handbook has been copied.", kind: :success)
   } else {
     toasts.show("This browser wouldn’t copy it.", kind: :error)

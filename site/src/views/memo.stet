@@ -1,6 +1,6 @@
 // How to play. It's on the page until the first night, and in a dialog after that.
 import ../search { max_steps }
-import ../term { last_day }
+import ../year { last_day }
 
 pub view Memo() {
   <div class="memo">

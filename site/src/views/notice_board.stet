@@ -66,7 +66,9 @@ view LessonNotice(lesson: Lesson) {
         </p>
       }
       if cancellation is some(found) {
-        <p class="stamp">"Canceled today by {found.objections.map(it => "Rule {it.clause.number}").join(", ")}"</p>
+        <p class="stamp">
+          "Canceled today by {found.objections.map(it => "Rule {it.clause.number}").join(", ")}"
+        </p>
       } else if lesson.first_day > game.today.number {
         <p class="stamp new">"Starts tomorrow"</p>
       }

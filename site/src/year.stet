@@ -1,5 +1,5 @@
-// A term is a list of days, each of which follows from what the head teacher decided the night
-// before.
+// The school year is a list of days, each of which follows from what the head teacher decided the
+// night before.
 import json { Json }
 import ./day { Day, deserves_star }
 import ./rules { Clause, Rule, Rulebook }
@@ -13,7 +13,7 @@ pub const last_day = 12
 // One evening's work: at most one new rule, and the numbers of any rules to repeal.
 pub data Decision is Json { rule: Rule? = none, repeals: List<Int> = [] }
 
-pub type Term { pub readonly days: List<Day> }
+pub type Year { pub readonly days: List<Day> }
   claim 1 <= @days.size <= last_day + 1
   claim every number, day in @days { day.number == number }
   // The term opens with no rules, and so with an incident.
@@ -51,7 +51,7 @@ spec fn was_left_standing(clause: Clause, decisions: [Decision], day: Int) -> Bo
   }
 }
 
-pub fn Term.new() -> Term {
+pub fn Year.new() -> Year {
   rulebook = Rulebook()
 
   // With no rules, there's a plan to find.
@@ -60,10 +60,10 @@ pub fn Term.new() -> Term {
     rulebook,
     0,
   )
-  Term { days: [Day(0, rulebook)] }
+  Year { days: [Day(0, rulebook)] }
 }
 
-pub fn Term.replay(decisions: [Decision]) -> Term {
+pub fn Year.replay(decisions: [Decision]) -> Year {
   // No saved decisions can make this panic, or go on for ever.
   claim never panics
   claim terminates
@@ -79,17 +79,17 @@ pub fn Term.replay(decisions: [Decision]) -> Term {
     every clause in day.rulebook.clauses { was_left_standing(clause, decisions, day.number) }
   }
 
-  var term = Term()
-  for decision in decisions { term.advance(decision) }
-  term
+  var year = Year()
+  for decision in decisions { year.advance(decision) }
+  year
 }
 
-pub fn Term.today(self) -> read Day { @days[@days.size - 1] }
+pub fn Year.today(self) -> read Day { @days[@days.size - 1] }
 
-pub fn Term.is_over(self) -> Bool { @days.size > last_day }
+pub fn Year.is_over(self) -> Bool { @days.size > last_day }
 
 // Lets one more day pass, unless the term is over.
-pub fn Term.advance(edit self, decision: Decision) {
+pub fn Year.advance(edit self, decision: Decision) {
   claim @days.size == min(old @days.size + 1, last_day + 1)
 
   // A new rule or a repeal never rewrites a day that has passed.
@@ -105,18 +105,18 @@ pub fn Term.advance(edit self, decision: Decision) {
 }
 
 // How many times the newt has grown by the end of a day.
-pub fn Term.growths_by(self, number: Int) -> Int {
+pub fn Year.growths_by(self, number: Int) -> Int {
   @days.count(day => day.number <= number and not day.is_quiet())
 }
 
-pub fn Term.stars(self) -> Int {
+pub fn Year.stars(self) -> Int {
   claim result == @days.count(day => deserves_star(day.rulebook, day.number))
 
   @days.count(day => day.earns_star())
 }
 
 // The spell by which the newt last grew.
-pub fn Term.last_offense(self) -> Act {
+pub fn Year.last_offense(self) -> Act {
   claim never panics
 
   day = @days.last_where(day => not day.is_quiet()) else panic("the term opens with an incident")
@@ -124,8 +124,8 @@ pub fn Term.last_offense(self) -> Act {
 }
 
 // However far apart two days are, a report's "Rule 3" means one rule, and a repeal is for good.
-pub proof fn numbers_are_never_reused(term: Term, first: Day, between: Day, last: Day) {
-  require term.days.has(first) and term.days.has(between) and term.days.has(last)
+pub proof fn numbers_are_never_reused(year: Year, first: Day, between: Day, last: Day) {
+  require year.days.has(first) and year.days.has(between) and year.days.has(last)
   require first.number <= between.number <= last.number
   claim every clause in first.rulebook.clauses {
     every other in last.rulebook.clauses {
