@@ -7,7 +7,8 @@ import ./rules { Rulebook }
 import ./search { find_loophole, is_loophole, needs_at_least }
 import ./tricks { Step }
 
-// `plan` is none on a quiet day.
+// `number` is the day's place in the year, which settles its timetable and the newt's room. `plan`
+// is none on a quiet day.
 pub type Day {
   pub readonly number: Int,
   pub readonly rulebook: Rulebook,
@@ -21,17 +22,18 @@ pub type Day {
     steps.size <= short_plan and needs_at_least(steps.size, @rulebook, @number)
   }
   // A lesson is canceled only if a named rule forbids something that it needs.
-  claim every cancellation in @canceled { is_justified(cancellation, @rulebook) }
+  claim every cancellation in @canceled { is_justified(cancellation, @rulebook, @number) }
   // No rule that's in a lesson's way goes unnamed, so repealing those that are brings it back.
-  claim every cancellation in @canceled { names_every_rule(cancellation, @rulebook) }
+  claim every cancellation in @canceled { names_every_rule(cancellation, @rulebook, @number) }
   // The head teacher is never blamed for a lesson that hasn't started, and never gets away with one
   // that broke a rule.
   claim every lesson: Lesson {
     @canceled.any(it => it.lesson == lesson)
-      == (lesson.first_day <= @number and not can_be_held(lesson, @rulebook))
+      == (lesson.first_day <= @number and not can_be_held(lesson, @rulebook, @number))
   }
   // No lesson is counted twice.
-  claim @canceled.size == timetable(@number).count(lesson => not can_be_held(lesson, @rulebook))
+  claim @canceled.size
+    == timetable(@number).count(lesson => not can_be_held(lesson, @rulebook, @number))
   // A day is quiet only if there was no short plan to find.
   claim if @plan is none { is_watertight(@rulebook, @number) }
 
@@ -45,7 +47,7 @@ pub spec fn is_watertight(book: Rulebook, day: Int) -> Bool {
 // The rules leave the pupils no short plan, and the teachers all that they need.
 pub spec fn deserves_star(book: Rulebook, day: Int) -> Bool {
   is_watertight(book, day) and every lesson: Lesson {
-    if lesson.first_day <= day { can_be_held(lesson, book) }
+    if lesson.first_day <= day { can_be_held(lesson, book, day) }
   }
 }
 
@@ -75,14 +77,16 @@ pub fn Day.earns_star(self) -> Bool {
 }
 
 pub fn Day.lessons_held(self) -> Int {
-  claim result == timetable(@number).count(lesson => can_be_held(lesson, @rulebook))
+  claim result == timetable(@number).count(lesson => can_be_held(lesson, @rulebook, @number))
 
   timetable(@number).size - @canceled.size
 }
 
 pub fn Day.cancellation_of(self, lesson: Lesson) -> Cancellation? {
-  claim (result is none) == (lesson.first_day > @number or can_be_held(lesson, @rulebook))
-  claim if result is some(found) { found.lesson == lesson and is_justified(found, @rulebook) }
+  claim (result is none) == (lesson.first_day > @number or can_be_held(lesson, @rulebook, @number))
+  claim if result is some(found) {
+    found.lesson == lesson and is_justified(found, @rulebook, @number)
+  }
 
   @canceled.first_where(cancellation => cancellation.lesson == lesson)
 }

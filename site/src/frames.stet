@@ -1,5 +1,6 @@
 // What the picture shows at each point in the replay of a day.
 import ./day { Day }
+import ./moves { newt_room }
 import ./tricks { Step, outcome }
 import ./words { Hour, Place, Thing }
 
@@ -32,7 +33,7 @@ pub fn frame_at(day: Day, growths: Int, beat: Beat) -> Frame {
     :night => (steps.size, Hour.midnight)
   }
 
-  situation = outcome(steps[..done]) else panic("a plan works at every step")
+  situation = outcome(steps[..done], newt_room(day.number)) else panic("a plan works at every step")
   is_yet_to_grow = not day.is_quiet() and situation.stage is not :big_teapot | :bigger_newt
   step: Step? = if beat is :step(index) { steps[index] } else { none }
 

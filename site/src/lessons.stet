@@ -1,18 +1,20 @@
 // The timetable, and which of its lessons a rulebook cancels.
+import ./moves { Setting, setting }
 import ./rules { Clause, Rulebook }
 import ./words { Act, Hour, Person, Place, Spell, Thing }
 
-// The lessons are in the order of the day.
-pub table Lesson | title: Str       | hour: Hour | place: Place | teacher: Str    | first_day: Int = 0 {
-  astronomy      | "Astronomy"      | :midnight  | :tower       | "Dr. Vesper"
-  cookery        | "Cookery"        | :dawn      | :kitchen     | "Mrs. Dollop"
-  fractions      | "Fractions"      | :dawn      | :classroom   | "Mr. Halfpenny" | 7
-  transformation | "Transformation" | :noon      | :classroom   | "Professor Otherwise"
-  dueling        | "Dueling"        | :noon      | :library     | "Major Flinch"  | 5
-  history        | "History"        | :noon      | :tower       | "Dr. Yore"      | 11
-  gardening      | "Gardening"      | :teatime   | :greenhouse  | "Miss Mulch"
-  deportment     | "Deportment"     | :teatime   | :kitchen     | "Madame Plumb"  | 9
-  literature     | "Literature"     | :dusk      | :library     | "Mr. Folio"
+// Lessons that are at the same hour are listed in this order.
+pub table Lesson | title: Str | autumn_hour: Hour | autumn_place: Place | teacher: Str
+    | first_day: Int = 0 {
+  astronomy      | "Astronomy"      | :midnight | :tower      | "Dr. Vesper"
+  cookery        | "Cookery"        | :dawn     | :kitchen    | "Mrs. Dollop"
+  fractions      | "Fractions"      | :dawn     | :classroom  | "Mr. Halfpenny" | 7
+  transformation | "Transformation" | :noon     | :classroom  | "Professor Otherwise"
+  dueling        | "Dueling"        | :noon     | :library    | "Major Flinch"  | 5
+  history        | "History"        | :noon     | :tower      | "Dr. Yore"      | 11
+  gardening      | "Gardening"      | :teatime  | :greenhouse | "Miss Mulch"
+  deportment     | "Deportment"     | :teatime  | :kitchen    | "Madame Plumb"  | 9
+  literature     | "Literature"     | :dusk     | :library    | "Mr. Folio"
 }
 
 // A spell that has to be cast in a lesson. `purpose` finishes a sentence that begins with the
@@ -66,21 +68,27 @@ pub fn Lesson.needs(self) -> List<Need> {
   }
 }
 
-pub fn Lesson.act(self, need: Need) -> Act {
-  Act { person: need.person, spell: need.spell, thing: need.thing, place: @place, hour: @hour }
+pub fn Lesson.act(self, need: Need, day: Int) -> Act {
+  Setting { place, hour } = setting(self, day)
+  Act { person: need.person, spell: need.spell, thing: need.thing, place, hour }
 }
 
-pub fn Lesson.acts(self) -> List<Act> { @needs().map(need => @act(need)) }
+pub fn Lesson.acts(self, day: Int) -> List<Act> { @needs().map(need => @act(need, day)) }
 
 pub fn timetable(day: Int) -> List<Lesson> {
   claim every lesson: Lesson { result.has(lesson) == (lesson.first_day <= day) }
+  claim every later in 1..result.size {
+    Int(setting(result[later - 1], day).hour) <= Int(setting(result[later], day).hour)
+  }
 
-  Lesson.all.filter(lesson => lesson.first_day <= day)
+  Lesson.all
+    .filter(lesson => lesson.first_day <= day)
+    .sorted_by(lesson => Int(setting(lesson, day).hour))
 }
 
-pub spec fn can_be_held(lesson: Lesson, book: Rulebook) -> Bool {
+pub spec fn can_be_held(lesson: Lesson, book: Rulebook, day: Int) -> Bool {
   every need in lesson.needs() {
-    every clause in book.clauses { not clause.rule.forbids(lesson.act(need)) }
+    every clause in book.clauses { not clause.rule.forbids(lesson.act(need, day)) }
   }
 }
 
@@ -90,23 +98,23 @@ pub data Objection { act: Act, clause: Clause }
 pub data Cancellation { key lesson: Lesson, objections: List<Objection> }
 
 // A lesson is canceled only if a named rule forbids something that it needs.
-pub spec fn is_justified(cancellation: Cancellation, book: Rulebook) -> Bool {
+pub spec fn is_justified(cancellation: Cancellation, book: Rulebook, day: Int) -> Bool {
   cancellation.objections.size > 0 and every objection in cancellation.objections {
     book.clauses.has(objection.clause)
       and objection.clause.rule.forbids(objection.act)
-      and cancellation.lesson.acts().has(objection.act)
+      and cancellation.lesson.acts(day).has(objection.act)
   }
 }
 
 // Each rule that forbids any of the lesson's needs is named once, lowest number first.
-pub spec fn names_every_rule(cancellation: Cancellation, book: Rulebook) -> Bool {
+pub spec fn names_every_rule(cancellation: Cancellation, book: Rulebook, day: Int) -> Bool {
   named = cancellation.objections
   is_in_order = every later in 0..named.size {
     every earlier in 0..later { named[earlier].clause.number < named[later].clause.number }
   }
 
   is_in_order and every clause in book.clauses {
-    every act in cancellation.lesson.acts() {
+    every act in cancellation.lesson.acts(day) {
       if clause.rule.forbids(act) { named.any(objection => objection.clause == clause) }
     }
   }
@@ -116,14 +124,14 @@ pub fn Cancellation.blames(self, clause: Clause) -> Bool {
   @objections.any(objection => objection.clause == clause)
 }
 
-fn Lesson.cancellation(self, book: Rulebook) -> Cancellation? {
+fn Lesson.cancellation(self, book: Rulebook, day: Int) -> Cancellation? {
   claim if result is some(found) {
-    found.lesson == self and is_justified(found, book) and names_every_rule(found, book)
+    found.lesson == self and is_justified(found, book, day) and names_every_rule(found, book, day)
   }
 
-  claim (result is none) == can_be_held(self, book)
+  claim (result is none) == can_be_held(self, book, day)
 
-  acts = @acts()
+  acts = @acts(day)
   var objections = List<Objection>()
   for clause in book.clauses {
     if acts.first_where(act => clause.rule.forbids(act)) is some(act) {
@@ -135,15 +143,18 @@ fn Lesson.cancellation(self, book: Rulebook) -> Cancellation? {
 }
 
 pub fn cancellations(book: Rulebook, day: Int) -> List<Cancellation> {
-  claim every found in result { found.lesson.first_day <= day and is_justified(found, book) }
-  claim every found in result { names_every_rule(found, book) }
+  claim every found in result {
+    found.lesson.first_day <= day and is_justified(found, book, day)
+  }
+
+  claim every found in result { names_every_rule(found, book, day) }
 
   // No lesson goes ahead in breach of a rule, and none is canceled twice.
   claim every lesson in timetable(day) {
-    result.any(found => found.lesson == lesson) != can_be_held(lesson, book)
+    result.any(found => found.lesson == lesson) != can_be_held(lesson, book, day)
   }
 
-  claim result.size == timetable(day).count(lesson => not can_be_held(lesson, book))
+  claim result.size == timetable(day).count(lesson => not can_be_held(lesson, book, day))
 
-  timetable(day).filter_map(lesson => lesson.cancellation(book))
+  timetable(day).filter_map(lesson => lesson.cancellation(book, day))
 }

@@ -47,5 +47,22 @@ test "no lesson needs a word before it has come to the school" (lesson: Lesson) 
 }
 
 test "no two lessons are in the same room at the same hour" (first: Lesson, second: Lesson) {
-  expect first == second or first.place != second.place or first.hour != second.hour
+  for day in 0..=36 {
+    expect first == second or setting(first, day) != setting(second, day)
+  }
+}
+
+test "a rule catches a lesson in its new room or at its new hour, from the day of the move" {
+  in_greenhouse = Rule { place: :only(:greenhouse) }
+  expect canceled_by(in_greenhouse, 12) == [:gardening]
+  expect canceled_by(in_greenhouse, 13) == [:dueling, :gardening]
+  at_midnight = Rule { hour: :only(:midnight) }
+  expect canceled_by(at_midnight, 21) == [:astronomy] and canceled_by(at_midnight, 22).is_empty()
+}
+
+test "the timetable is in order of hour, whatever has moved" {
+  expect timetable(36) == [
+    :cookery, :fractions, :history, :dueling, :transformation, :astronomy, :gardening, :deportment,
+    :literature,
+  ]
 }

@@ -44,7 +44,7 @@ test "each report of a term with repeals is true on the day, and still true at t
 
 test "a ban on any one need cancels its lesson alone, and the note gives that need" {
   set_time_limit(2m)
-  acts = Lesson.all.flat_map(lesson => lesson.acts())
+  acts = Lesson.all.flat_map(lesson => lesson.acts(11))
   expect acts.size == 20 and classes_on(11).sum(lesson => lesson.needs.size) == 20
   decisions = idle_term()[..10] + [Decision { rule: Rule.against(acts[each(0..20)]) }]
   tab = open_after(decisions)

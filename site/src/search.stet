@@ -1,4 +1,5 @@
 // The pupils' overnight search for a loophole.
+import ./moves { newt_room }
 import ./rules { Rulebook }
 import ./tricks { Situation, Step, Trick, enlarges_newt, outcome }
 import ./words { Hour, Person, Place }
@@ -12,7 +13,7 @@ pub spec fn is_legal(plan: [Step], book: Rulebook, day: Int) -> Bool {
 
 // A plan that gets the pupils their wish without breaking any rule.
 pub spec fn is_loophole(plan: [Step], book: Rulebook, day: Int) -> Bool {
-  is_legal(plan, book, day) and enlarges_newt(plan)
+  is_legal(plan, book, day) and enlarges_newt(plan, newt_room(day))
 }
 
 // No loophole has fewer steps than this.
@@ -28,13 +29,15 @@ type Reached = Map<Situation, List<Step>>
 
 spec fn has_only_legal_plans(reached: Reached, size: Int, book: Rulebook, day: Int) -> Bool {
   every situation, plan in reached {
-    plan.size == size and is_legal(plan, book, day) and outcome(plan) == situation
+    plan.size == size and is_legal(plan, book, day) and outcome(plan, newt_room(day)) == situation
   }
 }
 
 spec fn misses_nothing(reached: Reached, size: Int, book: Rulebook, day: Int) -> Bool {
   every plan: List<Step> {
-    if plan.size == size and is_legal(plan, book, day) and outcome(plan) is some(situation) {
+    if plan.size == size
+        and is_legal(plan, book, day)
+        and outcome(plan, newt_room(day)) is some(situation) {
       reached.has(situation)
     }
   }
@@ -50,7 +53,7 @@ pub fn find_loophole(book: Rulebook, day: Int) -> List<Step>? {
 
   steps = legal_steps(book, day)
   var reached = Reached()
-  reached[Situation {}] = []
+  reached[Situation { newt_place: newt_room(day) }] = []
   for size in 0..max_steps {
     // `reached` has just the situations that this many legal steps can lead to.
     invariant has_only_legal_plans(reached, size, book, day)

@@ -18,6 +18,13 @@ test "with no rules, a first-year just enlarges the newt" {
     == [Step { trick: :enlarge_newt, person: :first_year, place: :classroom, hour: :midnight }]
 }
 
+test "the pupils go to the room that the newt is in that day" {
+  places = [12, 13, 24, 25, 33, 34].flat_map(
+    day => (find_loophole(Rulebook(), day) else []).map(step => step.place)
+  )
+  expect places == [:classroom, :kitchen, :kitchen, :library, :library, :greenhouse]
+}
+
 test "a ban on everything leaves no plan" { expect find_loophole(book_of([Rule {}]), 12) is none }
 
 test "a ban in the classroom moves the newt" {
@@ -49,7 +56,7 @@ test "hours in the wrong order are safe until the clock can be turned back" {
 }
 
 test "no loophole is made of the lessons' own spells, so a perfect rulebook exists" {
-  needed = Lesson.all.flat_map(lesson => lesson.acts())
+  needed = Lesson.all.flat_map(lesson => lesson.acts(12))
   var book = Rulebook()
   for step in legal_steps(Rulebook(), 12) {
     if not needed.has(step.act()) { book.add(Rule.against(step.act())) }

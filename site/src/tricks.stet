@@ -58,7 +58,7 @@ pub fn Step.is_known(self, day: Int) -> Bool {
 // to cool down.
 pub data Situation {
   stage: Stage = :not_begun,
-  newt_place: Place = :classroom,
+  newt_place: Place,
   wand_last_used: Hour? = none,
   has_mortarboard: Bool = false,
 }
@@ -130,8 +130,8 @@ spec fn undoes_clock(step: Step) -> Bool {
   step.trick.spell == :undo and step.trick.thing == :clock
 }
 
-// Where a plan ends up, or none if one of its steps wouldn't work.
-pub fn outcome(plan: [Step]) -> Situation? {
+// Where a plan ends up if the newt starts in `room`, or none if one of its steps wouldn't work.
+pub fn outcome(plan: [Step], room: Place) -> Situation? {
   // There's one spell to an hour, and only undoing the clock starts the hours again.
   claim if result is not none {
     every later in 1..plan.size {
@@ -143,8 +143,10 @@ pub fn outcome(plan: [Step]) -> Situation? {
     situation.wand_last_used == step.hour
   }
 
-  last = plan.last() else return Situation {}
-  (try outcome(plan[..plan.size - 1])).after(last)
+  last = plan.last() else return Situation { newt_place: room }
+  (try outcome(plan[..plan.size - 1], room)).after(last)
 }
 
-pub fn enlarges_newt(plan: [Step]) -> Bool { outcome(plan)?.stage == :bigger_newt }
+pub fn enlarges_newt(plan: [Step], room: Place) -> Bool {
+  outcome(plan, room)?.stage == :bigger_newt
+}

@@ -14,39 +14,53 @@ const schemes: List<List<Trick>> = [
 test "each of the six schemes enlarges the newt, but not before its last step" {
   for tricks in schemes {
     plan = List.filled_by(tricks.size, i => step(tricks[i], Hour.all[i]))
-    expect enlarges_newt(plan)
-    expect not enlarges_newt(plan[..plan.size - 1])
-    expect not enlarges_newt(plan[1..])
+    expect enlarges_newt(plan, :classroom)
+    expect not enlarges_newt(plan[..plan.size - 1], :classroom)
+    expect not enlarges_newt(plan[1..], :classroom)
   }
 }
 
 test "the newt has to be in the room" {
-  expect not enlarges_newt([step(:enlarge_newt, :dawn, :tower)])
-  expect enlarges_newt([step(:move_newt, :midnight, :tower), step(:enlarge_newt, :dawn, :tower)])
+  expect not enlarges_newt([step(:enlarge_newt, :dawn, :tower)], :classroom)
+  expect enlarges_newt(
+    [step(:move_newt, :midnight, :tower), step(:enlarge_newt, :dawn, :tower)],
+    :classroom,
+  )
+}
+
+test "the newt is in the room where it starts the day" {
+  expect enlarges_newt([step(:enlarge_newt, :dawn, :kitchen)], :kitchen)
+  expect not enlarges_newt([step(:enlarge_newt, :dawn, :classroom)], :kitchen)
 }
 
 test "a pumpkin can be grown in another room" {
-  expect enlarges_newt([step(:grow_pumpkin, :dawn, :greenhouse), step(:serve_pumpkin, :noon)])
+  expect enlarges_newt(
+    [step(:grow_pumpkin, :dawn, :greenhouse), step(:serve_pumpkin, :noon)],
+    :classroom,
+  )
 }
 
 test "while the newt is a teapot, it can only be summoned as one" {
   disguise = step(:disguise_newt, :dawn)
-  expect outcome([disguise, step(:move_newt, :noon, :tower)]) is none
-  expect outcome([disguise, step(:move_teapot, :noon, :tower)])?.newt_place == :tower
-  expect outcome([step(:move_teapot, :noon, :tower)]) is none
+  expect outcome([disguise, step(:move_newt, :noon, :tower)], :classroom) is none
+  expect outcome([disguise, step(:move_teapot, :noon, :tower)], :classroom)?.newt_place == :tower
+  expect outcome([step(:move_teapot, :noon, :tower)], :classroom) is none
 }
 
 test "the wand casts one spell an hour, until the clock is turned back" {
   grow = step(:grow_pumpkin, :teatime)
-  expect outcome([grow, step(:serve_pumpkin, :teatime)]) is none
-  expect outcome([grow, step(:serve_pumpkin, :midnight)]) is none
-  expect enlarges_newt([grow, step(:turn_back_clock, :dusk), step(:serve_pumpkin, :midnight)])
+  expect outcome([grow, step(:serve_pumpkin, :teatime)], :classroom) is none
+  expect outcome([grow, step(:serve_pumpkin, :midnight)], :classroom) is none
+  expect enlarges_newt(
+    [grow, step(:turn_back_clock, :dusk), step(:serve_pumpkin, :midnight)],
+    :classroom,
+  )
 }
 
 test "it takes the mortarboard to count as a teacher" {
   as_teacher = step(:enlarge_newt, :noon, person: :teacher)
-  expect outcome([as_teacher]) is none
-  expect enlarges_newt([step(:wear_mortarboard, :dawn), as_teacher])
+  expect outcome([as_teacher], :classroom) is none
+  expect enlarges_newt([step(:wear_mortarboard, :dawn), as_teacher], :classroom)
 }
 
 test "a step isn't known until its person, spell and object have all come" {
@@ -93,7 +107,8 @@ test "only the pumpkin and the ruler can be prepared away from the newt" {
     :restored_newt,
   ]
   from_afar = Trick.all.filter(trick => stages.any(stage => {
-    next = Situation { stage }.after(step(trick, :noon, :tower)) else return false
+    next = Situation { stage, newt_place: :classroom }.after(step(trick, :noon, :tower))
+      else return false
     next.stage != stage
   }))
 
@@ -105,7 +120,10 @@ test "two schemes can't be mixed" {
     for second in Trick.all {
       for third in Trick.all {
         tricks = [first, second, third]
-        if enlarges_newt(List.filled_by(3, i => step(tricks[i], Hour.all[i], person: :prefect))) {
+        if enlarges_newt(
+          List.filled_by(3, i => step(tricks[i], Hour.all[i], person: :prefect)),
+          :classroom,
+        ) {
           errands = [Trick.move_newt, :move_teapot, :wear_mortarboard, :turn_back_clock]
           expect schemes.has(tricks.filter(trick => not errands.has(trick)))
         }

@@ -1,5 +1,5 @@
 // The five kinds of word that the school's rules are made of. A word's `first_day` is the day of
-// term on which it comes to the school.
+// autumn on which it comes to the school.
 import json { Json }
 
 pub table Person | label: Str   | phrase: Str | first_day: Int = 0 {

@@ -1,6 +1,7 @@
 // The picture of the school, at one point in a day.
 import ../day { Day }
 import ../frames { Beat, Frame, Prop, frame_at }
+import ../moves { setting }
 import ../story
 import ../words { Person, Place }
 import ./cast { Pose, PropDrawing, Pupil, Sparks }
@@ -84,7 +85,7 @@ view RoomName(place: Place) {
 }
 
 view RoomSigns(day: Day, place: Place) {
-  canceled = day.canceled.filter(cancellation => cancellation.lesson.place == place)
+  canceled = day.canceled.filter(it => setting(it.lesson, day.number).place == place)
   inside = room(place)
 
   <g

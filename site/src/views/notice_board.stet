@@ -2,6 +2,7 @@
 import widgets/tabs
 import ../game
 import ../lessons { Lesson, timetable }
+import ../moves { Setting, setting }
 import ../rules { Clause }
 import ./phrases { RuleText, Word }
 
@@ -44,19 +45,21 @@ view Timetable() {
 
 view LessonNotice(lesson: Lesson) {
   cancellation = game.today.cancellation_of(lesson)
+  tomorrow = game.today.number + 1
+  Setting { place, hour } = setting(lesson, tomorrow)
 
   <li>
     <div>
       <h3>{lesson.title}</h3>
       <p class="when">
-        <span class="word slot-place">{lesson.place.label}</span>
+        <span class="word slot-place">{place.label}</span>
         ", "
-        <span class="word slot-hour">{lesson.hour.name}</span>
+        <span class="word slot-hour">{hour.name}</span>
       </p>
     </div>
     <div>
       for i, need in lesson.needs() key i {
-        act = lesson.act(need)
+        act = lesson.act(need, tomorrow)
         <p class="need" class.forbidden={not game.today.rulebook.permits(act)}>
           <Word act={act} slot={:person}/>
           " to "
