@@ -37,7 +37,7 @@ view Page() {
         if game.today.number == 0 { <div class="paper"><Memo/></div> }
       </div>
       <div class="column">
-        if game.year.is_over() {
+        if game.shows_handbook {
           <Handbook/>
         } else {
           <Desk/>

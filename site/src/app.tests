@@ -1,5 +1,5 @@
 import test_tabs { css, open_tab, wait }
-import ./games { careful_term, tyrants_term }
+import ./games { careful_term, idle_year, tyrants_term }
 import ./playing { open_after, report_title, saved_text, sleep_on_it }
 import ./rules { Rule }
 import ./year { Decision }
@@ -97,11 +97,7 @@ test "a tab that slept through Start again doesn't repeal the new term's rule" {
 
 test "saved text that can't be read starts a new term" {
   tab = open_tab("/")
-  tab.store(
-    :local,
-    "term",
-    each("nonsense", `{"decisions":[{},{},{},{},{},{},{},{},{},{},{},{},{}]}`),
-  )
+  tab.store(:local, "term", each("nonsense", saved_text(idle_year() + idle_year()[..1])))
   tab.reload()
   expect report_title(tab)[0] == "Incident report · before term"
 }

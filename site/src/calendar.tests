@@ -1,5 +1,5 @@
 import test_tabs { css, wait }
-import ./games { careful_term }
+import ./games { careful_term, good_year }
 import ./playing { open_after, report_title, sleep_on_it }
 import ./rules { Rule }
 import ./year { Decision }
@@ -87,4 +87,16 @@ test "an old report's excuse quotes a rule that has since been repealed" {
   tab = open_after(careful_term()[..1] + [Decision { repeals: [1] }])
   tab.click("Day 1: the newt grew")
   expect tab.texts(css(".excuse")) == ["“Rule 1 says ‘the newt.’ This was the pumpkin.”"]
+}
+
+test "a spring day is named with its term, and the calendar and the score are spring's" {
+  tab = open_after(good_year()[..15])
+  expect report_title(tab)[0] == "Incident report · spring 3"
+  expect tab.texts(css(".desk h2")) == ["Rule 13 · your draft for spring 4"]
+  expect tab.count(css(".calendar > *")) == 12 and tab.texts(css(".future"))[0] == "4"
+  expect tab.is_visible("Spring 3: a gold star") and tab.texts(css(".score")) == ["1 star"]
+  tab.click("Spring 1: the newt grew")
+  expect report_title(tab)
+    == ["Incident report · spring 1", "The newt is now the size of a grand piano"]
+  expect tab.is_visible("Back to spring 3")
 }

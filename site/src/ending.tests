@@ -1,6 +1,6 @@
 import test_tabs { css, open_tab, wait }
-import ./games { careful_term, cunning_term, idle_term, tyrants_term }
-import ./playing { open_after, play_evening, saved_text, sleep_on_it }
+import ./games { careful_term, complacent_year, cunning_term, good_year, idle_term, tyrants_term }
+import ./playing { open_after, play_evening, report_title, saved_text, sleep_on_it }
 import ./rules { Rule }
 import ./year { Decision }
 
@@ -25,6 +25,7 @@ test "a repealed rule stays in the handbook, struck out, and is copied with its 
   tab.click("Copy as text")
   expect tab.copied() == """
     ONE MORE SCHOOL RULE: THE HANDBOOK
+    Autumn term
     Inspector’s verdict: Requires improvement
     Gold stars: 0. Lessons held: 70 of 80. The newt is the size of a blue whale.
 
@@ -98,4 +99,39 @@ test "the memo's ten stars can be earned at the desk too" {
   for decision in cunning_term() { play_evening(tab, decision) }
   expect tab.texts(css(".inspection h3, .inspection dd"))
     == ["Outstanding", "10", "80 of 80", "a rhinoceros"]
+}
+
+test "the good year's handbook has three verdicts, and then all their rules" {
+  tab = open_after(good_year())
+  expect report_title(tab)[0] == "Incident report · summer 12"
+  expect tab.texts(css(".inspection h3, .inspection dd")) == [
+    "Outstanding", "9", "80 of 80", "an ice cream van",
+    "Outstanding", "9", "108 of 108", "an ice cream van",
+    "Outstanding", "11", "108 of 108", "a grand piano",
+  ]
+
+  expect tab.texts(css(".numeral")) == List.filled_by(21, i => "§ {i + 1}")
+  expect tab.has_text(css(".handbook li:nth-child(5)"), "Repealed from spring 1.")
+  expect tab.has_text(css(".handbook li:nth-child(12)"), "Repealed from summer 10.")
+}
+
+test "the copied handbook has each finished term's verdict and figures" {
+  tab = open_after(complacent_year())
+  tab.click("Copy as text")
+  expect (tab.copied() else "").starts_with("""
+    ONE MORE SCHOOL RULE: THE HANDBOOK
+    Autumn term
+    Inspector’s verdict: Outstanding
+    Gold stars: 9. Lessons held: 80 of 80. The newt is the size of an ice cream van.
+
+    Spring term
+    Inspector’s verdict: A newt with a school attached
+    Gold stars: 0. Lessons held: 78 of 108. The newt is the size of the school.
+
+    Summer term
+    Inspector’s verdict: Not technically a school
+    Gold stars: 0. Lessons held: 48 of 108. The newt is the size of a tennis court.
+
+    1. Nobody may enlarge the newt
+    """)
 }

@@ -6,6 +6,7 @@ import storage
 import widgets/toasts
 import ./rules { Clause, Rule }
 import ./saves { Papers, Saved }
+import ./terms { Term }
 import ./year { Decision, Year }
 
 const night_length = 1200ms
@@ -22,6 +23,8 @@ live decisions = if pass_night.running { @before_tonight } else { @saved.value.d
 
 pub live year = Year.replay(@decisions)
 pub live today = @year.today()
+
+pub live shows_handbook = @today.number == Term.of(@today.number).last_day()
 
 live papers = (@unsaved_papers else @desk.value).on_evening_after(@decisions)
 

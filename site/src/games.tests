@@ -1,4 +1,4 @@
-// Whole terms, for other tests to play.
+// Whole terms and years, for other tests to play.
 import ./rules { Rule }
 import ./year { Decision }
 
@@ -103,3 +103,62 @@ pub fn eventful_term() -> List<Decision> {
 pub fn idle_term() -> List<Decision> { List.filled(12, Decision {}) }
 
 pub fn tyrants_term() -> List<Decision> { [write(Rule {})] + List.filled(11, Decision {}) }
+
+// A head teacher who follows the careful autumn by keeping up with every move.
+pub fn good_year() -> List<Decision> {
+  spring = [
+    write(
+      Rule { thing: :all_but(:mortarboard), place: :only(:kitchen), hour: :all_but(:dawn) },
+      repeals: [5],
+    ),
+    write(Rule { thing: :only(:mirror), place: :all_but(:greenhouse) }),
+    write(Rule { spell: :only(:enlarge), thing: :only(:pumpkin), hour: :all_but(:teatime) }),
+    write(Rule { thing: :only(:mortarboard), hour: :all_but(:noon) }, repeals: [8]),
+    write(Rule { spell: :all_but(:summon), thing: :all_but(:pumpkin), hour: :only(:teatime) }),
+    Decision {},
+    write(Rule { spell: :only(:summon), thing: :all_but(:clock), hour: :only(:dusk) }, repeals: [
+      2,
+    ]),
+    Decision {},
+    Decision {},
+    write(
+      Rule {
+        person: :all_but(:teacher),
+        thing: :only(:newt),
+        place: :all_but(:library),
+        hour: :all_but(:dusk),
+      },
+      repeals: [7, 15],
+    ),
+    Decision {},
+    Decision {},
+  ]
+
+  summer = [
+    write(
+      Rule { spell: :only(:summon), thing: :only(:pumpkin), place: :all_but(:greenhouse) },
+      repeals: [14],
+    ),
+    write(Rule { thing: :all_but(:pumpkin), place: :only(:library), hour: :all_but(:teatime) }),
+    Decision {},
+    write(Rule { thing: :only(:mortarboard), hour: :all_but(:dusk) }, repeals: [9, 13]),
+    Decision {},
+    Decision {},
+    write(Rule { thing: :only(:mirror), place: :all_but(:tower) }, repeals: [11]),
+    Decision {},
+    Decision {},
+    write(
+      Rule { spell: :all_but(:summon), thing: :only(:pumpkin), hour: :all_but(:dusk) },
+      repeals: [12],
+    ),
+    Decision {},
+    Decision {},
+  ]
+
+  careful_term() + spring + summer
+}
+
+// A head teacher who thinks that the careful autumn's rules will do for ever.
+pub fn complacent_year() -> List<Decision> { careful_term() + idle_term() + idle_term() }
+
+pub fn idle_year() -> List<Decision> { List.filled(36, Decision {}) }

@@ -1,16 +1,30 @@
-// The final handbook: every rule that was ever written, its history, and the inspector's verdict.
+// The handbook: the inspector's verdict on each finished term, and every rule that those terms had.
 import ./day { Day, deserves_star }
 import ./lessons { timetable }
 import ./rules { Clause }
 import ./story
 import ./year { Year }
+import ./terms { Term, day_name }
 import ./tricks { Trick }
 import ./wording
+
+pub data Inspection { key term: Term, totals: Tally }
+
+pub data Contents { inspections: List<Inspection>, entries: List<Entry> }
+
+pub fn contents(year: Year) -> Contents {
+  finished = year.at_last_verdict()
+  Contents {
+    inspections: finished.finished_terms()
+      .map(term => Inspection { term, totals: tally(finished, term) }),
+    entries: entries(finished),
+  }
+}
 
 // `repealed_on` is the first day on which the rule was no longer in force.
 pub data Entry { clause: Clause, occasion: Text, repealed_on: Int?, lessons_canceled: Int }
 
-pub fn entries(year: Year) -> List<Entry> {
+fn entries(year: Year) -> List<Entry> {
   // Every rule that was ever in force is listed, and no other.
   claim every day in year.days {
     every clause in day.rulebook.clauses { result.any(entry => entry.clause == clause) }
@@ -71,7 +85,7 @@ pub fn Entry.history(self) -> Text {
     text += " Blamed for {@lessons_canceled.with_noun("lost lesson", "lost lessons")}."
   }
 
-  if @repealed_on is some(day) { text += " Repealed from day {day}." }
+  if @repealed_on is some(day) { text += " Repealed from {day_name(day)}." }
   text
 }
 
@@ -84,22 +98,22 @@ pub data Tally {
   growths: Int,
 }
 
-pub fn tally(year: Year) -> Tally {
-  claim result.stars == year.days.count(day => deserves_star(day.rulebook, day.number))
+fn tally(year: Year, term: Term) -> Tally {
+  claim result.stars == year.days_of(term).count(day => deserves_star(day.rulebook, day.number))
 
   // Each lesson of term is either held or canceled, and on each day the newt grows or all is quiet.
   claim result.lessons_held + result.lessons_canceled
-    == year.days[1..].sum(day => timetable(day.number).size)
-  claim result.growths + result.quiet_days == year.days.size
+    == year.days_of(term).sum(day => timetable(day.number).size)
+  claim result.growths + result.quiet_days == year.days_of(term).size + 1
 
-  days = year.days[1..]
+  days = year.days_of(term)
 
   Tally {
-    stars: year.stars(),
+    stars: year.stars(term),
     quiet_days: days.count(day => day.is_quiet()),
     lessons_held: days.sum(day => day.lessons_held()),
     lessons_canceled: days.sum(day => day.canceled.size),
-    growths: year.growths_by(year.today().number),
+    growths: year.growths_by(term.last_day()),
   }
 }
 
@@ -125,16 +139,19 @@ pub fn Tally.verdict(self) -> Verdict {
 }
 
 // The handbook as it's copied, to send to a friend.
-pub fn as_text(year: Year) -> Text {
-  totals = tally(year)
-  var lines: List<Text> = [
-    "ONE MORE SCHOOL RULE: THE HANDBOOK",
-    "Inspector’s verdict: {totals.verdict().title}",
-    "Gold stars: {totals.stars}. Lessons held: {totals.lessons()}. The newt is the size of {totals.newt()}.",
-    "",
-  ]
+pub fn Contents.as_text(self) -> Text {
+  var lines: List<Text> = ["ONE MORE SCHOOL RULE: THE HANDBOOK"]
+  for inspection in @inspections {
+    totals = inspection.totals
+    lines += [
+      "{inspection.term.label} term",
+      "Inspector’s verdict: {totals.verdict().title}",
+      "Gold stars: {totals.stars}. Lessons held: {totals.lessons()}. The newt is the size of {totals.newt()}.",
+      "",
+    ]
+  }
 
-  for entry in entries(year) {
+  for entry in @entries {
     lines.push("{entry.clause.number}. {wording.sentence(entry.clause.rule)} ({entry.history()})")
   }
 

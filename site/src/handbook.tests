@@ -1,15 +1,15 @@
-import ./games { careful_term, idle_term, tyrants_term }
+import ./games { careful_term, good_year, idle_term, tyrants_term }
 import ./rules { Rule }
 import ./year { Decision }
 
 test "the careful, the idle and the tyrant each get their own verdict" {
-  careful = tally(Year.replay(careful_term()))
+  careful = tally(Year.replay(careful_term()), :autumn)
   expect careful
     == Tally { stars: 9, quiet_days: 9, lessons_held: 80, lessons_canceled: 0, growths: 4 }
   expect careful.verdict() == :outstanding
-  expect tally(Year.replay(idle_term())).verdict() == :overrun
+  expect tally(Year.replay(idle_term()), :autumn).verdict() == :overrun
 
-  tyrant = tally(Year.replay(tyrants_term()))
+  tyrant = tally(Year.replay(tyrants_term()), :autumn)
   expect tyrant
     == Tally { stars: 0, quiet_days: 12, lessons_held: 0, lessons_canceled: 80, growths: 1 }
   expect tyrant.verdict() == :closed
@@ -78,4 +78,17 @@ test "every rule that's written is in the handbook once, in order" (decisions: [
   listed = entries(Year.replay(decisions))
   expect listed.map(entry => entry.clause.rule) == decisions.filter_map(decision => decision.rule)
   expect listed.map(entry => entry.clause.number) == List.filled_by(listed.size, i => i + 1)
+}
+
+test "all through a later term, the handbook stands as at the last verdict" {
+  // After each verdict, rules are written, and old ones are repealed or blamed for more lessons.
+  decisions = tyrants_term() + tyrants_term() + [Decision { repeals: [1, 2] }] + good_year()[..10]
+  for verdict_day in [12, 24] {
+    at_verdict = contents(Year.replay(decisions[..verdict_day]))
+    expect at_verdict.inspections.size == verdict_day / 12
+      and at_verdict.entries.size == verdict_day / 12
+    for day in verdict_day + 1..verdict_day + 12 {
+      expect contents(Year.replay(decisions[..day])) == at_verdict
+    }
+  }
 }

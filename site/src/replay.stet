@@ -1,6 +1,7 @@
 // Acts out the day that's being shown, one step at a time.
 import ./frames { Beat }
 import ./game
+import ./terms { Term }
 import ./tricks { Step }
 
 const opening_length = 900ms
@@ -10,6 +11,7 @@ const step_length = 2200ms
 var looking_back: Int? = none
 
 pub live day = game.year.days.get(@looking_back else game.today.number) else game.today
+pub live term = Term.of(@day.number)
 pub live growths = game.year.growths_by(@day.number)
 
 // The beat is kept with the plan that it belongs to, since the day can change under it.

@@ -1,7 +1,8 @@
 // What the browser keeps of a game, and how it may change.
 import json { Json }
 import ./rules { Rule }
-import ./year { Decision, last_day }
+import ./terms { last_day }
+import ./year { Decision }
 
 pub data Saved is Json { decisions: List<Decision> = [] } where decisions.size <= last_day
 

@@ -1,13 +1,14 @@
 import ./games { idle_term, tyrants_term }
 import ./lessons { Lesson }
-import ./year { Year, last_day }
+import ./terms { last_day, term_length }
+import ./year { Year }
 
 test "the newt starts as a sofa, and has a new size for every day of term" {
   year = Year.replay(idle_term())
   headlines = year.days.map(day => headline(day, year.growths_by(day.number)))
   expect headlines[0] == "The newt is now the size of a sofa"
-  expect headlines[last_day] == "The newt is now the size of the school"
-  expect Set.of(headlines).size == last_day + 1
+  expect headlines[term_length] == "The newt is now the size of the school"
+  expect Set.of(headlines).size == term_length + 1
 }
 
 test "a day with no plan is admitted to be quiet" {

@@ -1,5 +1,5 @@
 import test_tabs { BrowserTab, open_blank_tab, open_tab, wait }
-import ./games { careful_term, idle_term }
+import ./games { careful_term, idle_term, idle_year }
 import ./playing { report_title, saved_text, sleep_on_it }
 
 with test_tabs
@@ -30,7 +30,7 @@ test "however a term is damaged, the message stays until it's dismissed, and the
   damaged = each(
     whole.first_bytes(100),
     whole.replace("newt", "toad"),
-    saved_text(idle_term() + idle_term()[..1]),
+    saved_text(idle_year() + idle_term()[..1]),
     "",
     "null",
     `{"decisions":3}`,

@@ -4,11 +4,9 @@ import json { Json }
 import ./day { Day, deserves_star }
 import ./rules { Clause, Rule, Rulebook }
 import ./search { is_loophole }
+import ./terms { Term, last_day }
 import ./tricks { Step }
 import ./words { Act }
-
-// Day 0 is the first incident, which happens before there are any rules.
-pub const last_day = 12
 
 // One evening's work: at most one new rule, and the numbers of any rules to repeal.
 pub data Decision is Json { rule: Rule? = none, repeals: List<Int> = [] }
@@ -16,7 +14,7 @@ pub data Decision is Json { rule: Rule? = none, repeals: List<Int> = [] }
 pub type Year { pub readonly days: List<Day> }
   claim 1 <= @days.size <= last_day + 1
   claim every number, day in @days { day.number == number }
-  // The term opens with no rules, and so with an incident.
+  // The year opens with no rules, and so with an incident.
   claim @days[0].rulebook.clauses.is_empty() and @days[0].rulebook.next_number == 1
   claim @days[0].plan is not none
   // A number is never used again, for another rule or for one that has been repealed.
@@ -68,7 +66,7 @@ pub fn Year.replay(decisions: [Decision]) -> Year {
   claim never panics
   claim terminates
 
-  // Each decision makes one day, until the term is over.
+  // Each decision makes one day, until the year is over.
   claim result.days.size == min(decisions.size, last_day) + 1
   claim every number in 1..result.days.size {
     follows(result.days[number].rulebook, result.days[number - 1].rulebook, decisions[number - 1])
@@ -86,9 +84,9 @@ pub fn Year.replay(decisions: [Decision]) -> Year {
 
 pub fn Year.today(self) -> read Day { @days[@days.size - 1] }
 
-pub fn Year.is_over(self) -> Bool { @days.size > last_day }
+fn Year.is_over(self) -> Bool { @days.size > last_day }
 
-// Lets one more day pass, unless the term is over.
+// Lets one more day pass, unless the year is over.
 pub fn Year.advance(edit self, decision: Decision) {
   claim @days.size == min(old @days.size + 1, last_day + 1)
 
@@ -104,22 +102,38 @@ pub fn Year.advance(edit self, decision: Decision) {
   @days.push(Day(@days.size, rulebook))
 }
 
-// How many times the newt has grown by the end of a day.
-pub fn Year.growths_by(self, number: Int) -> Int {
-  @days.count(day => day.number <= number and not day.is_quiet())
+// Those of a term's days 1 to 12 that have come so far.
+pub fn Year.days_of(self, term: Term) -> [Day] {
+  @days[min(term.day(1), @days.size)..min(term.last_day() + 1, @days.size)]
 }
 
-pub fn Year.stars(self) -> Int {
-  claim result == @days.count(day => deserves_star(day.rulebook, day.number))
+pub fn Year.finished_terms(self) -> List<Term> {
+  Term.all.filter(term => term.last_day() <= @today().number)
+}
 
-  @days.count(day => day.earns_star())
+// The year as it was at the end of its last finished term.
+pub fn Year.at_last_verdict(self) -> Year {
+  last = @finished_terms().last()?.last_day() else 0
+  Year { days: @days[..last + 1] }
+}
+
+// How many sizes the newt has gone up by the end of a day. Each term finds it the size of a sofa,
+// which is one.
+pub fn Year.growths_by(self, number: Int) -> Int {
+  1 + @days_of(Term.of(number)).count(day => day.number <= number and not day.is_quiet())
+}
+
+pub fn Year.stars(self, term: Term) -> Int {
+  claim result == @days_of(term).count(day => deserves_star(day.rulebook, day.number))
+
+  @days_of(term).count(day => day.earns_star())
 }
 
 // The spell by which the newt last grew.
 pub fn Year.last_offense(self) -> Act {
   claim never panics
 
-  day = @days.last_where(day => not day.is_quiet()) else panic("the term opens with an incident")
+  day = @days.last_where(day => not day.is_quiet()) else panic("the year opens with an incident")
   (day.steps().last() else panic("an incident has a step")).act()
 }
 

@@ -1,17 +1,17 @@
-// The days of term, each of which opens its own report.
+// The days of one term, each of which opens its own report.
 import icons { Icon }
 import ../day { Day }
 import ../game
 import ../replay
-import ../year { last_day }
+import ../terms { day_of_term, day_title }
 
 pub view Calendar() {
   <nav class="calendar" aria-label="Days of term">
-    for number in 0..=last_day {
+    for number in replay.term.first_day()..=replay.term.last_day() {
       if game.year.days.get(number) is some(day) {
         <PastDay day={day}/>
       } else {
-        <span class="day future">{number}</span>
+        <span class="day future">{day_of_term(number)}</span>
       }
     }
   </nav>
@@ -40,7 +40,7 @@ view PastDay(day: Day) {
 
 fn summary(day: Day) -> Text {
   if day.number == 0 { return "Before term: the newt grew" }
-  if day.earns_star() { return "Day {day.number}: a gold star" }
+  if day.earns_star() { return "{day_title(day.number)}: a gold star" }
 
   newt = if day.is_quiet() { "quiet" } else { "the newt grew" }
   lessons = if day.canceled.is_empty() {
@@ -49,5 +49,5 @@ fn summary(day: Day) -> Text {
     ", {day.canceled.size.with_noun("lesson", "lessons")} canceled"
   }
 
-  "Day {day.number}: {newt}{lessons}"
+  "{day_title(day.number)}: {newt}{lessons}"
 }

@@ -3,6 +3,7 @@ import icons { Icon }
 import ../game
 import ../rules { Rule, Scope, Slot }
 import ../story
+import ../terms { day_name }
 import ../words { Hour, Person, Place, Spell, Thing }
 import ./phrases { RuleText }
 
@@ -14,7 +15,7 @@ pub view Desk() {
     if story.arrival(@tomorrow) is some(news) {
       <p class="arrival"><strong>"New tomorrow: "</strong>{news}</p>
     }
-    <h2 class="eyebrow">"Rule {@number} · your draft for day {@tomorrow}"</h2>
+    <h2 class="eyebrow">"Rule {@number} · your draft for {day_name(@tomorrow)}"</h2>
     <p class="draft" aria-live="polite"><span><RuleText rule={game.draft}/></span></p>
     <fieldset disabled={game.pass_night.running}>
       <WordRows draft={game.draft} day={@tomorrow}/>

@@ -1,14 +1,14 @@
-// The handbook that's printed at the end of term.
+// The handbook that's printed at the end of each term.
 import icons { Icon }
 import widgets/toasts
 import ../drawings/newt { Newt }
 import ../game
-import ../handbook { Entry, Tally }
+import ../handbook { Entry, Inspection }
 import ../printer { Printer }
 import ./phrases { RuleText }
 
 pub view Handbook() {
-  live entries = handbook.entries(game.year)
+  live contents = handbook.contents(game.year)
 
   <article class="paper handbook" aria-label="The handbook">
     <header>
@@ -16,12 +16,12 @@ pub view Handbook() {
       <h2>"The School Handbook"</h2>
       <p>"Nothing Herein Is About Any Particular Newt"</p>
     </header>
-    <Inspection tally={handbook.tally(game.year)}/>
-    if @entries.is_empty() {
+    for inspection in @contents.inspections { <Verdict inspection={inspection}/> }
+    if @contents.entries.is_empty() {
       <p class="blank">"This page is intentionally left blank. So are the others."</p>
     }
     <ol>
-      for entry in @entries key entry.clause.number { <Article entry={entry}/> }
+      for entry in @contents.entries key entry.clause.number { <Article entry={entry}/> }
     </ol>
     <footer>
       <button class="primary" on.click={copy_handbook()}>
@@ -32,9 +32,11 @@ pub view Handbook() {
   </article>
 }
 
-view Inspection(tally: Tally) {
+view Verdict(inspection: Inspection) {
+  tally = inspection.totals
+
   <div class="inspection">
-    <p class="eyebrow">"The inspector’s verdict"</p>
+    <p class="eyebrow">"{inspection.term.label} term · the inspector’s verdict"</p>
     <h3>{tally.verdict().title}</h3>
     <p class="comment">{tally.verdict().comment}</p>
     <dl>
@@ -60,7 +62,7 @@ view Article(entry: Entry) {
 action copy_handbook() {
   skip if running
 
-  if await Clipboard.write(handbook.as_text(game.year)) {
+  if await Clipboard.write(handbook.contents(game.year).as_text()) {
     toasts.show("The handbook has been copied.", kind: :success)
   } else {
     toasts.show("This browser wouldn’t copy it.", kind: :error)

@@ -2,6 +2,7 @@
 import icons { Icon }
 import widgets/dialog
 import ../game
+import ../replay
 import ./calendar { Calendar }
 import ./memo { Memo }
 
@@ -14,7 +15,9 @@ pub view Masthead() {
       <p>"You’re the head teacher. Stop the newt, but not the lessons."</p>
     </hgroup>
     <Calendar/>
-    <p class="score"><Icon name={icons.star}/>{game.year.stars().with_noun("star", "stars")}</p>
+    <p class="score">
+      <Icon name={icons.star}/>{game.year.stars(replay.term).with_noun("star", "stars")}
+    </p>
     <div class="tools">
       <button class="plain" on.click={@is_helping = true}>"How to play"</button>
       <button class="plain" disabled={game.today.number == 0} on.click={ask_to_start_again()}>

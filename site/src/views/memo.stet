@@ -1,6 +1,6 @@
 // How to play. It's on the page until the first night, and in a dialog after that.
 import ../search { max_steps }
-import ../year { last_day }
+import ../terms { term_length }
 
 pub view Memo() {
   <div class="memo">
@@ -20,7 +20,7 @@ pub view Memo() {
       </li>
       <li>
         <strong>"A quiet day with every lesson held earns a gold star."</strong>
-        " The inspector comes after day {last_day}. Expect a few bad days first. Ten stars can be done."
+        " The inspector comes after day {term_length}. Expect a few bad days first. Ten stars can be done."
       </li>
     </ul>
   </div>

@@ -6,6 +6,7 @@ import ../game
 import ../lessons { Cancellation }
 import ../replay
 import ../story
+import ../terms { day_name }
 import ../tricks { Step }
 import ../wording
 import ./phrases { RuleText, Word }
@@ -18,12 +19,12 @@ pub view Report(day: Day, growths: Int) {
           if day.number == 0 {
             "Incident report · before term"
           } else {
-            "Incident report · day {day.number}"
+            "Incident report · {day_name(day.number)}"
           }
         </p>
         if day.number != game.today.number {
           <button class="small" on.click={go_back_to_today()}>
-            "Back to day {game.today.number}"
+            "Back to {day_name(game.today.number)}"
           </button>
         }
       </div>
