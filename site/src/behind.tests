@@ -1,7 +1,7 @@
 // A tab that's frozen, or in the browser's back/forward cache, doesn't hear what other tabs save.
 import json
 import test_tabs { BrowserTab, css, open_tab }
-import ./games { careful_term, tyrants_term }
+import ./games { careful_term, good_year, tyrants_term }
 import ./playing { open_after, report_title, saved_text, sleep_on_it }
 import ./rules { Rule }
 import ./saves { Papers }
@@ -147,4 +147,26 @@ test "a tab whose own term couldn't be saved leaves another's term and desk alon
   sleep_on_it(tab, "Pin up Rule 2")
   expect all_saved(tab) == theirs
   expect tab.screen().contains("Your changes couldn't be saved on this device.")
+}
+
+test "a tab that has gone on, and missed the start of spring, only catches up and says so" {
+  tab = open_after(careful_term())
+  tab.click("Go on to spring")
+  play_unheard(tab, Papers { after: good_year()[..14], repeals: [1] })
+  theirs = all_saved(tab)
+  sleep_on_it(tab, each("No new rule tonight", "Tower"))
+  expect report_title(tab)[0] == "Incident report · spring 2"
+  expect tab.is_visible(moved_on) and all_saved(tab) == theirs
+}
+
+test "a tab that has gone on, and missed a whole term, is shown that term's verdict" {
+  evening = each(24, 36)
+  tab = open_after(careful_term())
+  tab.click("Go on to spring")
+  play_unheard(tab, Papers { after: good_year()[..evening] })
+  always(
+    () => not (tab.count(css(".desk")) == 1 and tab.is_visible(moved_on)),
+    () => sleep_on_it(tab, "No new rule tonight"),
+  )
+  expect tab.count(css(".inspection")) == evening / 12 and tab.is_visible(moved_on)
 }

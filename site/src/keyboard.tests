@@ -1,5 +1,5 @@
 import test_tabs { css, wait }
-import ./games { careful_term }
+import ./games { careful_term, good_year }
 import ./playing { open_after, report_title, saved_text }
 
 with test_tabs
@@ -45,4 +45,13 @@ test "something has the focus when the term moves on and takes the button away" 
   tab.store(:local, "term", saved_text(careful_term()[..each(0, 12)]), is_heard: false)
   tab.press_in(each("Mirror", "Repeal Rule 1", "Amend Rule 1", "No new rule tonight"), "enter")
   expect tab.count(css(".game :focus:not(:disabled)")) == 1
+}
+
+test "the focus follows the way between the handbook and the desk" {
+  (evening, button) = each((12, "Go on to spring"), (17, "Back to the desk"))
+  tab = open_after(good_year()[..evening])
+  tab.press_in("Handbook", "enter")
+  expect tab.is_focused(css(".handbook"))
+  tab.press_in(button, "enter")
+  expect tab.is_focused(css(".desk"))
 }

@@ -32,6 +32,10 @@ pub fn play_evening(tab: BrowserTab, decision: Decision) {
 }
 
 pub fn prepare(tab: BrowserTab, decision: Decision) {
+  for button in ["Go on to spring", "Go on to summer"] {
+    if tab.is_visible(button) { tab.click(button) }
+  }
+
   for number in decision.repeals {
     tab.click(css("[role=tab]:last-of-type"))
     tab.click("Repeal Rule {number}")

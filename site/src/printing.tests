@@ -1,5 +1,5 @@
 import test_tabs { css, wait }
-import ./games { careful_term, eventful_term }
+import ./games { careful_term, eventful_term, good_year }
 import ./playing { open_after }
 import ./printer { Printer }
 
@@ -20,11 +20,13 @@ test "the Print button asks for one printout" with test_tabs, Printer = FakePrin
 test "the printout has the whole handbook across the sheet, and nothing else" with test_tabs {
   set_time_limit(2m)
   width = each(718, 1047)
-  tab = open_after(eventful_term())
+  (decisions, rules) = each((eventful_term(), 11), (good_year()[..29].list(), 16))
+  tab = open_after(decisions)
+  tab.click("Handbook")
   tab.resize(width, 700)
   tab.set_dark_mode(true)
-  on_screen = tab.texts(css(".handbook > :not(footer)"))
-  expect tab.count(css(".handbook li")) == 11
+  on_screen = tab.texts(css(".handbook > :not(footer, .onward)"))
+  expect tab.count(css(".handbook li")) == rules
 
   // This leaves a toast on the screen.
   tab.click("Copy as text")

@@ -19,6 +19,8 @@ pub fn Term.first_day(self) -> Int {
 
 pub fn Term.last_day(self) -> Int { @day(term_length) }
 
+pub fn Term.next(self) -> Term? { Term.all.get(Int(self) + 1) }
+
 pub fn Term.of(day: Int) -> Term {
   claim if 0 <= day <= last_day { result.first_day() <= day <= result.last_day() }
 

@@ -1,4 +1,4 @@
-.handbook { border-left: 0.9rem solid #7a2438; animation: open 0.6s ease-out }
+.handbook { border-left: 0.9rem solid #7a2438; outline: none; animation: open 0.6s ease-out }
 @keyframes open {
   from { transform: translateY(1.5rem); opacity: 0 }
 }
@@ -14,6 +14,7 @@ h3 { font-size: 1.6rem; color: var(--red-ink) }
 dl { display: flex; flex-wrap: wrap; gap: 0.4rem 1.5rem; justify-content: space-evenly; margin: 0.7rem 0 0 }
 dl > div { display: block }
 dd { margin: 0; font-size: 1.2rem; font-weight: 700 }
+.onward { margin-bottom: 0.6rem; text-align: center }
 
 ol { margin: 0; padding: 0; list-style: none }
 li { display: grid; grid-template-columns: 2.6rem minmax(0, 1fr); margin: 0; padding: 0.4rem 0; border-bottom: 1px solid var(--ruling); break-inside: avoid }
@@ -25,5 +26,5 @@ footer { display: flex; gap: 0.5rem; justify-content: center; margin-top: 0.9rem
 
 @media print {
   .handbook { border: 0; box-shadow: none }
-  footer { display: none }
+  .onward, footer { display: none }
 }

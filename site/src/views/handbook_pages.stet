@@ -5,18 +5,24 @@ import ../drawings/newt { Newt }
 import ../game
 import ../handbook { Entry, Inspection }
 import ../printer { Printer }
+import ../terms { last_day }
 import ./phrases { RuleText }
 
 pub view Handbook() {
   live contents = handbook.contents(game.year)
 
-  <article class="paper handbook" aria-label="The handbook">
+  <article id="handbook" tabindex="-1" class="paper handbook" aria-label="The handbook">
     <header>
       <svg viewBox="-6 -80 212 86" aria-hidden="true"><Newt is_asleep={false}/></svg>
       <h2>"The School Handbook"</h2>
       <p>"Nothing Herein Is About Any Particular Newt"</p>
     </header>
     for inspection in @contents.inspections { <Verdict inspection={inspection}/> }
+    if not game.is_end_of_term {
+      <WayToDesk label="Back to the desk"/>
+    } else if game.term.next() is some(next) {
+      <WayToDesk label="Go on to {next.name}"/>
+    }
     if @contents.entries.is_empty() {
       <p class="blank">"This page is intentionally left blank. So are the others."</p>
     }
@@ -24,7 +30,7 @@ pub view Handbook() {
       for entry in @contents.entries key entry.clause.number { <Article entry={entry}/> }
     </ol>
     <footer>
-      <button class="primary" on.click={copy_handbook()}>
+      <button class.primary={game.today.number == last_day} on.click={copy_handbook()}>
         <Icon name={icons.clipboard}/>"Copy as text"
       </button>
       <button on.click={Printer.print()}><Icon name={icons.printer}/>"Print"</button>
@@ -45,6 +51,15 @@ view Verdict(inspection: Inspection) {
       <div><dt class="eyebrow">"Size of newt"</dt><dd>{tally.newt()}</dd></div>
     </dl>
   </div>
+}
+
+view WayToDesk(label: Str) {
+  fn go() {
+    game.open_desk()
+    Window.focus("desk")
+  }
+
+  <div class="onward"><button class="primary" on.click={go()}>{label}</button></div>
 }
 
 view Article(entry: Entry) {

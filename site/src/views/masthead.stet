@@ -1,4 +1,4 @@
-// The top of the page: the title, the calendar, the help and the way to start again.
+// The top of the page: the title, the calendar, the handbook, the help and the way to start again.
 import icons { Icon }
 import widgets/dialog
 import ../game
@@ -19,6 +19,9 @@ pub view Masthead() {
       <Icon name={icons.star}/>{game.year.stars(replay.term).with_noun("star", "stars")}
     </p>
     <div class="tools">
+      if not game.year.finished_terms().is_empty() {
+        <button class="plain" on.click={open_handbook()}>"Handbook"</button>
+      }
       <button class="plain" on.click={@is_helping = true}>"How to play"</button>
       <button class="plain" disabled={game.today.number == 0} on.click={ask_to_start_again()}>
         "Start again"
@@ -33,11 +36,16 @@ pub view Masthead() {
   }
 }
 
+fn open_handbook() {
+  game.open_handbook()
+  Window.focus("handbook")
+}
+
 action ask_to_start_again() {
   skip if running
 
   if await dialog.confirm(
-    "Start the term again?",
+    "Start the year again?",
     detail: "Your rules and reports will be fed to the newt.",
     accept: "Feed the newt",
     is_destructive: true,

@@ -1,0 +1,128 @@
+import test_tabs { css, open_blank_tab, open_tab, wait }
+import ./games { careful_term, good_year, idle_term, tyrants_term }
+import ./playing { open_after, play_evening, report_title, saved_text, sleep_on_it }
+import ./year { Decision }
+
+with test_tabs
+
+// The careful autumn, as it was saved when the game had only one term.
+const old_save = [
+  `{"decisions":[`,
+  `{"rule":{"person":"all","spell":{"only":"enlarge"},"thing":{"only":"newt"},"place":"all","hour":"all"},"repeals":[]},`,
+  `{"rule":{"person":"all","spell":{"only":"summon"},"thing":{"only":"pumpkin"},"place":{"all_but":"kitchen"},"hour":"all"},"repeals":[]},`,
+  `{"rule":{"person":"all","spell":{"only":"summon"},"thing":{"only":"newt"},"place":{"all_but":"tower"},"hour":"all"},"repeals":[]},`,
+  `{"rule":{"person":{"all_but":"teacher"},"spell":{"only":"undo"},"thing":{"only":"teapot"},"place":"all","hour":"all"},"repeals":[]},`,
+  `{"rule":{"person":"all","spell":"all","thing":{"only":"mirror"},"place":{"all_but":"library"},"hour":"all"},"repeals":[]},`,
+  `{"repeals":[]},`,
+  `{"rule":{"person":{"all_but":"teacher"},"spell":{"only":"shrink"},"thing":"all","place":"all","hour":"all"},"repeals":[]},`,
+  `{"rule":{"person":"all","spell":"all","thing":{"only":"teapot"},"place":"all","hour":{"only":"dusk"}},"repeals":[]},`,
+  `{"rule":{"person":"all","spell":"all","thing":{"only":"mortarboard"},"place":"all","hour":{"all_but":"teatime"}},"repeals":[]},`,
+  `{"repeals":[]},`,
+  `{"rule":{"person":"all","spell":"all","thing":{"only":"clock"},"place":"all","hour":{"all_but":"noon"}},"repeals":[]},`,
+  `{"repeals":[]}`,
+  `]}`,
+].join("")
+
+test "an old save opens as autumn, and going on saves nothing until the night" {
+  tab = open_blank_tab()
+  tab.store(:local, "term", old_save)
+  tab.visit("/")
+  expect tab.texts(css(".inspection h3, .inspection dd"))
+    == ["Outstanding", "9", "80 of 80", "an ice cream van"]
+
+  tab.click("Go on to spring")
+  expect tab.texts(css(".desk h2")) == ["Rule 10 · your draft for spring 1"]
+  expect tab.texts(css(".lessons li:nth-child(5) :is(h3, .when)"))
+    == ["Dueling", "Greenhouse, noon"]
+  for button in ["Rules in force (9)", "Repeal Rule 5", "Tower"] { tab.click(button) }
+
+  tab.reload()
+  expect tab.is_visible("The School Handbook") and tab.count(css(".desk, .repealed")) == 0
+  expect tab.stored(:local, "term") == old_save
+  tab.click("Go on to spring")
+  expect tab.is_visible("To be repealed tonight: Rule 5")
+  expect tab.texts(css(".draft .slot-place")) == ["in the tower"]
+
+  sleep_on_it(tab, "No new rule tonight")
+  expect tab.stored(:local, "term") == saved_text(careful_term() + [Decision { repeals: [5] }])
+}
+
+test "the careful autumn's rules don't last the year" {
+  tab = open_after(careful_term())
+  play_evening(tab, Decision {})
+  expect report_title(tab)
+    == ["Incident report · spring 1", "The newt is now the size of a grand piano"]
+  expect tab.attribute(css(".picture > svg"), "aria-label")
+    == "The school at midnight. The newt is in the kitchen, and is the size of a sofa."
+  expect tab.texts(css(".deed")) == [
+    "Barnaby Pettifog (prefect) cast Enlarge on the pumpkin in the greenhouse at midnight.",
+    "Mina Quibble (first-year) cast Summon on the pumpkin in the kitchen at dawn.",
+  ]
+
+  expect tab.texts(css(".cancellations li")) == [
+    "Dueling. Major Flinch needs a first-year to summon the mirror in the greenhouse at noon, and Rule 5 forbids it.",
+  ]
+
+  for _ in 2..=12 { play_evening(tab, Decision {}) }
+  expect tab.texts(css(".inspection h3, .inspection dd"))[4..]
+    == ["A newt with a school attached", "0", "78 of 108", "the school"]
+
+  play_evening(tab, Decision {})
+  expect tab.texts(css(".deed"))
+    == ["Barnaby Pettifog (prefect) cast Enlarge on the mirror in the library at midnight."]
+  for _ in 2..=10 { play_evening(tab, Decision {}) }
+  expect report_title(tab) == ["Incident report · summer 10", "A quiet day"]
+  expect tab.is_visible("6 lessons canceled")
+
+  for _ in 11..=12 { play_evening(tab, Decision {}) }
+  expect tab.texts(css(".inspection h3, .inspection dd"))[8..]
+    == ["Not technically a school", "0", "48 of 108", "a tennis court"]
+  expect tab.texts(css(".handbook button")) == ["Copy as text", "Print"]
+}
+
+test "the worst verdicts can go on too, and the desk stays open overnight" {
+  tab = open_after(each(idle_term(), tyrants_term()) + idle_term())
+  tab.click("Go on to summer")
+  tab.click("No new rule tonight")
+  wait(1s)
+  expect tab.is_disabled("No new rule tonight") and tab.count(css(".handbook")) == 0
+  wait(1s)
+  expect report_title(tab)[0] == "Incident report · summer 1"
+}
+
+test "another tab keeps the handbook until the night, and then follows into spring" {
+  (first, second) = (open_after(careful_term()), open_tab("/"))
+  first.click("Go on to spring")
+  first.click("Tower")
+  expect second.is_visible("Go on to spring") and first.count(css(".desk")) == 1
+  sleep_on_it(first, "No new rule tonight")
+  expect second.texts(css(".desk h2")) == ["Rule 10 · your draft for spring 2"]
+}
+
+test "the handbook can be opened in spring, and stands as at autumn's verdict" {
+  tab = open_after(good_year()[..17])
+  tab.click("Tower")
+  draft = tab.texts(css(".draft"))
+  tab.click("Handbook")
+  expect tab.texts(css(".inspection > .eyebrow")) == ["Autumn term · the inspector’s verdict"]
+  expect tab.texts(css(".numeral")) == List.filled_by(9, i => "§ {i + 1}")
+  expect tab.count(css(".repealed")) == 0
+
+  tab.click("Copy as text")
+  copied = tab.copied() else ""
+  expect copied.lines().size == 5 + 9 and not copied.contains("Repealed")
+
+  tab.click("Back to the desk")
+  expect tab.texts(css(".draft")) == draft
+  for button in ["Handbook", "Start again", "Feed the newt"] { tab.click(button) }
+  expect report_title(tab)[0] == "Incident report · before term"
+  expect tab.is_visible("Rules in force (0)")
+  expect not tab.is_visible("Handbook") and not tab.is_visible("The School Handbook")
+}
+
+test "having gone back to the desk doesn't skip the next verdict" {
+  tab = open_after(good_year()[..23])
+  for button in ["Handbook", "Back to the desk"] { tab.click(button) }
+  sleep_on_it(tab, "No new rule tonight")
+  expect tab.is_visible("Go on to summer")
+}
