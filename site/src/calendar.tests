@@ -1,5 +1,5 @@
 import test_tabs { css, wait }
-import ./games { careful_term, good_year }
+import ./games { careful_term, complacent_year, good_year }
 import ./playing { open_after, report_title, sleep_on_it }
 import ./rules { Rule }
 import ./year { Decision }
@@ -99,4 +99,42 @@ test "a spring day is named with its term, and the calendar and the score are sp
   expect report_title(tab)
     == ["Incident report · spring 1", "The newt is now the size of a grand piano"]
   expect tab.is_visible("Back to spring 3")
+}
+
+test "an earlier term keeps its stars, and its reports their rooms" {
+  tab = open_after(complacent_year())
+  expect tab.texts(css(".score")) == ["0 stars"]
+  tab.click("Autumn")
+  expect tab.texts(css(".score")) == ["9 stars"] and tab.is_visible("Day 12: a gold star")
+  tab.click("Day 1: the newt grew")
+  expect tab.has_text(css(".steps li:last-child .deed"), "in the classroom")
+  tab.click("Skip")
+  expect tab.attribute(css(".picture > svg"), "aria-label")
+    == "The school at dusk. The newt is in the classroom, and is the size of a grand piano."
+
+  tab.click("Spring")
+  tab.click("Spring 3: the newt grew, 1 lesson canceled")
+  expect tab.texts(css(".cancellations li")) == [
+    "Dueling. Major Flinch needs a first-year to summon the mirror in the greenhouse at noon, and Rule 5 forbids it.",
+  ]
+
+  expect tab.texts(css(".signs-greenhouse .canceled")) == ["No Dueling"]
+  tab.click("Back to summer 12")
+  expect tab.has_text(css(".signs-tower"), "No Dueling")
+  expect tab.texts(css(".terms [aria-selected=true]")) == ["Summer"]
+}
+
+test "a term can be picked once its first day has come, and a new day turns back to its own" {
+  tab = open_after(careful_term())
+  tab.click("Go on to spring")
+  expect tab.is_disabled("Spring") and tab.is_disabled("Summer")
+  sleep_on_it(tab, "No new rule tonight")
+  expect tab.is_enabled("Spring") and tab.is_disabled("Summer")
+  tab.click("Autumn")
+  expect report_title(tab)[0] == "Incident report · day 12"
+  tab.click("Spring")
+  expect report_title(tab)[0] == "Incident report · spring 1"
+  tab.click("Autumn")
+  sleep_on_it(tab, "No new rule tonight")
+  expect tab.is_visible("Spring 2: the newt grew, 1 lesson canceled")
 }

@@ -2,7 +2,7 @@
 import test_tabs { BrowserTab, css, open_tab, wait }
 import ./games { eventful_term }
 import ./inspector { check_report }
-import ./playing { last_button, open_after, prepare, saved_text }
+import ./playing { last_button, open_after, prepare, rules_in_force, saved_text }
 
 with test_tabs
 
@@ -42,7 +42,7 @@ test "whatever is on the desk is there when the page is next opened" (
 ) {
   set_time_limit(10m)
   tab = open_after(eventful_term()[..evening])
-  tab.click(css("[role=tab]:last-of-type"))
+  tab.click(rules_in_force())
   for choice in choices { press(tab, choice) }
   expect tab.stored(:local, "term") == saved_text(eventful_term()[..evening])
   desk = tab.texts(css(".desk"))

@@ -37,12 +37,14 @@ pub fn prepare(tab: BrowserTab, decision: Decision) {
   }
 
   for number in decision.repeals {
-    tab.click(css("[role=tab]:last-of-type"))
+    tab.click(rules_in_force())
     tab.click("Repeal Rule {number}")
   }
 
   if decision.rule is some(rule) { draft(tab, rule) }
 }
+
+pub fn rules_in_force() -> Text { css("[aria-label=Notices] [role=tab]:last-of-type") }
 
 pub fn last_button(decision: Decision) -> Text {
   if decision.rule is none { "No new rule tonight" } else { css(".pin") }

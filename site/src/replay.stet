@@ -27,6 +27,9 @@ pub live beat: Beat = if game.pass_night.running {
 
 pub fn show(number: Int) { @looking_back = number }
 
+// The calendar follows the report, so a term is shown by opening its latest one.
+pub fn show_term(wanted: Term) { show(min(wanted.last_day(), game.today.number)) }
+
 task return_to_today {
   restart on game.today.number, game.pass_night.running
 

@@ -1,3 +1,10 @@
+.terms { position: relative }
+.terms :global([role="tablist"]) { margin: 0 0 0.5rem; box-shadow: none }
+.terms :global([role="tab"]) { min-height: 1.7rem; padding-block: 0; color: #cdd3ee; font-size: 0.9rem }
+.terms :global([role="tab"][aria-selected="true"]) { box-shadow: inset 0 -2px var(--gold); color: var(--gold) }
+.terms :global([role="tabpanel"]) { margin: 0; padding: 0 }
+.score { position: absolute; inset: 0.15rem 0 auto auto; display: flex; gap: 0.3rem; align-items: center; font-weight: 700; color: var(--gold) }
+
 .calendar { display: grid; grid-template-columns: repeat(13, minmax(0, 2rem)); gap: 0.3rem }
 .day {
   position: relative;

@@ -1,13 +1,37 @@
-// The days of one term, each of which opens its own report.
+// One term's stars and days, each of which opens its own report.
 import icons { Icon }
+import widgets/tabs
 import ../day { Day }
 import ../game
 import ../replay
-import ../terms { day_of_term, day_title }
+import ../terms { Term, day_of_term, day_title }
 
 pub view Calendar() {
+  <div class="terms">
+    <tabs.Tabs
+      id="terms"
+      aria-label="Terms"
+      items={Term.all}
+      selected={replay.term}
+      disabled={Term.all
+        .filter(term => term.first_day() > game.today.number)
+        .map(term => Int(term))}
+      on.select={replay.show_term(value)}
+    >
+      view label(term) { {term.label} }
+    </tabs.Tabs>
+    <tabs.Panel id="terms">
+      <Days term={replay.term}/>
+      <p class="score">
+        <Icon name={icons.star}/>{game.year.stars(replay.term).with_noun("star", "stars")}
+      </p>
+    </tabs.Panel>
+  </div>
+}
+
+view Days(term: Term) {
   <nav class="calendar" aria-label="Days of term">
-    for number in replay.term.first_day()..=replay.term.last_day() {
+    for number in term.first_day()..=term.last_day() {
       if game.year.days.get(number) is some(day) {
         <PastDay day={day}/>
       } else {

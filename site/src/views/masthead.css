@@ -2,7 +2,6 @@
 hgroup { flex: 1 1 15rem }
 h1 { font-size: 1.7rem; line-height: 1.1; color: var(--gold) }
 hgroup p { margin: 0; font-size: 0.92rem; font-style: italic; color: #cdd3ee }
-.score { display: flex; gap: 0.3rem; align-items: center; font-weight: 700; color: var(--gold) }
 .tools { display: flex; flex-wrap: wrap; justify-content: end; gap: 0.4rem; margin-left: auto }
 .tools button { width: auto; padding: 0.35rem 0.7rem; border: 1px solid #6b76a8; border-radius: var(--radius); color: inherit; white-space: nowrap }
 .tools button:hover:enabled { background: #2f3970 }

@@ -1,8 +1,6 @@
 // The top of the page: the title, the calendar, the handbook, the help and the way to start again.
-import icons { Icon }
 import widgets/dialog
 import ../game
-import ../replay
 import ./calendar { Calendar }
 import ./memo { Memo }
 
@@ -15,9 +13,6 @@ pub view Masthead() {
       <p>"You’re the head teacher. Stop the newt, but not the lessons."</p>
     </hgroup>
     <Calendar/>
-    <p class="score">
-      <Icon name={icons.star}/>{game.year.stars(replay.term).with_noun("star", "stars")}
-    </p>
     <div class="tools">
       if not game.year.finished_terms().is_empty() {
         <button class="plain" on.click={open_handbook()}>"Handbook"</button>
