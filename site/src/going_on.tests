@@ -32,6 +32,11 @@ test "an old save opens as autumn, and going on saves nothing until the night" {
 
   tab.click("Go on to spring")
   expect tab.texts(css(".desk h2")) == ["Rule 10 · your draft for spring 1"]
+  expect tab.texts(css(".arrival")) == [
+    "Over the holiday: The vet gets the newt back to the size of a sofa. Your rules stay in force.",
+    "From tomorrow: The newt moves to the kitchen, as the classroom floor needs a rest. Dueling moves to the greenhouse, since nobody can duel in a whisper.",
+  ]
+
   expect tab.texts(css(".lessons li:nth-child(5) :is(h3, .when)"))
     == ["Dueling", "Greenhouse, noon"]
   for button in ["Rules in force (9)", "Repeal Rule 5", "Tower"] { tab.click(button) }

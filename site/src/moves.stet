@@ -25,6 +25,8 @@ pub table Move              | term: Term | day_of_term: Int | change: Change {
 
 fn Move.day(self) -> Int { @term.day(@day_of_term) }
 
+pub fn moves_on(day: Int) -> List<Move> { Move.all.filter(move => move.day() == day) }
+
 // Where the newt starts a day.
 pub fn newt_room(day: Int) -> Place {
   var room = Place.classroom

@@ -1,7 +1,8 @@
 import test_tabs { css, open_tab }
-import ./games { careful_term, tyrants_term }
+import ./games { careful_term, idle_year, tyrants_term }
 import ./playing { open_after, play_evening, sleep_on_it }
 import ./rules { Rule }
+import ./words { Place }
 import ./year { Decision }
 
 with test_tabs
@@ -104,4 +105,43 @@ test "a note gives a need once for two rules running that forbid it" {
   expect tab.texts(css(".cancellations li")) == [
     "Literature. Mr. Folio needs a first-year to transform the pumpkin in the library at dusk, and Rule 1 forbids it. So does Rule 2.",
   ]
+}
+
+test "the evening before a move, the board has tomorrow's timetable, and marks what moves" {
+  tab = open_after(idle_year()[..24])
+  tab.click("Go on to summer")
+  expect tab.texts(css(".newt-room p"))
+    == ["Tomorrow the newt starts in the library.", "Moves tomorrow from the kitchen"]
+  expect tab.texts(css(".lessons li > :first-child")) == [
+    "Cookery Greenhouse, dawn",
+    "Fractions Classroom, dawn",
+    "Dueling Greenhouse, noon",
+    "History Tower, noon",
+    "Deportment Kitchen, noon",
+    "Transformation Library, teatime",
+    "Gardening Greenhouse, teatime",
+    "Astronomy Tower, dusk",
+    "Literature Library, dusk",
+  ]
+
+  expect tab.texts(css(".lessons li:has(.stamp) :is(h3, .stamp)"))
+    == ["Transformation", "Moves tomorrow from noon"]
+  sleep_on_it(tab, "No new rule tonight")
+  expect tab.is_visible("Tomorrow the newt starts in the library.")
+    and tab.count(css(".stamp, .arrival")) == 0
+  expect tab.is_visible(
+    "The newt began the term the size of a sofa, thanks to a holiday at the vet’s."
+  )
+  sleep_on_it(tab, "No new rule tonight")
+  expect not tab.screen().contains("the vet")
+}
+
+test "a lesson's stamp is about today's room, and its struck needs about tomorrow's" {
+  (room, stamps, struck) = each((Place.classroom, 1, 0), (Place.library, 0, 1))
+  rule = Rule { spell: :only(:transform), thing: :only(:newt), place: :only(room) }
+  tab = open_after(idle_year()[..17] + [Decision { rule }])
+  expect tab.texts(css(".lessons .new"))
+    == ["Moves tomorrow from the kitchen", "Moves tomorrow from the classroom"]
+  expect tab.count(css(".stamp:not(.new)")) == stamps
+    and tab.count(css(".need.forbidden")) == struck
 }

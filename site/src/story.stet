@@ -1,5 +1,6 @@
-// The prose of the incident reports.
+// The prose of the incident reports and the announcements.
 import ./day { Day }
+import ./moves { Change, Move }
 import ./tricks { Step, Trick }
 import ./words { Person }
 
@@ -86,4 +87,37 @@ pub table arrival(day: Int) -> Str? {
   9    => "The founder’s mortarboard has been found, for Deportment. Whoever wears it is a teacher."
   11   => "History begins, with the school clock and Sir Ambrose, a ghost. Undoing the clock starts the day again."
   else => none
+}
+
+pub fn announcement(move: Move) -> Text {
+  mover = match move.change {
+    :newt(_) => "The newt"
+    :room(lesson, _) | :hour(lesson, _) => lesson.title
+  }
+
+  "{mover} moves to {destination(move.change)}, {reason(move)}."
+}
+
+fn destination(change: Change) -> Text {
+  match change {
+    :newt(place) | :room(_, place) => "the {place.name}"
+    :hour(_, hour) => hour.name
+  }
+}
+
+table reason(move: Move) -> Str {
+  :newt_to_kitchen           => "as the classroom floor needs a rest"
+  :dueling_to_greenhouse     => "since nobody can duel in a whisper"
+  :deportment_to_noon        => "because the jelly is getting eaten at teatime"
+  :cookery_to_greenhouse     => "as Mrs. Dollop won’t cook while the newt is watching"
+  :transformation_to_library => "where several of last week’s pupils are still shelved"
+  :astronomy_to_dusk         => "as Dr. Vesper turns out to be afraid of the dark"
+  :newt_to_library           => "having finished everything in the larder"
+  :transformation_to_teatime => "when a spare teapot will be of some use"
+  :history_to_dawn           => "since Dr. Yore likes to begin at the beginning"
+  :deportment_to_dusk        => "when slouching is harder to see"
+  :dueling_to_tower          => "as the greenhouse has run out of glass"
+  :fractions_to_kitchen      => "to be nearer the pies"
+  :newt_to_greenhouse        => "because it has made the books damp"
+  :gardening_to_dusk         => "so that the pumpkins can’t see what’s moved in"
 }

@@ -30,6 +30,8 @@ pub fn Term.of(day: Int) -> Term {
 
 pub fn day_of_term(day: Int) -> Int { day - Term.of(day).day(0) }
 
+pub fn follows_holiday(day: Int) -> Bool { Term.of(day) != :autumn and day_of_term(day) == 1 }
+
 // A day as it's named in a sentence, such as "day 3" or "spring 3".
 pub fn day_name(day: Int) -> Text {
   term = Term.of(day)

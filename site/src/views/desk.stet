@@ -1,9 +1,10 @@
 // The head teacher's desk, where tomorrow's rule is put together.
 import icons { Icon }
 import ../game
+import ../moves { moves_on }
 import ../rules { Rule, Scope, Slot }
 import ../story
-import ../terms { day_name }
+import ../terms { day_name, follows_holiday }
 import ../words { Hour, Person, Place, Spell, Thing }
 import ./phrases { RuleText }
 
@@ -12,9 +13,7 @@ pub view Desk() {
   live number = game.today.rulebook.next_number
 
   <section id="desk" tabindex="-1" class="paper desk" aria-label="Your desk">
-    if story.arrival(@tomorrow) is some(news) {
-      <p class="arrival"><strong>"New tomorrow: "</strong>{news}</p>
-    }
+    <Announcements day={@tomorrow}/>
     <h2 class="eyebrow">"Rule {@number} · your draft for {day_name(@tomorrow)}"</h2>
     <p class="draft" aria-live="polite"><span><RuleText rule={game.draft}/></span></p>
     <fieldset disabled={game.pass_night.running}>
@@ -41,6 +40,25 @@ pub view Desk() {
       </div>
     </fieldset>
   </section>
+}
+
+view Announcements(day: Int) {
+  moves = moves_on(day)
+
+  if follows_holiday(day) {
+    <p class="arrival">
+      <strong>"Over the holiday: "</strong>
+      "The vet gets the newt back to the size of a sofa. Your rules stay in force."
+    </p>
+  }
+  if story.arrival(day) is some(news) {
+    <p class="arrival"><strong>"New tomorrow: "</strong>{news}</p>
+  }
+  if not moves.is_empty() {
+    <p class="arrival">
+      <strong>"From tomorrow: "</strong>{moves.map(story.announcement).join(" ")}
+    </p>
+  }
 }
 
 // On a phone the picture is a long way above the desk. The focus has to move in any case, since the

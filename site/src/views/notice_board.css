@@ -3,6 +3,7 @@ ul { margin: 0; padding: 0; list-style: none; font-size: 0.92rem }
 li { display: grid; gap: 0.2rem 0.75rem; margin: 0; padding: 0.4rem 0 }
 li + li { border-top: 1px solid var(--ruling) }
 
+.newt-room { display: flex; flex-wrap: wrap; gap: 0 0.75rem; align-items: baseline; padding: 0.4rem 0; border-bottom: 1px solid var(--ruling); font-size: 0.92rem }
 .lessons li { grid-template-columns: 9rem minmax(0, 1fr) }
 h3 { font-size: 1em; line-height: inherit }
 .forbidden { text-decoration: line-through var(--red-ink) 2px }

@@ -2,7 +2,7 @@
 import widgets/tabs
 import ../game
 import ../lessons { Lesson, timetable }
-import ../moves { Setting, setting }
+import ../moves { newt_room, setting }
 import ../rules { Clause }
 import ./phrases { RuleText, Word }
 
@@ -36,6 +36,13 @@ pub view NoticeBoard() {
 }
 
 view Timetable() {
+  room = newt_room(game.today.number + 1)
+  room_today = newt_room(game.today.number)
+
+  <div class="newt-room">
+    <p>"Tomorrow the newt starts in the " <span class="word slot-place">{room.name}</span> "."</p>
+    if room != room_today { <Moving from="the {room_today.name}"/> }
+  </div>
   <ul class="lessons">
     for lesson in timetable(game.today.number + 1) key lesson.name {
       <LessonNotice lesson={lesson}/>
@@ -46,15 +53,15 @@ view Timetable() {
 view LessonNotice(lesson: Lesson) {
   cancellation = game.today.cancellation_of(lesson)
   tomorrow = game.today.number + 1
-  Setting { place, hour } = setting(lesson, tomorrow)
+  (now, next) = (setting(lesson, game.today.number), setting(lesson, tomorrow))
 
   <li>
     <div>
       <h3>{lesson.title}</h3>
       <p class="when">
-        <span class="word slot-place">{place.label}</span>
+        <span class="word slot-place">{next.place.label}</span>
         ", "
-        <span class="word slot-hour">{hour.name}</span>
+        <span class="word slot-hour">{next.hour.name}</span>
       </p>
     </div>
     <div>
@@ -75,8 +82,14 @@ view LessonNotice(lesson: Lesson) {
       } else if lesson.first_day > game.today.number {
         <p class="stamp new">"Starts tomorrow"</p>
       }
+      if next.place != now.place { <Moving from="the {now.place.name}"/> }
+      if next.hour != now.hour { <Moving from={now.hour.name}/> }
     </div>
   </li>
+}
+
+view Moving(from: Str) {
+  <p class="stamp new">"Moves tomorrow from {from}"</p>
 }
 
 view RulesInForce() {

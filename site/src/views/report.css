@@ -7,7 +7,7 @@
   from { transform: scale(4) rotate(-90deg); opacity: 0 }
 }
 .report h2 { font-size: 1.6rem; line-height: 1.15 }
-.summary { margin-top: 0.2rem; font-style: italic; color: var(--faded-ink) }
+.summary, .holiday { margin-top: 0.2rem; font-style: italic; color: var(--faded-ink) }
 .report h3 { margin-top: 1rem; font-size: 1.05rem; color: var(--red-ink) }
 
 .steps, .cancellations, .in-force { margin: 0; padding: 0; list-style: none }

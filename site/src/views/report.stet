@@ -6,7 +6,7 @@ import ../game
 import ../lessons { Cancellation }
 import ../replay
 import ../story
-import ../terms { day_name }
+import ../terms { day_name, follows_holiday }
 import ../tricks { Step }
 import ../wording
 import ./phrases { RuleText, Word }
@@ -30,6 +30,11 @@ pub view Report(day: Day, growths: Int) {
       </div>
       <h2 aria-live="polite">{story.headline(day, growths)}</h2>
       <p class="summary">{story.summary(day, growths)}</p>
+      if follows_holiday(day.number) {
+        <p class="holiday">
+          "The newt began the term the size of a sofa, thanks to a holiday at the vet’s."
+        </p>
+      }
       if day.earns_star() {
         <p class="award">
           <Icon name={icons.star}/>"A gold star! All {day.lessons_held()} lessons went ahead, too."
