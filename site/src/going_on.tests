@@ -29,6 +29,13 @@ test "an old save opens as autumn, and going on saves nothing until the night" {
   tab.visit("/")
   expect tab.texts(css(".inspection h3, .inspection dd"))
     == ["Outstanding", "9", "80 of 80", "an ice cream van"]
+  expect tab.texts(css(".history"))[4..] == [
+    "Written in dread of the mirror.",
+    "Written in dread of Shrink and the ruler.",
+    "Written after a quiet day, on a feeling.",
+    "Written in dread of the mortarboard.",
+    "Written in dread of the clock and the ghost.",
+  ]
 
   tab.click("Go on to spring")
   expect tab.texts(css(".desk h2")) == ["Rule 10 · your draft for spring 1"]

@@ -65,8 +65,11 @@ spec fn is_marked_truly(entry: Entry, year: Year) -> Bool {
 }
 
 fn occasion(eve: Day) -> Text {
-  last = eve.steps().last() else return "Written after a quiet day, on a feeling."
-  "Written after {affair(last.trick)}."
+  if eve.steps().last() is some(last) { return "Written after {affair(last.trick)}." }
+
+  dreads = story.dreads(eve.number + 1)
+  if dreads.is_empty() { return "Written after a quiet day, on a feeling." }
+  "Written in dread of {dreads.join(" and ")}."
 }
 
 // An incident is remembered by the trick that finished it.

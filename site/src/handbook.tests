@@ -1,4 +1,4 @@
-import ./games { careful_term, good_year, idle_term, tyrants_term }
+import ./games { careful_term, good_year, idle_term, idle_year, tyrants_term }
 import ./rules { Rule }
 import ./year { Decision }
 
@@ -91,4 +91,17 @@ test "all through a later term, the handbook stands as at the last verdict" {
       expect contents(Year.replay(decisions[..day])) == at_verdict
     }
   }
+}
+
+test "a rule is written in dread of a move, unless there was an incident that day" {
+  occasions = entries(Year.replay(good_year())).map(entry => entry.occasion)
+  expect occasions[9]
+    == "Written in dread of the newt’s move to the kitchen and Dueling’s move to the greenhouse."
+  expect occasions[12] == "Written in dread of Deportment’s move to noon."
+  expect List.filled_by(21, i => i + 1).filter(number => occasions[number - 1].contains("dread"))
+    == [5, 6, 8, 9, 10, 13, 15, 16, 17, 19, 20, 21]
+
+  after_incident = idle_year()[..each(4, 12, 15)] + [Decision { rule: Rule {} }]
+  expect entries(Year.replay(after_incident))[0].occasion
+    == "Written after a Perfectly Ordinary Enlargement."
 }

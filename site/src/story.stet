@@ -1,6 +1,6 @@
 // The prose of the incident reports and the announcements.
 import ./day { Day }
-import ./moves { Change, Move }
+import ./moves { Change, Move, moves_on }
 import ./tricks { Step, Trick }
 import ./words { Person }
 
@@ -89,13 +89,29 @@ pub table arrival(day: Int) -> Str? {
   else => none
 }
 
+// The things that are announced on the evening before a day, as they're dreaded.
+pub fn dreads(day: Int) -> List<Text> {
+  if newcomer(day) is some(name) { return [name] }
+  moves_on(day).map(move => "{mover(move.change, "the newt")}’s move to {destination(move.change)}")
+}
+
+table newcomer(day: Int) -> Str? {
+  5    => "the mirror"
+  7    => "Shrink and the ruler"
+  9    => "the mortarboard"
+  11   => "the clock and the ghost"
+  else => none
+}
+
 pub fn announcement(move: Move) -> Text {
-  mover = match move.change {
-    :newt(_) => "The newt"
+  "{mover(move.change, "The newt")} moves to {destination(move.change)}, {reason(move)}."
+}
+
+fn mover(change: Change, the_newt: Str) -> Text {
+  match change {
+    :newt(_) => the_newt
     :room(lesson, _) | :hour(lesson, _) => lesson.title
   }
-
-  "{mover} moves to {destination(move.change)}, {reason(move)}."
 }
 
 fn destination(change: Change) -> Text {

@@ -29,5 +29,7 @@ test "each new lesson is announced by name, and nothing else is" {
     } else {
       expect arrival(day) is none
     }
+
+    expect (newcomer(day) is none) == (arrival(day) is none)
   }
 }
