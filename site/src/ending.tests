@@ -95,7 +95,8 @@ test "nine stars can be earned at the desk" {
 
 test "the memo's ten stars can be earned at the desk too" {
   tab = open_tab("/")
-  expect tab.has_text(css(".memo"), "Ten stars can be done.")
+  expect tab.has_text(css(".memo"), "Ten stars can be done in autumn.")
+  expect tab.has_text(css(".memo"), "The year has three terms")
   for decision in cunning_term() { play_evening(tab, decision) }
   expect tab.texts(css(".inspection h3, .inspection dd"))
     == ["Outstanding", "10", "80 of 80", "a rhinoceros"]

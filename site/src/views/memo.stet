@@ -12,7 +12,7 @@ pub view Memo() {
       </li>
       <li>
         <strong>"The pupils never break a rule."</strong>
-        " They read it. Overnight they try every plan of up to {max_steps} spells, at one spell an hour. The newt starts each day in the classroom."
+        " They read it. Overnight they try every plan of up to {max_steps} spells, at one spell an hour. The notice board says where the newt starts each day."
       </li>
       <li>
         <strong>"Nor do the teachers."</strong>
@@ -20,7 +20,11 @@ pub view Memo() {
       </li>
       <li>
         <strong>"A quiet day with every lesson held earns a gold star."</strong>
-        " The inspector comes after day {term_length}. Expect a few bad days first. Ten stars can be done."
+        " The inspector comes after day {term_length}. Expect a few bad days first. Ten stars can be done in autumn."
+      </li>
+      <li>
+        <strong>"The year has three terms:"</strong>
+        " autumn, spring and summer, each with its own stars and verdict. Your rules stay in force all year, but from spring the lessons and the newt move about, at an evening’s notice. Each holiday the vet gets the newt back to the size of a sofa."
       </li>
     </ul>
   </div>
