@@ -1,6 +1,6 @@
 // Nothing that the head teacher has done is lost by leaving the page.
 import test_tabs { BrowserTab, css, open_tab, wait }
-import ./games { eventful_term }
+import ./games { eventful_term, good_year }
 import ./inspector { check_report }
 import ./playing { last_button, open_after, prepare, rules_in_force, saved_text }
 
@@ -8,8 +8,13 @@ with test_tabs
 
 test "any evening's decision is kept, however soon the tab is closed" {
   set_time_limit(5m)
-  evening = each(0..12)
-  decisions = eventful_term()[..evening + 1]
+  (year, evening) = if each(false, true) {
+    (good_year(), each(12, 24, 35))
+  } else {
+    (eventful_term(), each(0..12))
+  }
+
+  decisions = year[..evening + 1]
   tab = open_after(decisions[..evening])
   prepare(tab, decisions[evening])
   tab.click(last_button(decisions[evening]))

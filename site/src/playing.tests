@@ -31,11 +31,15 @@ pub fn play_evening(tab: BrowserTab, decision: Decision) {
   sleep_on_it(tab, last_button(decision))
 }
 
-pub fn prepare(tab: BrowserTab, decision: Decision) {
+// Goes on to the next term, if this one is over.
+pub fn go_to_desk(tab: BrowserTab) {
   for button in ["Go on to spring", "Go on to summer"] {
     if tab.is_visible(button) { tab.click(button) }
   }
+}
 
+pub fn prepare(tab: BrowserTab, decision: Decision) {
+  go_to_desk(tab)
   for number in decision.repeals {
     tab.click(rules_in_force())
     tab.click("Repeal Rule {number}")

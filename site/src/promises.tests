@@ -1,8 +1,8 @@
-import test_tabs { css, open_tab }
-import ./games { careful_term, eventful_term, idle_term }
-import ./inspector { check_report, check_stars, classes_on }
+import test_tabs { BrowserTab, css, open_tab }
+import ./games { careful_term, eventful_term, good_year, idle_year }
+import ./inspector { check_notices, check_report, check_stars, classes_on, square }
 import ./lessons { Lesson }
-import ./playing { open_after, play_evening, saved_text }
+import ./playing { go_to_desk, open_after, play_evening, saved_text }
 import ./rules { Rule }
 import ./year { Decision }
 
@@ -25,6 +25,45 @@ test "whatever is decided, the report keeps the three promises" (
   check_report(tab, decisions[..decisions.size - 1])
 }
 
+fn open_report(tab: BrowserTab, day: Int) {
+  tab.click(if day <= 12 { "Autumn" } else if day <= 24 { "Spring" } else { "Summer" })
+  tab.click(css(square(day)))
+}
+
+type LaterEvenings = Int where 11 <= it <= 34
+
+test "whatever is decided in spring or summer, each report answers to its own day" (
+  good_evenings: LaterEvenings,
+  then: [Decision; 2],
+) {
+  set_time_limit(10m)
+  decisions = good_year()[..good_evenings] + then
+  tab = open_after(decisions)
+  check_report(tab, decisions)
+  check_stars(tab, decisions)
+  open_report(tab, decisions.size - 1)
+  check_report(tab, decisions[..decisions.size - 1])
+}
+
+test "the good year can be played by the tiles, and each report is still true at the end" {
+  set_time_limit(5m)
+  decisions = good_year()
+  tab = open_tab("/")
+  for evening, decision in decisions {
+    go_to_desk(tab)
+    check_notices(tab, evening + 1)
+    play_evening(tab, decision)
+    check_report(tab, decisions[..evening + 1])
+  }
+
+  expect tab.stored(:local, "term") == saved_text(decisions)
+  for day in 0..=36 {
+    open_report(tab, day)
+    check_report(tab, decisions[..day])
+    if day is 12 | 24 | 36 { check_stars(tab, decisions[..day]) }
+  }
+}
+
 test "each report of a term with repeals is true on the day, and still true at the end" {
   set_time_limit(2m)
   decisions = eventful_term()
@@ -44,9 +83,10 @@ test "each report of a term with repeals is true on the day, and still true at t
 
 test "a ban on any one need cancels its lesson alone, and the note gives that need" {
   set_time_limit(2m)
-  acts = Lesson.all.flat_map(lesson => lesson.acts(11))
-  expect acts.size == 20 and classes_on(11).sum(lesson => lesson.needs.size) == 20
-  decisions = idle_term()[..10] + [Decision { rule: Rule.against(acts[each(0..20)]) }]
+  day = each(11, 36)
+  acts = Lesson.all.flat_map(lesson => lesson.acts(day))
+  expect acts.size == 20 and classes_on(day).sum(lesson => lesson.needs().size) == 20
+  decisions = idle_year()[..day - 1] + [Decision { rule: Rule.against(acts[each(0..20)]) }]
   tab = open_after(decisions)
   expect tab.is_visible("1 lesson canceled")
   check_report(tab, decisions)
@@ -54,19 +94,20 @@ test "a ban on any one need cancels its lesson alone, and the note gives that ne
 
 test "random clicks and reloads never break the page" {
   set_time_limit(5m)
-  open_after(careful_term()[..each(0, 3, 11)]).run_random_steps(80)
+  open_after(good_year()[..each(0, 3, 11, 24, 35)]).run_random_steps(80)
 }
 
 test "the page fits a phone, at the start, in the middle and at the end" {
   set_time_limit(5m)
-  tab = open_after(careful_term()[..each(0, 10, 12)])
+  tab = open_after(good_year()[..each(0, 10, 12, 18, 36)])
   tab.resize(340, 700)
   expect not tab.overflows_horizontally(css("html"))
 }
 
 test "no button covers any words, at any width" {
   set_time_limit(5m)
-  tab = open_after(eventful_term()[..each(10, 12)])
+  tab = open_after((eventful_term() + idle_year())[..each(10, 12, 18, 24)])
+  tab.click("Autumn")
   tab.click("Day 5: the newt grew, 2 lessons canceled")
   for width in [340, 390, 700, 1000, 1280] {
     tab.resize(width, 700)

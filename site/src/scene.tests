@@ -1,5 +1,5 @@
 import test_tabs { BrowserTab, css, wait }
-import ./games { careful_term, idle_term }
+import ./games { careful_term, idle_term, idle_year }
 import ./playing { open_after, saved_text }
 import ./rules { Rule }
 import ./year { Decision }
@@ -114,12 +114,12 @@ test "the caster and the newt are drawn in the rooms that the report gives" {
   expect is_drawn_in(tab, ".picture .newt", ".wall-kitchen")
 }
 
-test "the sleeping newt's snores are clear of the blackboard's words, at every size" {
+test "the sleeping newt's snores are clear of the blackboard's words, all year" {
   set_time_limit(2m)
   tab = open_after([])
   tab.resize(1440, 900)
-  for evening in 0..12 {
-    tab.store(:local, "term", saved_text(idle_term()[..evening] + [Decision { rule: Rule {} }]))
+  for evening in 0..36 {
+    tab.store(:local, "term", saved_text(idle_year()[..evening] + [Decision { rule: Rule {} }]))
     wait(2s)
     (snore, lines) = (tab.bounding_box(css(".snore")), tab.bounding_boxes(css(".chalk")))
     expect lines.size == 2 and not lines.any(line => line.overlaps(snore))
