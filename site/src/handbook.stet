@@ -3,7 +3,7 @@ import ./day { Day, deserves_star }
 import ./lessons { timetable }
 import ./rules { Clause }
 import ./story
-import ./year { Year }
+import ./year { Decision, Year, later_decisions_change_nothing }
 import ./terms { Term, day_name }
 import ./tricks { Trick }
 import ./wording
@@ -13,11 +13,16 @@ pub data Inspection { key term: Term, totals: Tally }
 pub data Contents { inspections: List<Inspection>, entries: List<Entry> }
 
 pub fn contents(year: Year) -> Contents {
-  finished = year.at_last_verdict()
+  // There's a verdict for each finished term, and none for a term that's under way.
+  claim result.inspections.map(it => it.term) == year.finished_terms()
+  claim every inspection in result.inspections { inspection.totals == tally(year, inspection.term) }
+
+  // The rules, and what's said of them, are as at the last verdict.
+  claim result.entries == entries(year.at_last_verdict())
+
   Contents {
-    inspections: finished.finished_terms()
-      .map(term => Inspection { term, totals: tally(finished, term) }),
-    entries: entries(finished),
+    inspections: year.finished_terms().map(term => Inspection { term, totals: tally(year, term) }),
+    entries: entries(year.at_last_verdict()),
   }
 }
 
@@ -117,6 +122,20 @@ fn tally(year: Year, term: Term) -> Tally {
     lessons_held: days.sum(day => day.lessons_held()),
     lessons_canceled: days.sum(day => day.canceled.size),
     growths: year.growths_by(term.last_day()),
+  }
+}
+
+// Nothing in a later term changes a finished term's figures, and so its verdict.
+pub proof fn finished_terms_stand(decisions: [Decision], term: Term) {
+  require term.last_day() <= decisions.size
+
+  spec then = Year.replay(decisions[..term.last_day()])
+  spec now = Year.replay(decisions)
+  claim now.days_of(term) == then.days_of(term)
+  claim tally(now, term) == tally(then, term)
+
+  prove every number in 0..=term.last_day() { now.days[number] == then.days[number] } by {
+    later_decisions_change_nothing(decisions, term.last_day(), number)
   }
 }
 

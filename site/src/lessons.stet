@@ -81,9 +81,9 @@ pub fn timetable(day: Int) -> List<Lesson> {
     Int(setting(result[later - 1], day).hour) <= Int(setting(result[later], day).hour)
   }
 
-  Lesson.all
-    .filter(lesson => lesson.first_day <= day)
-    .sorted_by(lesson => Int(setting(lesson, day).hour))
+  started = Lesson.all.filter(lesson => lesson.first_day <= day)
+  prove every lesson: Lesson { started.has(lesson) == (lesson.first_day <= day) }
+  started.sorted_by(lesson => Int(setting(lesson, day).hour))
 }
 
 pub spec fn can_be_held(lesson: Lesson, book: Rulebook, day: Int) -> Bool {

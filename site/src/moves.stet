@@ -53,3 +53,35 @@ pub fn setting(lesson: Lesson, day: Int) -> Setting {
 
   now
 }
+
+// A game that was saved when autumn was the only term still has the same days.
+pub proof fn nothing_moves_in_autumn(lesson: Lesson, day: Int) {
+  require day <= 12
+  claim newt_room(day) == :classroom
+  claim setting(lesson, day) == Setting { place: lesson.autumn_place, hour: lesson.autumn_hour }
+}
+
+// The head teacher is never caught out by a move that wasn't among those announced.
+pub proof fn nothing_moves_unannounced(lesson: Lesson, day: Int) {
+  require day >= 1
+
+  spec before = setting(lesson, day - 1)
+  spec now = setting(lesson, day)
+  claim newt_room(day) == newt_room(day - 1) or is_announced(:newt(newt_room(day)), day)
+  claim now.place == before.place or is_announced(:room(lesson, now.place), day)
+  claim now.hour == before.hour or is_announced(:hour(lesson, now.hour), day)
+}
+
+spec fn is_announced(change: Change, day: Int) -> Bool {
+  moves_on(day).any(move => move.change == change)
+}
+
+// Nor by an announcement that comes to nothing.
+pub proof fn announced_moves_happen(move: Move, day: Int) {
+  require moves_on(day).has(move)
+  claim match move.change {
+    :newt(place) => newt_room(day) == place
+    :room(lesson, place) => setting(lesson, day).place == place
+    :hour(lesson, hour) => setting(lesson, day).hour == hour
+  }
+}

@@ -99,12 +99,13 @@ spec fn is_what_it_seems(act: Act, now: Situation) -> Bool {
     and (if act.person == :first_year { not now.has_mortarboard })
 }
 
+spec fn summons_newt(act: Act) -> Bool { act.spell == :summon and act.thing is :newt | :teapot }
+
 // Whatever the table of tricks says, nothing happens that the report's words don't account for.
 spec fn does_only_what_it_says(act: Act, now: Situation, next: Situation) -> Bool {
-  summons_newt = act.spell == :summon and act.thing is :newt | :teapot
   summons_mortarboard = act.spell == :summon and act.thing == :mortarboard
   (had_grown, has_grown) = (now.stage == :bigger_newt, next.stage == :bigger_newt)
-  next.newt_place == (if summons_newt { act.place } else { now.newt_place })
+  next.newt_place == (if summons_newt(act) { act.place } else { now.newt_place })
     and next.has_mortarboard == (now.has_mortarboard or summons_mortarboard)
     and (has_grown == had_grown or (has_grown and act.place == now.newt_place))
 }
@@ -141,6 +142,11 @@ pub fn outcome(plan: [Step], room: Place) -> Situation? {
 
   claim if result is some(situation) and plan.last() is some(step) and not undoes_clock(step) {
     situation.wand_last_used == step.hour
+  }
+
+  // The newt is where it started until it's summoned.
+  claim if result is some(situation) and not plan.any(step => summons_newt(step.act())) {
+    situation.newt_place == room
   }
 
   last = plan.last() else return Situation { newt_place: room }

@@ -72,6 +72,9 @@ pub fn Year.replay(decisions: [Decision]) -> Year {
     follows(result.days[number].rulebook, result.days[number - 1].rulebook, decisions[number - 1])
   }
 
+  // A day goes by its date and its rules, and nothing else.
+  claim every day in result.days { day == Day(day.number, day.rulebook) }
+
   // Nobody is held to a rule that the head teacher hadn't written by then, or had repealed.
   claim every day in result.days {
     every clause in day.rulebook.clauses { was_left_standing(clause, decisions, day.number) }
@@ -104,15 +107,28 @@ pub fn Year.advance(edit self, decision: Decision) {
 
 // Those of a term's days 1 to 12 that have come so far.
 pub fn Year.days_of(self, term: Term) -> [Day] {
+  claim result.size <= 12
+  claim every day in result {
+    @days.has(day) and day.number > 0 and Term.of(day.number) == term
+  }
+
+  claim every day in @days[1..] {
+    if Term.of(day.number) == term { result.has(day) }
+  }
+
   @days[min(term.day(1), @days.size)..min(term.last_day() + 1, @days.size)]
 }
 
 pub fn Year.finished_terms(self) -> List<Term> {
+  claim every term: Term { result.has(term) == (@days_of(term).size == 12) }
+
   Term.all.filter(term => term.last_day() <= @today().number)
 }
 
 // The year as it was at the end of its last finished term.
 pub fn Year.at_last_verdict(self) -> Year {
+  claim result.days == @days[..(@days.size - 1) / 12 * 12 + 1]
+
   last = @finished_terms().last()?.last_day() else 0
   Year { days: @days[..last + 1] }
 }
@@ -120,6 +136,9 @@ pub fn Year.at_last_verdict(self) -> Year {
 // How many sizes the newt has gone up by the end of a day. Each term finds it the size of a sofa,
 // which is one.
 pub fn Year.growths_by(self, number: Int) -> Int {
+  // However many terms the newt runs wild for, it never outgrows the school.
+  claim 1 <= result <= 13
+
   1 + @days_of(Term.of(number)).count(day => day.number <= number and not day.is_quiet())
 }
 
@@ -145,5 +164,15 @@ pub proof fn numbers_are_never_reused(year: Year, first: Day, between: Day, last
     every other in last.rulebook.clauses {
       if other.number == clause.number { other == clause and between.rulebook.clauses.has(clause) }
     }
+  }
+}
+
+// The days are worked out afresh from what's saved, and no later decision changes an earlier one.
+pub proof fn later_decisions_change_nothing(decisions: [Decision], evenings: Int, number: Int) {
+  require 0 <= number <= evenings <= min(decisions.size, last_day)
+  claim Year.replay(decisions).days[number] == Year.replay(decisions[..evenings]).days[number]
+
+  if number > 0 {
+    later_decisions_change_nothing(decisions, evenings, number - 1)
   }
 }
