@@ -138,3 +138,14 @@ test "having gone back to the desk doesn't skip the next verdict" {
   sleep_on_it(tab, "No new rule tonight")
   expect tab.is_visible("Go on to summer")
 }
+
+test "a double click on the way to the desk presses nothing there" {
+  set_time_limit(2m)
+  tab = open_after(good_year()[..each(12, 17, 24)])
+  saved = tab.stored(:local, "term")
+  tab.click("Handbook")
+  tab.double_click(css(".onward button"))
+  wait(2s)
+  expect tab.count(css(".desk")) == 1
+  expect tab.stored(:local, "term") == saved and tab.stored(:local, "desk") is none
+}
