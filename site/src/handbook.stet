@@ -42,8 +42,14 @@ fn entries(year: Year) -> List<Entry> {
 
   var found = List<Entry>()
   for number in 1..year.days.size {
+    invariant every day in year.days[..number] { are_listed(day.rulebook.clauses, found) }
+
     eve = year.days[number - 1]
-    for clause in year.days[number].rulebook.clauses {
+    clauses = year.days[number].rulebook.clauses
+    for at, clause in clauses {
+      invariant every day in year.days[..number] { are_listed(day.rulebook.clauses, found) }
+      invariant are_listed(clauses[..at], found)
+
       if eve.rulebook.clauses.has(clause) { continue }
 
       // A rule that's in force at the end has been in force all along.
@@ -63,6 +69,10 @@ fn entries(year: Year) -> List<Entry> {
   }
 
   found
+}
+
+spec fn are_listed(clauses: [Clause], found: [Entry]) -> Bool {
+  every clause in clauses { found.any(entry => entry.clause == clause) }
 }
 
 spec fn is_marked_truly(entry: Entry, year: Year) -> Bool {
