@@ -43,11 +43,12 @@ The brief leaves the rest open, and these are the choices made here.
 - The newt starts each day in its own room, which in autumn is the classroom, and grows at most once a day.
 - An evening allows one new rule and any number of repeals, which all take effect the next day. A rule can't be pinned up if one that's staying in force already forbids all of it.
 - Amend replaces the draft without asking.
-- A decision is saved the moment that it's made. Tabs share one term and one desk.
+- A decision is saved the moment that it's made. The whole year's are kept together, as "the term" that the page's messages speak of. Tabs share one term and one desk.
 - A tab that has fallen behind on the term saves nothing, unless you say yes to Start again there. At the first attempt to change the term or the desk, it catches up, and says for ten seconds that this wasn't done.
 - A tab that has only missed a change to this evening's desk says nothing. A tile or a repeal there changes the newest desk, and a night takes the draft and the repeals that the tab was showing.
-- If the browser won't save the term, the page says so, and play goes on in that tab alone. It saves no desk until its term has been saved.
-- "Back to day 3" and Start again both put the focus on the report.
+- If the browser won't save the term, the page says so, and play goes on in that tab alone. It saves no desk until its term has been saved, and may need a reload to catch up with other tabs.
+- "Back to day 3" and Start again both put the focus on the report. Opening the handbook or the desk puts it there.
+- A newt that's too long for the picture is drawn further left, so a big one in the kitchen or the greenhouse has its head in another room.
 - The desk doesn't warn that a draft will cancel a lesson, since the teachers are meant to discover that.
 
 ## What's proved
@@ -56,23 +57,32 @@ These hold for every rulebook, and for every list of saved decisions.
 
 **A day.** These are claims on the record of a day, in site/src/day.stet, which no other file can build or change.
 
-- Each step of a day's plan is permitted by that day's rulebook, and the plan ends with a bigger newt. It has at most seven steps, and no legal plan is shorter.
-- A lesson is canceled if, and only if, it has started and a rule forbids something that it needs. Each cancellation names a rule that was in force that day, and a need of that lesson which the rule forbids. No lesson is counted twice.
+- Each step of a day's plan is permitted by that day's rulebook, and the plan starts with the newt in that day's room and ends with a bigger newt. It has at most seven steps, and no legal plan is shorter.
+- A lesson is canceled if, and only if, it has started and a rule forbids something that it needs, in that day's room and at that day's hour. Each cancellation names every such rule in force and no other, once, lowest number first, and each with a need that it forbids. No lesson is counted twice.
 - A day is quiet if, and only if, no legal plan of up to seven steps exists. The headline's text is "A quiet day" on just those days.
-- A day earns a star if, and only if, it's quiet and every lesson can be held. A term's stars are the number of such days.
+- A day earns a star if, and only if, it's quiet and every lesson can be held. A term's stars are the number of its own days that do.
 
-**A term.**
+**Moves.**
+
+- Nothing moves in autumn.
+- The newt's room, or a lesson's room or hour, differs from the day before only by one of that day's listed moves, and each listed move happens on its day. That the desk announces that list is only tested.
+- Each day's timetable is in order of hour.
+
+**The year.**
 
 - It opens with no rules and an incident, and has one more day for each decision until it's over. Working it out never panics, and always ends.
 - A day's rules are the day before's, without those that the evening's decision repealed, and with its new one. So a rule is never in force before it's written, or after it's repealed. A new day never changes an earlier one.
-- A rule's number is never used again in that term, and a repealed rule never comes back under it.
-- The handbook lists every rule that was ever in force and no other, and marks as repealed just those that are gone at the end. Its lessons held and canceled add up to the timetable, and its quiet days and growths to the number of days.
+- A rule's number is never used again in that year, and a repealed rule never comes back under it.
+- No later decision changes an earlier day's rules, plan or cancellations, or any of the figures from which a finished term's verdict is worked out.
+- The newt's size in any term is between a sofa and the school.
+- The handbook has figures for each term whose twelve days have come, and no other. A term's lessons held and canceled add up to its timetable, and its quiet days and growths to its days, with one more for the sofa.
+- The handbook lists every rule that was in force by the last verdict and no other, and marks as repealed just those that were gone by then.
 
 **The magic.**
 
 - A plan has one spell to an hour, in order, and only undoing the clock starts the hours again.
 - A step never calls the teapot a newt or the newt a teapot. There's no teacher before the mortarboard is summoned, and no first-year after.
-- The newt changes rooms only when it's summoned, and the step that gets the pupils their wish is cast in its room.
+- Within a day, the newt changes rooms only when it's summoned, and the step that gets the pupils their wish is cast in its room.
 - A trick that works for somebody works for anyone who's about, at any hour when the wand is cool. It works beside the newt in any room, and if it works away from the newt, it works everywhere.
 
 **Excuses and drafts.**
@@ -82,7 +92,7 @@ These hold for every rulebook, and for every list of saved decisions.
 
 **Saving.**
 
-- Recording a decision never changes an earlier one. It's added if, and only if, the saved term is the one that you were shown, and isn't over.
+- Recording a decision never changes an earlier one. It's added if, and only if, the saved year is the one that you were shown, and isn't over.
 - A draft and its repeals apply only on the evening, and after the decisions, that they were written for.
 
 **The page.** Only a night or Start again changes the saved term, and Start again is only carried out after you've said yes. Both rest on Stet's experimental model of a page, and the first rests on three checks.
@@ -95,26 +105,27 @@ Start again aside, the desk is only saved after the same press has looked for a 
 
 ### Where the proofs stop
 
-- They take the game's own definitions on trust: what "any" and "all but" catch, which tricks make up a scheme, when each can follow another, which words they count as, what each lesson needs, when things arrive, the term's length, and which excuses are pettier. Those are only tested.
+- They take the game's own definitions on trust: what "any" and "all but" catch, which tricks make up a scheme, when each can follow another, which words they count as, what each lesson needs, when things arrive, what moves and when, the terms' lengths, and which excuses are pettier. Those are only tested.
 - They begin at the list of decisions. That the desk saves the decision that you made, and that the page replays what's saved, is only tested. So is disabling the button for a duplicate.
 - The claims on storage say who may write the term, and not what. That a night goes through the proved recording, and that only the desk's last two buttons begin one, is only tested.
 - They end at the values that the views are given. No claim says what's drawn.
 
 ## What's only tested
 
-- All that the page shows: the sentences, the picture, the calendar, the stars, the handbook and the verdict. site/src/inspector.tests reads a report's steps, notes, rules and stars off the screen. It checks them against a timetable and a matcher of its own, and against the proved search. That's done for generated terms, for every day of a term that's played at the desk, and for a ban on each thing that a lesson needs.
-- The rest of the handbook: its order, each rule's history, how its totals are split, the newt's size, and the verdict.
-- That the memo's ten stars can be earned without canceling a lesson, by clicking only the tiles that each evening offers. No test or proof shows that ten is the most.
+- All that the page shows: the sentences, the picture, the calendar, the stars, the handbook and the verdict. site/src/inspector.tests reads a report's steps, notes, rules and stars off the screen. It checks them against a timetable and a matcher of its own, and against the proved search. That's done for generated days in every term, for every day of a year that's played at the desk, and for a ban on each thing that a lesson needs. In that year it also checks each evening's announcements and timetable.
+- The rest of the handbook: its order, each rule's history and blame, how its totals are split, the newt's exact size, and the verdict.
+- Going on, opening the handbook during a term, switching terms, and opening a game that was saved when there was only one term.
+- That the memo's ten stars can be earned in autumn without canceling a lesson, by clicking only the tiles that each evening offers. No test or proof shows that ten is the most.
 - Closing the tab during an evening or a night, two tabs at once, each kind of control in a tab that has fallen behind, and storage that's full or unreadable.
 - That something has the focus after each kind of button.
-- Fitting a phone, with no button over any words.
+- Fitting a phone, with no button over any words, and no snore over the blackboard's.
 - That Print asks for one printout, and that Chromium's print styles then show the whole handbook, across the sheet, and nothing else.
 
 The printout's colors, and where it breaks between sheets, are neither proved nor tested.
 
 ## What's checked as it runs
 
-A saved term that can't be read, or has more than twelve decisions, is set aside for a new one. The page says so until you dismiss that or pass the first night. Dismissing it saves nothing, so a reload before that night says it again.
+A saved term that can't be read, or has more than 36 decisions, is set aside for a new one. The page says so until you dismiss that or pass the first night. Dismissing it saves nothing, so a reload before that night says it again.
 
 The views and the picture aren't proved never to panic, so their indexes are checked as they're drawn.
 
@@ -125,7 +136,8 @@ Everything is under site/src.
 | Files | What they have |
 |-|-|
 | words, rules, lessons, tricks | The school: its words, what a rule forbids, the timetable and the magic |
-| search, day, term | The overnight search, the record of a day, and the term |
+| terms, moves | The three terms, how their days are numbered and named, and what moves when |
+| search, day, year | The overnight search, the record of a day, and the year |
 | wording, excuses, story, handbook, frames | What's said and shown about a day, as plain functions |
 | saves, game, replay, printer | What's saved, the page's state, and its way to the print dialog |
 | views/, drawings/ | The HTML and the SVG |
