@@ -69,6 +69,10 @@ pub fn Lesson.needs(self) -> List<Need> {
 }
 
 pub fn Lesson.act(self, need: Need, day: Int) -> Act {
+  // Wherever it has moved to, a lesson needs the same spells.
+  claim (result.person, result.spell, result.thing) == (need.person, need.spell, need.thing)
+  claim Setting { place: result.place, hour: result.hour } == setting(self, day)
+
   Setting { place, hour } = setting(self, day)
   Act { person: need.person, spell: need.spell, thing: need.thing, place, hour }
 }
