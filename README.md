@@ -2,7 +2,7 @@
 
 The class newt is the size of a sofa, and you are the head teacher. Each evening you put one rule together from a person, a spell, an object, a place and an hour. Overnight the pupils look for a legal way to enlarge the newt again, and the teachers find out which lessons you've banned.
 
-Pick tiles until the rule reads as you want, check it against what the lessons need, and pin it up. The next day's plan is acted out in the picture, and the report quotes the word of yours that let the pupils off. You can repeal or amend old rules, and the calendar opens old reports. A quiet day with every lesson held earns a gold star. After twelve days you get the inspector's verdict, and a handbook to copy or print. That was autumn. Your rules stay in force for spring and summer, when the lessons and the newt start to move. The year, and whatever is on your desk, are saved in your browser.
+Pick tiles until the rule reads as you want, check it against what the lessons need, and pin it up. The next day's plan is acted out in the picture, and the report quotes the word of yours that let the pupils off. You can repeal or amend old rules, and the calendar opens old reports, from which you can try an evening again. A quiet day with every lesson held earns a gold star. After twelve days you get the inspector's verdict, and a handbook to copy or print. That was autumn. Your rules stay in force for spring and summer, when the lessons and the newt start to move. The year, and whatever is on your desk, are saved in your browser.
 
 It's written in Stet, whose pages are experimental and have been tried mostly in Chromium. It needs Node 22.15 or later.
 
@@ -10,6 +10,10 @@ It's written in Stet, whose pages are experimental and have been tried mostly in
     stet prove          # proves the claims
     stet test           # runs the tests, a few of them in Chromium
     stet release        # writes the site to site/dist
+
+## An open question
+
+Should "Try again from here" reach into the middle of an earlier term? From spring 5, going back to day 5 would take away autumn's later reports, its stars and its verdict. Rule 5 below forbids that, and the ticket for going back doesn't lift it. So it goes back no further than the last day of the term before. That term is then the current one, and a second try can go further. If rule 5 should give way, change `can_go_back` in site/src/saves.stet, and the claims and the memo that go with it.
 
 ## The rules that it keeps
 
@@ -19,6 +23,9 @@ It's written in Stet, whose pages are experimental and have been tried mostly in
 4. Every day's loophole, cancellations and star answer to that day's own rulebook, timetable and newt's room.
 5. Nothing in a later term changes a finished term's reports, stars or verdict.
 6. A game that was saved when there was only one term opens as autumn, with the same plans, stars and verdict, and can go on.
+7. Going back never changes the day that you go back to, or any before it.
+8. Making the same decisions again gives the same days.
+9. Apart from a night and Start again, only a yes to "Try again from here" changes the saved year, and never from a tab that's behind.
 
 ### The year
 
@@ -31,7 +38,17 @@ It's written in Stet, whose pages are experimental and have been tried mostly in
 - The notice board has tomorrow's timetable in order of hour, marks what moves, and says where the newt will start. It strikes out a need that a rule in force forbids in tomorrow's room and hour, while its "Canceled today" stamp is about today's.
 - A canceled lesson's note and stamp name every rule that forbids any of its needs, lowest number first, and the note gives a need that each forbids. The handbook blames each of them, but the totals count the lesson once.
 - The handbook covers the finished terms, and stands as at the last verdict. It can be opened in the desk's place during a later term, and gives way to the desk when a new day comes.
+- The comment for "Outstanding" has different news of Miss Quibble in each term, and she only leaves in summer's.
 - A rule that's written after a quiet day, on the evening of an announcement, is "Written in dread of" all that was announced.
+
+### Trying again
+
+- "Try again from here" is on each old report of the current term, and on the last of the term before. A term is the current one until the next one's day 1 has come. The button is disabled overnight.
+- It asks first, naming the day and how many days will be lost. No changes nothing.
+- On yes, that day is today again, and the later ones are gone with their stars, rules, repeals and rule numbers. The desk has that evening's rule as its draft, or the usual draft if nothing was pinned, and that evening's repeals marked. Both are saved at once, and the focus goes to the report.
+- A term's last day shows the handbook, and going on finds that decision on the desk.
+- If the year has changed in another tab since the question was asked, or had already, a yes only catches up and says so. That's so whether or not this tab heard of the change.
+- It can be done any number of times, at no cost, and can't be undone except by playing.
 
 ### The rest
 
