@@ -116,6 +116,14 @@ test "the good year's handbook has three verdicts, and then all their rules" {
   expect tab.has_text(css(".handbook li:nth-child(12)"), "Repealed from summer 10.")
 }
 
+test "Miss Quibble only leaves to study law in summer" {
+  expect open_after(good_year()).texts(css(".comment")) == [
+    "The rules are watertight, and so is the newt. Miss Quibble has asked for a lawyer for Christmas.",
+    "The rules are watertight, and so is the newt. Miss Quibble has been seen revising.",
+    "The rules are watertight, and so is the newt. Miss Quibble has left to study law.",
+  ]
+}
+
 test "the copied handbook has each finished term's verdict and figures" {
   tab = open_after(complacent_year())
   tab.click("Copy as text")

@@ -154,7 +154,7 @@ pub fn Tally.lessons(self) -> Text { "{@lessons_held} of {@lessons_held + @lesso
 pub fn Tally.newt(self) -> Text { story.newt_sizes[@growths].comparison }
 
 pub table Verdict | title: Str                      | comment: Str {
-  outstanding     | "Outstanding"                   | "The rules are watertight, and so is the newt. Miss Quibble has left to study law."
+  outstanding     | "Outstanding"                   | "The rules are watertight, and so is the newt."
   good            | "Good"                          | "Learning takes place, often around the newt."
   satisfactory    | "Satisfactory"                  | "Order was achieved at least once. The inspector was told that he had just missed it."
   poor            | "Requires improvement"          | "The school can offer lessons or a stable newt, but has yet to manage both."
@@ -168,6 +168,22 @@ pub fn Tally.verdict(self) -> Verdict {
   if @stars >= 4 { return :good }
   if @stars >= 1 { return :satisfactory }
   if @quiet_days > 0 { :poor } else { :overrun }
+}
+
+pub fn Inspection.comment(self) -> Text {
+  verdict = @totals.verdict()
+  if verdict == :outstanding {
+    "{verdict.comment} {news_of_quibble(@term)}"
+  } else {
+    verdict.comment
+  }
+}
+
+// She can only leave once, so that waits for the end of the year.
+table news_of_quibble(term: Term) -> Str {
+  :autumn => "Miss Quibble has asked for a lawyer for Christmas."
+  :spring => "Miss Quibble has been seen revising."
+  :summer => "Miss Quibble has left to study law."
 }
 
 // The handbook as it's copied, to send to a friend.

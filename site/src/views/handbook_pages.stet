@@ -44,7 +44,7 @@ view Verdict(inspection: Inspection) {
   <div class="inspection">
     <p class="eyebrow">"{inspection.term.label} term · the inspector’s verdict"</p>
     <h3>{tally.verdict().title}</h3>
-    <p class="comment">{tally.verdict().comment}</p>
+    <p class="comment">{inspection.comment()}</p>
     <dl>
       <div><dt class="eyebrow">"Gold stars"</dt><dd>{tally.stars}</dd></div>
       <div><dt class="eyebrow">"Lessons held"</dt><dd>{tally.lessons()}</dd></div>
