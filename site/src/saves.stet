@@ -1,7 +1,7 @@
 // What the browser keeps of a game, and how it may change.
 import json { Json }
 import ./rules { Rule }
-import ./terms { last_day }
+import ./terms { Term, last_day }
 import ./year { Decision }
 
 pub data Saved is Json { decisions: List<Decision> = [] } where decisions.size <= last_day
@@ -19,6 +19,34 @@ pub fn Saved.record(edit self, seen: [Decision], decision: Decision) {
   claim if old @decisions == seen and seen.size < last_day { @decisions == seen + [decision] }
 
   if @decisions == seen and seen.size < last_day { @decisions.push(decision) }
+}
+
+// Nothing in a later term may change a finished one, so the way back ends at its last day.
+pub fn can_go_back(today: Int, day: Int) -> Bool {
+  claim if 0 <= today <= last_day {
+    result == (0 <= day < today and every term: Term { not day < term.last_day() < today })
+  }
+
+  Term.of(today).day(0) <= day < today
+}
+
+// Makes an earlier day today again, and returns what was decided on its evening, for the desk. As
+// in `record`, another tab's work since `seen` stands.
+pub fn Saved.go_back(edit self, seen: [Decision], day: Int) -> Papers? {
+  // Nobody loses days that they weren't asked about, and nobody else is refused.
+  claim (result is not none) == (old @decisions == seen and can_go_back(seen.size, day))
+  claim if result is none { @decisions == old @decisions }
+
+  // The decisions that led to that day are all that's left, and the desk has the next one.
+  claim if result is some(papers) {
+    @decisions == seen[..day]
+      and papers.after == @decisions
+      and Decision { rule: papers.draft, repeals: papers.repeals } == seen[day]
+  }
+
+  if @decisions != seen or not can_go_back(seen.size, day) { return none }
+  @decisions.truncate(day)
+  Papers { after: @decisions, draft: seen[day].rule, repeals: seen[day].repeals }
 }
 
 // What's on the desk on the evening after some decisions. `draft` is none until it's been edited,
