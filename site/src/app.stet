@@ -14,16 +14,31 @@ import ./views/report { Report }
 
 with Printer = BrowserPrinter {}
 
-// Only a night or Start again changes the saved term, since save_papers claims to leave it alone.
-claim never uses Storage.set except [game.pass_night, game.save_papers, game.start_again]
+// Only a night, Start again or Try again changes the saved term, since save_papers claims to leave
+// it alone.
+claim never uses Storage.set except [
+  game.pass_night,
+  game.save_papers,
+  game.start_again,
+  game.try_again,
+]
 
-// Each of the two has just one way in, and Start again always asks first.
-claim never uses Storage.set except [desk.go_to_bed, game.save_papers, masthead.ask_to_start_again]
+// Each of the three has just one way in, and the last two always ask first.
+claim never uses Storage.set except [
+  desk.go_to_bed,
+  game.save_papers,
+  masthead.ask_to_start_again,
+  report.ask_to_try_again,
+]
+
+claim never uses game.start_again except [masthead.ask_to_start_again]
+claim never uses game.try_again except [report.ask_to_try_again]
 claim before game.start_again() { dialog.confirm returned true }
+claim before game.try_again(_, _) { dialog.confirm returned true }
 
-// Without that yes, the desk is only saved by a tab that has just found the term as it was showing.
+// Start again aside, the desk is only saved by a tab that has just found the term as it was seen.
 claim before game.save_papers(_) {
-  game.catch_up returned :same_evening or dialog.confirm returned true
+  game.catch_up_from returned :same_evening or game.start_again called
 }
 
 view Page() {

@@ -2,7 +2,7 @@
 import json
 import test_tabs { BrowserTab, css, open_tab }
 import ./games { careful_term, good_year, tyrants_term }
-import ./playing { open_after, report_title, saved_text, sleep_on_it }
+import ./playing { all_saved, open_after, report_title, saved_text, sleep_on_it }
 import ./rules { Rule }
 import ./saves { Papers }
 import ./year { Decision }
@@ -10,10 +10,6 @@ import ./year { Decision }
 with test_tabs
 
 const moved_on = "The term has moved on in another tab, so that wasn't done."
-
-fn all_saved(tab: BrowserTab) -> (Text?, Text?) {
-  (tab.stored(:local, "term"), tab.stored(:local, "desk"))
-}
 
 // Another tab plays up to the evening of these papers, and leaves them on the desk.
 fn play_unheard(tab: BrowserTab, papers: Papers) {

@@ -19,7 +19,7 @@ var unsaved_papers: Papers? = none
 
 // A decision is saved as soon as it's made, but the day that it leads to isn't shown until morning.
 var before_tonight: List<Decision> = []
-live decisions = if pass_night.running { @before_tonight } else { @saved.value.decisions }
+pub live decisions = if pass_night.running { @before_tonight } else { @saved.value.decisions }
 
 pub live year = Year.replay(@decisions)
 pub live today = @year.today()
@@ -51,13 +51,14 @@ pub live duplicate = @today.rulebook.duplicate_of(@draft, @repeals)
 
 type News = same_evening | moved_on
 
+fn catch_up() -> News { catch_up_from(copy @saved.value.decisions) }
+
 // A frozen tab doesn't hear what others save, so it has to look before it changes anything. If the
-// term isn't the one that it was showing, this tells the player, and the caller must do no more.
-fn catch_up() -> News {
-  seen = copy @saved.value
+// term isn't the one that the player saw, this tells them, and the caller must do no more.
+fn catch_up_from(seen: [Decision]) -> News {
   @saved.read_again()
   @desk.read_again()
-  if @saved.value == seen { return :same_evening }
+  if @saved.value.decisions == seen { return :same_evening }
 
   toasts.show(
     "The term has moved on in another tab, so that wasn't done.",
@@ -138,6 +139,12 @@ pub action pass_night(rule: Rule?) {
   if catch_up() is :moved_on { return }
   @saved.change(it => it.record(seen, decision))
   await sleep(night_length)
+}
+
+// `seen` is the year as it was when the player was asked. This tab may have heard of another since.
+pub fn try_again(seen: [Decision], day: Int) {
+  if catch_up_from(seen) is :moved_on { return }
+  if @saved.change(it => it.go_back(seen, day)) is some(that_evening) { put_on_desk(that_evening) }
 }
 
 pub fn start_again() {

@@ -8,6 +8,10 @@ pub fn saved_text(decisions: [Decision]) -> Text {
   "\{\"decisions\":{json.encode(decisions.list())}}"
 }
 
+pub fn all_saved(tab: BrowserTab) -> (Text?, Text?) {
+  (tab.stored(:local, "term"), tab.stored(:local, "desk"))
+}
+
 // Opens the page on the evening after these decisions.
 pub fn open_after(decisions: [Decision]) -> BrowserTab {
   tab = open_blank_tab()
@@ -23,6 +27,12 @@ pub fn sleep_on_it(tab: BrowserTab, button: Str) {
 
 pub fn report_title(tab: BrowserTab) -> List<Text> {
   tab.texts(css(".report header .eyebrow, .report h2"))
+}
+
+// `day` is the label of a day in the calendar.
+pub fn try_again_from(tab: BrowserTab, day: Str) {
+  tab.click(day)
+  for button in ["Try again from here", "Try again"] { tab.click(button) }
 }
 
 // Makes a decision as a player would, so the test fails if the desk doesn't allow it.

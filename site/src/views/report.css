@@ -1,6 +1,6 @@
 .report { outline-color: var(--gold); scroll-margin: 1rem }
-.dateline { display: flex; gap: 0.5rem; align-items: center; justify-content: space-between }
-.dateline button { flex: none; margin-top: -0.5rem }
+.dateline { display: flex; flex-wrap: wrap; gap: 0.5rem; align-items: center; justify-content: space-between }
+.ways-back { display: flex; flex-wrap: wrap; gap: 0.3rem 0.5rem; margin: -0.35rem 0 0.15rem }
 .award { display: flex; gap: 0.5rem; align-items: center; margin-top: 0.7rem; padding: 0.5rem 0.8rem; border-radius: 0.3rem; background: #fde9a8; font-weight: 700 }
 .award :global(svg) { width: 2rem; height: 2rem; fill: var(--gold); animation: stick 0.7s cubic-bezier(0.3, 1.6, 0.5, 1) }
 @keyframes stick {

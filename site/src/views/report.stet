@@ -1,10 +1,12 @@
 // The incident report for one day.
 import icons { Icon }
+import widgets/dialog
 import ../day { Day }
 import ../excuses { find_excuse }
 import ../game
 import ../lessons { Cancellation }
 import ../replay
+import ../saves { can_go_back }
 import ../story
 import ../terms { day_name, follows_holiday }
 import ../tricks { Step }
@@ -15,18 +17,8 @@ pub view Report(day: Day, growths: Int) {
   <article id="report" tabindex="-1" class="paper report" aria-label="Report">
     <header>
       <div class="dateline">
-        <p class="eyebrow">
-          if day.number == 0 {
-            "Incident report · before term"
-          } else {
-            "Incident report · {day_name(day.number)}"
-          }
-        </p>
-        if day.number != game.today.number {
-          <button class="small" on.click={go_back_to_today()}>
-            "Back to {day_name(game.today.number)}"
-          </button>
-        }
+        <p class="eyebrow">"Incident report · {date(day.number)}"</p>
+        if day.number != game.today.number { <WaysBack day={day.number}/> }
       </div>
       <h2 aria-live="polite">{story.headline(day, growths)}</h2>
       <p class="summary">{story.summary(day, growths)}</p>
@@ -54,6 +46,40 @@ pub view Report(day: Day, growths: Int) {
     }
     <RulesThatDay day={day}/>
   </article>
+}
+
+fn date(day: Int) -> Text {
+  if day == 0 { "before term" } else { day_name(day) }
+}
+
+// An old report leads back to today's, and may offer to become today's itself.
+view WaysBack(day: Int) {
+  <div class="ways-back">
+    if can_go_back(game.today.number, day) {
+      <button class="small" disabled={game.pass_night.running} on.click={ask_to_try_again(day)}>
+        "Try again from here"
+      </button>
+    }
+    <button class="small" on.click={go_back_to_today()}>
+      "Back to {day_name(game.today.number)}"
+    </button>
+  </div>
+}
+
+action ask_to_try_again(day: Int) {
+  skip if running
+
+  seen = copy game.decisions
+  lost = (seen.size - day).with_noun("day", "days")
+  if await dialog.confirm(
+    "Try again from {date(day)}?",
+    detail: "{lost} will be lost, with any stars, rules and repeals since then.",
+    accept: "Try again",
+    is_destructive: true,
+  ) {
+    game.try_again(seen, day)
+    Window.focus("report")
+  }
 }
 
 fn go_back_to_today() {
