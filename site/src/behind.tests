@@ -2,7 +2,9 @@
 import json
 import test_tabs { BrowserTab, css, open_tab }
 import ./games { careful_term, good_year, tyrants_term }
-import ./playing { all_saved, open_after, report_title, saved_text, sleep_on_it }
+import ./playing {
+  all_saved, open_after, report_title, play_evening, saved_text, sleep_on_it, try_again_from,
+}
 import ./rules { Rule }
 import ./saves { Papers }
 import ./year { Decision }
@@ -165,4 +167,91 @@ test "a tab that has gone on, and missed a whole term, is shown that term's verd
     () => sleep_on_it(tab, "No new rule tonight"),
   )
   expect tab.count(css(".inspection")) == evening / 12 and tab.is_visible(moved_on)
+}
+
+fn open_question_about_day_3() -> BrowserTab {
+  tab = open_after(careful_term()[..6])
+  for button in ["Day 3: the newt grew", "Try again from here"] { tab.click(button) }
+  tab
+}
+
+test "a tab that's behind doesn't go back, whether it fell behind before the question or during it" {
+  set_time_limit(2m)
+  after = each(
+    careful_term()[..7].list(),
+    careful_term()[..3].list(),
+    careful_term()[..1].list(),
+    careful_term()[..5] + [Decision { repeals: [1] }],
+  )
+
+  tab = open_after(careful_term()[..6])
+  buttons = ["Day 3: the newt grew", "Try again from here", "Try again"]
+  pressed_first = each(1, 2)
+  for button in buttons[..pressed_first] { tab.click(button) }
+  play_unheard(tab, Papers { after, repeals: [1] })
+  theirs = all_saved(tab)
+  for button in buttons[pressed_first..] { tab.click(button) }
+  expect all_saved(tab) == theirs
+  expect tab.count(css(".toast")) == 1 and tab.is_visible(moved_on)
+  expect report_title(tab)[0] == "Incident report · day {after.size}"
+  expect evening_shown(tab) == evening_shown(open_tab("/"))
+  expect tab.is_focused(css(".report"))
+}
+
+test "hearing of another tab's night while the question is open doesn't make a yes count" {
+  (first, second) = (open_question_about_day_3(), open_tab("/"))
+  play_evening(second, careful_term()[6])
+  theirs = all_saved(second)
+  answer = each("Try again", "Cancel")
+  first.click(answer)
+  expect all_saved(first) == theirs
+  expect report_title(first)[0] == "Incident report · day 7"
+  expect first.is_visible(moved_on) == (answer == "Try again")
+  expect first.is_focused(css(".report"))
+}
+
+test "of two tabs that are both asking, only the first to say yes goes back" {
+  (first, second) = (open_question_about_day_3(), open_tab("/"))
+  try_again_from(second, "Day 5: a gold star")
+  theirs = all_saved(second)
+  first.click("Try again")
+  expect all_saved(first) == theirs and first.is_visible(moved_on)
+  expect report_title(first)[0] == "Incident report · day 5"
+}
+
+test "a tab that has only missed this evening's desk still goes back" {
+  tab = open_question_about_day_3()
+  play_unheard(tab, Papers { after: careful_term()[..6], repeals: [1] })
+  tab.click("Try again")
+  expect tab.stored(:local, "term") == saved_text(careful_term()[..3])
+  expect tab.count(css(".toast, .repeals")) == 0
+}
+
+test "a night in a tab that has missed a going back only catches it up" {
+  tab = open_after(careful_term()[..6])
+  other = open_tab("/", browser: "out of earshot")
+  other.store(:local, "term", saved_text(careful_term()[..6]))
+  try_again_from(other, "Day 3: the newt grew")
+  for key in ["term", "desk"] {
+    tab.store(:local, key, other.stored(:local, key), is_heard: false)
+  }
+
+  sleep_on_it(tab, "No new rule tonight")
+  expect all_saved(tab) == all_saved(other) and tab.is_visible(moved_on)
+  expect report_title(tab)[0] == "Incident report · day 3"
+  expect tab.texts(css(".draft"))
+    == ["Nobody but a teacher may undo the teapot anywhere at any hour."]
+}
+
+test "a tab whose own term couldn't be saved goes back alone, and leaves another's term and desk" {
+  tab = open_after(careful_term()[..2])
+  tab.set_storage_full(true)
+  sleep_on_it(tab, "No new rule tonight")
+  tab.set_storage_full(false)
+  play_unheard(tab, Papers { after: careful_term()[..4], repeals: [1] })
+  theirs = all_saved(tab)
+  try_again_from(tab, "Day 1: the newt grew")
+  expect all_saved(tab) == theirs
+  expect report_title(tab)[0] == "Incident report · day 1"
+  expect tab.screen().contains("Your changes couldn't be saved on this device.")
 }

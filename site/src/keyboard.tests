@@ -21,6 +21,8 @@ test "something has the focus after each kind of button" {
   set_time_limit(2m)
   buttons = each(
     "Day 1: the newt grew, Back to day 3",
+    "Day 1: the newt grew, Try again from here, Cancel",
+    "Day 1: the newt grew, Try again from here, Try again",
     "How to play, Noted",
     "Start again, Cancel",
     "Start again, Feed the newt",

@@ -168,3 +168,45 @@ test "an earlier term is only offered from its last day, and then from any other
   expect tab.count(css(".inspection")) == 0
   expect tab.stored(:local, "term") == saved_text(good_year()[..23])
 }
+
+test "another tab follows to the same evening and desk, even out of its own night" {
+  (first, second) = (open_after(good_year()[..17]), open_tab("/"))
+  second.click(each("Spring 4: the newt grew", "Handbook", "No new rule tonight"))
+  try_again_from(first, "Spring 3: a gold star")
+  for _ in 0..2 {
+    expect report_title(second)[0] == "Incident report · spring 3"
+    expect desk(second) == desk(first) and second.is_enabled("Pin up Rule 13")
+    wait(2s)
+  }
+}
+
+test "it works when the browser can't save it" {
+  tab = open_after(careful_term()[..3])
+  before = all_saved(tab)
+  tab.set_storage_full(true)
+  try_again_from(tab, "Day 1: the newt grew")
+  expect all_saved(tab) == before
+  expect desk(tab) == [
+    "Rule 2 · your draft for day 2",
+    "Nobody may summon the pumpkin outside the kitchen at any hour.",
+  ]
+
+  tab.set_storage_full(false)
+  sleep_on_it(tab, "Pin up Rule 2")
+  expect tab.stored(:local, "term") == saved_text(careful_term()[..2])
+}
+
+test "a double click neither answers the question nor presses what's behind it" {
+  set_time_limit(2m)
+  tab = open_after(careful_term()[..3])
+  tab.click("Day 1: the newt grew")
+  tab.double_click(offer)
+  expect all_saved(tab) == (some(saved_text(careful_term()[..3])), none)
+  wait(1s)
+  tab.double_click("Try again")
+  wait(2s)
+  expect desk(tab) == [
+    "Rule 2 · your draft for day 2",
+    "Nobody may summon the pumpkin outside the kitchen at any hour.",
+  ]
+}

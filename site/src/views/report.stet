@@ -78,7 +78,7 @@ action ask_to_try_again(day: Int) {
     is_destructive: true,
   ) {
     game.try_again(seen, day)
-    Window.focus("report")
+    go_back_to_today()
   }
 }
 
