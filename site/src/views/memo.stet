@@ -26,6 +26,10 @@ pub view Memo() {
         <strong>"The year has three terms:"</strong>
         " autumn, spring and summer, each with its own stars and verdict. Your rules stay in force all year, but from spring the lessons and the newt move about, at an evening’s notice. Each holiday the vet gets the newt back to the size of a sofa."
       </li>
+      <li>
+        <strong>"Any head teacher can have second thoughts."</strong>
+        " Open an old report from the calendar, and “Try again from here” gives you that evening back, in place of the days since. It reaches as far as the last day of the term before, and from there you can go further."
+      </li>
     </ul>
   </div>
 }
