@@ -36,9 +36,9 @@ claim never uses game.try_again except [report.ask_to_try_again]
 claim before game.start_again() { dialog.confirm returned true }
 claim before game.try_again(_, _) { dialog.confirm returned true }
 
-// Start again aside, the desk is only saved by a tab that has just found the term as it was seen.
-claim before game.save_papers(_) {
-  game.catch_up_from returned :same_evening or game.start_again called
+// Start again aside, nothing is saved except by a tab that has just found the term as it was seen.
+claim before Storage.set(_, _, _) {
+  game.catch_up_from returned :same_evening or dialog.confirm("Start the year again?") returned true
 }
 
 view Page() {

@@ -2,7 +2,7 @@
 import json { Json }
 import ./rules { Rule }
 import ./terms { Term, last_day }
-import ./year { Decision }
+import ./year { Decision, Year, same_decisions_give_same_days }
 
 pub data Saved is Json { decisions: List<Decision> = [] } where decisions.size <= last_day
 
@@ -44,8 +44,24 @@ pub fn Saved.go_back(edit self, seen: [Decision], day: Int) -> Papers? {
       and Decision { rule: papers.draft, repeals: papers.repeals } == seen[day]
   }
 
+  // Every day that's left is as it was, and an earlier term loses none of its days.
+  claim every number in 0..=@decisions.size {
+    Year.replay(@decisions).days[number] == Year.replay(old @decisions).days[number]
+  }
+
+  claim every term: Term {
+    if term.last_day() < old @decisions.size { term.last_day() <= @decisions.size }
+  }
+
   if @decisions != seen or not can_go_back(seen.size, day) { return none }
+  spec before = @decisions
   @decisions.truncate(day)
+  prove every number in 0..=day {
+    Year.replay(@decisions).days[number] == Year.replay(before).days[number]
+  } by {
+    same_decisions_give_same_days(@decisions, before, number)
+  }
+
   Papers { after: @decisions, draft: seen[day].rule, repeals: seen[day].repeals }
 }
 

@@ -176,3 +176,12 @@ pub proof fn later_decisions_change_nothing(decisions: [Decision], evenings: Int
     later_decisions_change_nothing(decisions, evenings, number - 1)
   }
 }
+
+// Two years that begin with the same decisions begin with the same days, however they go on.
+pub proof fn same_decisions_give_same_days(first: [Decision], second: [Decision], number: Int) {
+  require 0 <= number <= min(min(first.size, second.size), last_day)
+  require first[..number] == second[..number]
+  claim Year.replay(first).days[number] == Year.replay(second).days[number]
+
+  if number > 0 { same_decisions_give_same_days(first, second, number - 1) }
+}
