@@ -2,7 +2,7 @@ import test_tabs { BrowserTab, css, open_tab }
 import ./games { careful_term, eventful_term, good_year, idle_year }
 import ./inspector { check_notices, check_report, check_stars, classes_on, square }
 import ./lessons { Lesson }
-import ./playing { go_to_desk, open_after, play_evening, saved_text }
+import ./playing { go_to_desk, open_after, last_button, play_evening, saved_text, sleep_on_it }
 import ./rules { Rule }
 import ./year { Decision }
 
@@ -61,6 +61,25 @@ test "the good year can be played by the tiles, and each report is still true at
     open_report(tab, day)
     check_report(tab, decisions[..day])
     if day is 12 | 24 | 36 { check_stars(tab, decisions[..day]) }
+  }
+}
+
+fn go_back_to(tab: BrowserTab, day: Int) {
+  open_report(tab, day)
+  for button in ["Try again from here", "Try again"] { tab.click(button) }
+}
+
+test "each evening of the good year can be tried again, and its desk leads to the same day" {
+  set_time_limit(5m)
+  decisions = good_year()
+  tab = open_after(decisions)
+  for day in reverse 0..36 {
+    go_back_to(tab, day)
+    check_report(tab, decisions[..day])
+    go_to_desk(tab)
+    sleep_on_it(tab, last_button(decisions[day]))
+    expect tab.stored(:local, "term") == saved_text(decisions[..day + 1])
+    go_back_to(tab, day)
   }
 }
 
