@@ -63,8 +63,8 @@ The brief leaves the rest open, and these are the choices made here.
 - A decision is saved the moment that it's made. The whole year's are kept together, as "the term" that the page's messages speak of. Tabs share one term and one desk.
 - A tab that has fallen behind on the term saves nothing, unless you say yes to Start again there. At the first attempt to change the term or the desk, it catches up, and says for ten seconds that this wasn't done.
 - A tab that has only missed a change to this evening's desk says nothing. A tile or a repeal there changes the newest desk, and a night takes the draft and the repeals that the tab was showing.
-- If the browser won't save the term, the page says so, and play goes on in that tab alone. It saves no desk until its term has been saved, and may need a reload to catch up with other tabs.
-- "Back to day 3" and Start again both put the focus on the report. Opening the handbook or the desk puts it there.
+- If the browser won't save the term, the page says so, and play goes on in that tab alone, going back included. It saves no desk until its term has been saved, and may need a reload to catch up with other tabs.
+- "Back to day 3", Try again and Start again all put the focus on the report. Opening the handbook or the desk puts it there.
 - A newt that's too long for the picture is drawn further left, so a big one in the kitchen or the greenhouse has its head in another room.
 - The desk doesn't warn that a draft will cancel a lesson, since the teachers are meant to discover that.
 
@@ -90,6 +90,7 @@ These hold for every rulebook, and for every list of saved decisions.
 - It opens with no rules and an incident, and has one more day for each decision until it's over. Working it out never panics, and always ends.
 - A day's rules are the day before's, without those that the evening's decision repealed, and with its new one. So a rule is never in force before it's written, or after it's repealed. A new day never changes an earlier one.
 - A rule's number is never used again in that year, and a repealed rule never comes back under it.
+- Two years that begin with the same decisions begin with the same days.
 - No later decision changes an earlier day's rules, plan or cancellations, or any of the figures from which a finished term's verdict is worked out.
 - The newt's size in any term is between a sofa and the school.
 - The handbook has figures for each term whose twelve days have come, and no other. A term's lessons held and canceled add up to its timetable, and its quiet days and growths to its days, with one more for the sofa.
@@ -110,21 +111,23 @@ These hold for every rulebook, and for every list of saved decisions.
 **Saving.**
 
 - Recording a decision never changes an earlier one. It's added if, and only if, the saved year is the one that you were shown, and isn't over.
+- Going back is done if, and only if, the saved year is the one that it's told you were asked about, the day is before today, and no earlier term would lose a day. Otherwise the saved decisions stay as they were.
+- Going back leaves just the decisions that led to that day, and that day and every one before it are as they were. The papers that it hands to the desk are for that evening, and have that evening's rule and repeals.
 - A draft and its repeals apply only on the evening, and after the decisions, that they were written for.
 
-**The page.** Only a night or Start again changes the saved term, and Start again is only carried out after you've said yes. Both rest on Stet's experimental model of a page, and the first rests on three checks.
+**The page.** Only a night, Start again or Try again changes the saved term, and the last two are only carried out after you've said yes. Both rest on Stet's experimental model of a page, and the first rests on three checks.
 
-- The compiler follows every route to a write. Apart from a night and Start again, the claims in site/src/app.stet allow only `save_papers`, in site/src/game.stet.
+- The compiler follows every route to a write. Apart from those three, the claims in site/src/app.stet allow only `save_papers`, in site/src/game.stet.
 - The compiler also holds `save_papers` to a plain `Storage.set`, so it can't write through any slot, or through the browser's own API.
 - The prover shows that the key of that call is "desk". It isn't asked about a slot's key, which it gets wrong.
 
-Start again aside, the desk is only saved after the same press has looked for a newer term and found none. The looking itself is only tested.
+Start again aside, the term or the desk is only saved after the same press has looked for a newer term and found none. The looking itself is only tested, and so is that Try again compares with the year as it was when it asked.
 
 ### Where the proofs stop
 
 - They take the game's own definitions on trust: what "any" and "all but" catch, which tricks make up a scheme, when each can follow another, which words they count as, what each lesson needs, when things arrive, what moves and when, the terms' lengths, and which excuses are pettier. Those are only tested.
 - They begin at the list of decisions. That the desk saves the decision that you made, and that the page replays what's saved, is only tested. So is disabling the button for a duplicate.
-- The claims on storage say who may write the term, and not what. That a night goes through the proved recording, and that only the desk's last two buttons begin one, is only tested.
+- The claims on storage say who may write the term, and not what. That a night goes through the proved recording, that only the desk's last two buttons begin one, and that Try again goes through the proved going back, is only tested.
 - They end at the values that the views are given. No claim says what's drawn.
 
 ## What's only tested
@@ -132,6 +135,7 @@ Start again aside, the desk is only saved after the same press has looked for a 
 - All that the page shows: the sentences, the picture, the calendar, the stars, the handbook and the verdict. site/src/inspector.tests reads a report's steps, notes, rules and stars off the screen. It checks them against a timetable and a matcher of its own, and against the proved search. That's done for generated days in every term, for every day of a year that's played at the desk, and for a ban on each thing that a lesson needs. In that year it also checks each evening's announcements and timetable.
 - The rest of the handbook: its order, each rule's history and blame, how its totals are split, the newt's exact size, and the verdict.
 - Going on, opening the handbook during a term, switching terms, and opening a game that was saved when there was only one term.
+- Which reports offer to try again, what the question says, that the desk then shows that evening's decision, and that other tabs follow. Every evening of one whole year is tried again at the desk.
 - That the memo's ten stars can be earned in autumn without canceling a lesson, by clicking only the tiles that each evening offers. No test or proof shows that ten is the most.
 - Closing the tab during an evening or a night, two tabs at once, each kind of control in a tab that has fallen behind, and storage that's full or unreadable.
 - That something has the focus after each kind of button.
