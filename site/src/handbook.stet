@@ -48,6 +48,8 @@ fn entries(year: Year) -> List<Entry> {
     clauses = year.days[number].rulebook.clauses
     for at, clause in clauses {
       invariant every day in year.days[..number] { are_listed(day.rulebook.clauses, found) }
+
+      // The rules of this day that have been passed are listed too.
       invariant are_listed(clauses[..at], found)
 
       if eve.rulebook.clauses.has(clause) { continue }
