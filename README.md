@@ -72,7 +72,7 @@ The brief leaves the rest open, and these are the choices made here.
 
 These hold for every rulebook, and for every list of saved decisions.
 
-**A day.** These are claims on the record of a day, in site/src/day.stet, which no other file can build or change.
+**A day.** Most of these are claims on the record of a day, in site/src/day.stet. No other file can build or change that record.
 
 - Each step of a day's plan is permitted by that day's rulebook, and the plan starts with the newt in that day's room and ends with a bigger newt. It has at most seven steps, and no legal plan is shorter.
 - A lesson is canceled if, and only if, it has started and a rule forbids something that it needs, in that day's room and at that day's hour. Each cancellation names every such rule in force and no other, once, lowest number first, and each with a need that it forbids. No lesson is counted twice.
@@ -93,13 +93,13 @@ These hold for every rulebook, and for every list of saved decisions.
 - Two years that begin with the same decisions begin with the same days.
 - No later decision changes an earlier day's rules, plan or cancellations, or any of the figures from which a finished term's verdict is worked out.
 - The newt's size in any term is between a sofa and the school.
-- The handbook has figures for each term whose twelve days have come, and no other. A term's lessons held and canceled add up to its timetable, and its quiet days and growths to its days, with one more for the sofa.
+- The handbook has figures for each term whose twelve days have come, and no other. A term's lessons held and canceled add up to its timetable, and the newt has grown once for each day that isn't counted as quiet.
 - The handbook lists every rule that was in force by the last verdict and no other, and marks as repealed just those that were gone by then.
 
 **The magic.**
 
 - A plan has one spell to an hour, in order, and only undoing the clock starts the hours again.
-- A step never calls the teapot a newt or the newt a teapot. There's no teacher before the mortarboard is summoned, and no first-year after.
+- While the newt is a teapot, no step is cast on "the newt", and at other times none is cast on "the teapot". No step is cast by a teacher before the mortarboard is summoned, or by a first-year after.
 - Within a day, the newt changes rooms only when it's summoned, and the step that gets the pupils their wish is cast in its room.
 - A trick that works for somebody works for anyone who's about, at any hour when the wand is cool. It works beside the newt in any room, and if it works away from the newt, it works everywhere.
 
@@ -108,26 +108,24 @@ These hold for every rulebook, and for every list of saved decisions.
 - An excuse is about a rule in force that misses the step by exactly one word, and it's about that word. If there's such a rule, an excuse is found: the pettiest, and then the newest. The one exception is that a ban on every spell on a prop isn't quoted for a step on something else.
 - A draft is a duplicate if, and only if, one rule that's staying in force forbids all that it does.
 
-**Saving.**
+**Saving.** The page tells the saving code which year you were looking at, and which day you chose. These rules take its word for both.
 
-- Recording a decision never changes an earlier one. It's added if, and only if, the saved year is the one that you were shown, and isn't over.
-- Going back is done if, and only if, the saved year is the one that it's told you were asked about, the day is before today, and no earlier term would lose a day. Otherwise the saved decisions stay as they were.
-- Going back leaves just the decisions that led to that day, and that day and every one before it are as they were. The papers that it hands to the desk are for that evening, and have that evening's rule and repeals.
-- A draft and its repeals apply only on the evening, and after the decisions, that they were written for.
+- Recording a decision never changes an earlier one. It's added if, and only if, the saved year is still the one that you were looking at, and isn't over.
+- You go back if, and only if, the saved year is still the one that you were looking at, the day is before today, and no earlier term would lose a day. Otherwise the saved decisions stay as they were.
+- Going back keeps just the decisions that led to that day, so that day and every one before it are as they were. It hands that evening's rule and repeals to the desk.
+- A saved draft and its repeals are only handed back on the evening, and after the decisions, that they were written for.
 
-**The page.** Only a night, Start again or Try again changes the saved term, and the last two are only carried out after you've said yes. Both rest on Stet's experimental model of a page, and the first rests on three checks.
+**The page.** These rest on Stet's experimental model of a page. Their claims are in site/src/app.stet, and on `save_papers` in site/src/game.stet.
 
-- The compiler follows every route to a write. Apart from those three, the claims in site/src/app.stet allow only `save_papers`, in site/src/game.stet.
-- The compiler also holds `save_papers` to a plain `Storage.set`, so it can't write through any slot, or through the browser's own API.
-- The prover shows that the key of that call is "desk". It isn't asked about a slot's key, which it gets wrong.
-
-Start again aside, the term or the desk is only saved after the same press has looked for a newer term and found none. The looking itself is only tested, and so is that Try again compares with the year as it was when it asked.
+- Only a night, Start again or Try again changes the saved year. The only other write is to the saved desk.
+- Start again and Try again are only carried out after you've said yes.
+- Start again aside, nothing is saved until the tab has looked for a newer year and reported none. That the look finds a newer year when there is one is only tested.
 
 ### Where the proofs stop
 
 - They take the game's own definitions on trust: what "any" and "all but" catch, which tricks make up a scheme, when each can follow another, which words they count as, what each lesson needs, when things arrive, what moves and when, the terms' lengths, and which excuses are pettier. Those are only tested.
-- They begin at the list of decisions. That the desk saves the decision that you made, and that the page replays what's saved, is only tested. So is disabling the button for a duplicate.
-- The claims on storage say who may write the term, and not what. That a night goes through the proved recording, that only the desk's last two buttons begin one, and that Try again goes through the proved going back, is only tested.
+- They don't follow your clicks to the saving code, or its answers back to the page. So it's only tested that a night saves the decision that you made, that Try again goes back to the day that it asked about, and that each names the year that you were looking at. It's also only tested that the page shows the saved year with that evening's desk, and won't pin up a duplicate.
+- The page's claims say who may write the year, and not what they write. That a night and Try again use the proved saving code, and that only the desk's last two buttons begin a night, is only tested.
 - They end at the values that the views are given. No claim says what's drawn.
 
 ## What's only tested
