@@ -1,0 +1,81 @@
+// Whatever a button opens is seen from its beginning, and has the focus.
+import test_tabs { BrowserTab, css, wait }
+import ./games { good_year }
+import ./playing { all_saved, open_after, rules_in_force }
+
+with test_tabs
+
+data Screen { width: Int, height: Int }
+
+const phone = Screen { width: 390, height: 664 }
+
+fn open_on(screen: Screen, evening: Int) -> BrowserTab {
+  tab = open_after(good_year()[..evening])
+  tab.resize(screen.width, screen.height)
+  tab
+}
+
+// Scrolls until the button is as near to `y` as it will go, taps it, and lets the page settle.
+fn tap_at(tab: BrowserTab, button: Str, y: Int) {
+  tab.hover(button)
+  box = tab.bounding_box(button)
+  tab.scroll_by(button, 0.0, box.y + box.height / 2.0 - F64(y))
+  tab.tap(button)
+  wait(1s)
+}
+
+fn is_in_sight(tab: BrowserTab, screen: Screen, target: Str) -> Bool {
+  boxes = tab.bounding_boxes(target)
+  not boxes.is_empty() and boxes.all(it => it.y >= 0.0 and it.y + it.height <= F64(screen.height))
+}
+
+test "going on shows the vet, both moves and the draft" {
+  set_time_limit(2m)
+  screen = each(phone, Screen { width: 360, height: 640 }, Screen { width: 1280, height: 800 })
+  (evening, term, number) = each((24, "summer", 17), (12, "spring", 10))
+  tab = open_on(screen, evening)
+  before = all_saved(tab)
+  tap_at(tab, "Go on to {term}", screen.height / 2)
+  expect tab.texts(css(".arrival strong, .desk h2"))
+    == ["Over the holiday:", "From tomorrow:", "Rule {number} · your draft for {term} 1"]
+  expect is_in_sight(tab, screen, css(".arrival, .draft"))
+  expect tab.is_focused(css(".desk")) and all_saved(tab) == before
+}
+
+test "Amend and the way back from the handbook both show the moves and the draft" {
+  set_time_limit(2m)
+  tab = open_on(phone, 27)
+  tab.tap(rules_in_force())
+  for buttons in ["Amend Rule 1", "Handbook, Back to the desk"] {
+    for button in buttons.split_text(", ") { tap_at(tab, button, phone.height / 2) }
+    for lesson in ["History", "Deportment"] {
+      expect tab.has_text(css(".arrival"), "{lesson} moves")
+    }
+
+    expect tab.texts(css(".draft")) == ["Nobody may enlarge the newt anywhere at any hour."]
+    expect is_in_sight(tab, phone, css(".arrival, .draft"))
+  }
+}
+
+test "the handbook opens at its title and autumn's verdict" {
+  set_time_limit(2m)
+  tab = open_on(phone, 29)
+  tap_at(tab, "Handbook", phone.height / 2)
+  expect is_in_sight(tab, phone, css("h2", text: "The School Handbook"))
+  expect is_in_sight(tab, phone, css(".handbook > header + .inspection h3", text: "Outstanding"))
+  expect tab.is_focused(css(".handbook"))
+}
+
+test "the memo opens at its heading, and Noted can be reached by scrolling or by the keyboard" {
+  set_time_limit(2m)
+  tab = open_on(phone, 29)
+  for button in ["Handbook", "How to play"] { tap_at(tab, button, phone.height / 2) }
+  expect is_in_sight(tab, phone, css("h2", text: "A memo from the school secretary"))
+  expect is_in_sight(tab, phone, css("strong", text: "Each evening you may pin up one rule,"))
+
+  by_keyboard = each(true, false)
+  if by_keyboard { tab.press("tab") } else { tab.scroll_by(css("dialog"), 0.0, 1000.0) }
+  expect is_in_sight(tab, phone, "Noted")
+  if by_keyboard { tab.press("enter") } else { tab.tap("Noted") }
+  expect tab.count(css(".memo")) == 0 and tab.is_focused("How to play")
+}
