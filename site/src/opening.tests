@@ -8,10 +8,12 @@ with test_tabs
 data Screen { width: Int, height: Int }
 
 const phone = Screen { width: 390, height: 664 }
+const laptop = Screen { width: 1280, height: 800 }
 
 fn open_on(screen: Screen, evening: Int) -> BrowserTab {
   tab = open_after(good_year()[..evening])
   tab.resize(screen.width, screen.height)
+  tab.set_frame_rate(4)
   tab
 }
 
@@ -31,7 +33,7 @@ fn is_in_sight(tab: BrowserTab, screen: Screen, target: Str) -> Bool {
 
 test "going on shows the vet, both moves and the draft" {
   set_time_limit(2m)
-  screen = each(phone, Screen { width: 360, height: 640 }, Screen { width: 1280, height: 800 })
+  screen = each(phone, Screen { width: 360, height: 640 }, laptop)
   (evening, term, number) = each((24, "summer", 17), (12, "spring", 10))
   tab = open_on(screen, evening)
   before = all_saved(tab)
@@ -78,4 +80,47 @@ test "the memo opens at its heading, and Noted can be reached by scrolling or by
   expect is_in_sight(tab, phone, "Noted")
   if by_keyboard { tab.press("enter") } else { tab.tap("Noted") }
   expect tab.count(css(".memo")) == 0 and tab.is_focused("How to play")
+}
+
+// On an evening of the good year, the last of these buttons opens that part of the page.
+table Way        | evening: Int | part: Str   | buttons: Str {
+  spring         | 12           | ".desk"     | "Go on to spring"
+  summer         | 24           | ".desk"     | "Go on to summer"
+  desk           | 29           | ".desk"     | "Handbook, Back to the desk"
+  amend          | 27           | ".desk"     | "Rules in force (12), Amend Rule 18"
+  handbook       | 29           | ".handbook" | "Handbook"
+  last_handbook  | 36           | ".handbook" | "Handbook"
+  memo           | 0            | "dialog"    | "How to play"
+  old_report     | 3            | ".report"   | "Day 2: the newt grew"
+  todays_report  | 3            | ".report"   | "Day 2: the newt grew, Back to day 3"
+  try_question   | 3            | "dialog"    | "Day 2: the newt grew, Try again from here"
+  try_again      | 3            | ".report"   | "Day 2: the newt grew, Try again from here, Try again"
+  start_question | 29           | "dialog"    | "Start again"
+  start_again    | 29           | ".report"   | "Start again, Feed the newt"
+  night          | 3            | ".picture"  | "No new rule tonight"
+}
+
+// The part's first several lines are on the screen, and it hasn't scrolled past its own heading.
+fn is_seen_from_beginning(tab: BrowserTab, screen: Screen, part: Str) -> Bool {
+  box = tab.bounding_box(css(part))
+  box.y >= 0.0
+    and box.y + min(box.height, 150.0) <= F64(screen.height)
+    and tab.bounding_boxes(css("{part}, {part} h2")).all(it => it.y >= box.y)
+}
+
+test "whatever a button opens is seen from its beginning and has the focus, in any window" {
+  set_time_limit(5m)
+  way = Way.all[each(0..Way.all.size)]
+  (screen, y) = each(
+    (phone, 30),
+    (phone, 630),
+    (Screen { width: 320, height: 200 }, 100),
+    (Screen { width: 1280, height: 300 }, 270),
+    (laptop, 30),
+  )
+
+  tab = open_on(screen, way.evening)
+  for button in way.buttons.split_text(", ") { tap_at(tab, button, y) }
+  expect is_seen_from_beginning(tab, screen, way.part)
+  expect tab.count(css("{way.part}:focus-within")) == 1
 }
