@@ -26,6 +26,7 @@ Should "Try again from here" reach into the middle of an earlier term? From spri
 7. Going back never changes the day that you go back to, or any before it.
 8. Making the same decisions again gives the same days.
 9. Apart from a night and Start again, only a yes to "Try again from here" changes the saved year, and never from a tab that's behind.
+10. Whatever a button opens is seen from its beginning, and the focus goes there.
 
 ### The year
 
@@ -64,7 +65,8 @@ The brief leaves the rest open, and these are the choices made here.
 - A tab that has fallen behind on the term saves nothing, unless you say yes to Start again there. At the first attempt to change the term or the desk, it catches up, and says for ten seconds that this wasn't done.
 - A tab that has only missed a change to this evening's desk says nothing. A tile or a repeal there changes the newest desk, and a night takes the draft and the repeals that the tab was showing.
 - If the browser won't save the term, the page says so, and play goes on in that tab alone, going back included. It saves no desk until its term has been saved, and may need a reload to catch up with other tabs.
-- "Back to day 3", Try again and Start again all put the focus on the report. Opening the handbook or the desk puts it there.
+- Going on, "Back to the desk" and Amend open the desk, and a night opens the picture. A day of the calendar, "Back to day 3", Try again and Start again open the report, with as much of the picture above it as leaves room for its headline.
+- The terms' tabs keep the focus, for the arrow keys. So does a step's number, which only sets the picture and scrolls to it.
 - A newt that's too long for the picture is drawn further left, so a big one in the kitchen or the greenhouse has its head in another room.
 - The desk doesn't warn that a draft will cancel a lesson, since the teachers are meant to discover that.
 
@@ -136,7 +138,7 @@ These hold for every rulebook, and for every list of saved decisions.
 - Which reports offer to try again, what the question says, that the desk then shows that evening's decision, and that other tabs follow. Every evening of one whole year is tried again at the desk.
 - That the memo's ten stars can be earned in autumn without canceling a lesson, by clicking only the tiles that each evening offers. No test or proof shows that ten is the most.
 - Closing the tab during an evening or a night, two tabs at once, each kind of control in a tab that has fallen behind, and storage that's full or unreadable.
-- That something has the focus after each kind of button.
+- That something has the focus after each kind of button, and that what each one opens has it, with its beginning on the screen. That's tried in four windows, from 320 by 200 to 1280 by 800.
 - Fitting a phone, with no button over any words, and no snore over the blackboard's.
 - That Print asks for one printout, and that Chromium's print styles then show the whole handbook, across the sheet, and nothing else.
 
@@ -158,7 +160,7 @@ Everything is under site/src.
 | terms, moves | The three terms, how their days are numbered and named, and what moves when |
 | search, day, year | The overnight search, the record of a day, and the year |
 | wording, excuses, story, handbook, frames | What's said and shown about a day, as plain functions |
-| saves, game, replay, printer | What's saved, the page's state, and its way to the print dialog |
+| saves, game, replay, opening, printer | What's saved, the page's state, how it goes to what a button opens, and its way to the print dialog |
 | views/, drawings/ | The HTML and the SVG |
 
 The page uses Stet's look, icons, tabs, dialogs, toasts and tooltips. It leaves out three parts that might have fitted.

@@ -16,6 +16,14 @@
   --faded-ink: #655a58;
   --red-ink: #a82a26;
   --gold: #f3c653;
+
+  /* How much stays in sight above the desk or the handbook when it opens. */
+  --above-opened: 0.5rem;
+}
+
+/* With two columns and room to spare, that's the whole masthead. */
+@media (width > 60rem) and (height > 32rem) {
+  :root { --above-opened: 10rem }
 }
 
 html, body { background: var(--night) }

@@ -2,6 +2,7 @@ import widgets/dialog
 import widgets/toasts
 import widgets/tooltips
 import ./game
+import ./opening
 import ./printer { BrowserPrinter, Printer }
 import ./replay
 import ./views/desk { Desk }
@@ -40,6 +41,9 @@ claim before game.try_again(_, _) { dialog.confirm returned true }
 claim before Storage.set(_, _, _) {
   game.catch_up_from returned :same_evening or dialog.confirm("Start the year again?") returned true
 }
+
+// No button moves the focus to a part of the page without scrolling to that part's beginning.
+claim never uses Window.focus except [opening.go_to]
 
 view Page() {
   <div class="light game">

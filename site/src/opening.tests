@@ -1,7 +1,7 @@
 // Whatever a button opens is seen from its beginning, and has the focus.
 import test_tabs { BrowserTab, css, wait }
 import ./games { good_year }
-import ./playing { all_saved, open_after, rules_in_force }
+import ./playing { all_saved, open_after, rules_in_force, saved_text }
 
 with test_tabs
 
@@ -111,16 +111,19 @@ fn is_seen_from_beginning(tab: BrowserTab, screen: Screen, part: Str) -> Bool {
 test "whatever a button opens is seen from its beginning and has the focus, in any window" {
   set_time_limit(5m)
   way = Way.all[each(0..Way.all.size)]
-  (screen, y) = each(
+  tab = open_on(phone, way.evening)
+  for (screen, y) in [
     (phone, 30),
     (phone, 630),
     (Screen { width: 320, height: 200 }, 100),
     (Screen { width: 1280, height: 300 }, 270),
     (laptop, 30),
-  )
-
-  tab = open_on(screen, way.evening)
-  for button in way.buttons.split_text(", ") { tap_at(tab, button, y) }
-  expect is_seen_from_beginning(tab, screen, way.part)
-  expect tab.count(css("{way.part}:focus-within")) == 1
+  ] {
+    tab.store(:local, "term", saved_text(good_year()[..way.evening]))
+    tab.reload()
+    tab.resize(screen.width, screen.height)
+    for button in way.buttons.split_text(", ") { tap_at(tab, button, y) }
+    expect is_seen_from_beginning(tab, screen, way.part)
+    expect tab.count(css("{way.part}:focus-within")) == 1
+  }
 }

@@ -5,6 +5,7 @@ import ../day { Day }
 import ../game
 import ../replay
 import ../terms { Term, day_of_term, day_title }
+import ./report { open_report }
 
 pub view Calendar() {
   <div class="terms">
@@ -49,7 +50,7 @@ view PastDay(day: Day) {
     aria-label={summary(day)}
     data-tip={summary(day)}
     aria-current={day.number == replay.day.number}
-    on.click={replay.show(day.number)}
+    on.click={open_report(day.number)}
   >
     if day.earns_star() {
       <Icon name={icons.star}/>

@@ -1,4 +1,4 @@
-.desk { outline: none }
+.desk { outline: none; scroll-margin-top: var(--above-opened) }
 fieldset { display: block; min-width: 0; margin: 0; padding: 0; border: 0 }
 
 .arrival { margin: -0.3rem -0.5rem 0.7rem; padding: 0.45rem 0.7rem; border-radius: 0.3rem; background: #fde9a8 }

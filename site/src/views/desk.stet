@@ -2,6 +2,7 @@
 import icons { Icon }
 import ../game
 import ../moves { moves_on }
+import ../opening
 import ../rules { Rule, Scope, Slot }
 import ../story
 import ../terms { day_name, follows_holiday }
@@ -65,8 +66,7 @@ view Announcements(day: Int) {
 // desk's buttons are disabled overnight.
 fn go_to_bed(rule: Rule?) {
   game.pass_night(rule)
-  Window.focus("picture")
-  Window.scroll_into_view("picture")
+  opening.go_to("picture")
 }
 
 // The desk says nothing about lessons, since that's for the teachers to discover.

@@ -1,4 +1,5 @@
-.handbook { border-left: 0.9rem solid #7a2438; outline: none; animation: open 0.6s ease-out }
+/* It's scrolled to while it's still 1.5rem too low, so the margin allows for that. */
+.handbook { border-left: 0.9rem solid #7a2438; outline: none; scroll-margin-top: calc(var(--above-opened) + 1.5rem); animation: open 0.6s ease-out }
 @keyframes open {
   from { transform: translateY(1.5rem); opacity: 0 }
 }

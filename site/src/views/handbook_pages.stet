@@ -4,6 +4,7 @@ import widgets/toasts
 import ../drawings/newt { Newt }
 import ../game
 import ../handbook { Entry, Inspection }
+import ../opening
 import ../printer { Printer }
 import ../terms { last_day }
 import ./phrases { RuleText }
@@ -56,7 +57,7 @@ view Verdict(inspection: Inspection) {
 view WayToDesk(label: Str) {
   fn go() {
     game.open_desk()
-    Window.focus("desk")
+    opening.go_to("desk")
   }
 
   <div class="onward"><button class="primary" on.click={go()}>{label}</button></div>

@@ -6,3 +6,4 @@ hgroup p { margin: 0; font-size: 0.92rem; font-style: italic; color: #cdd3ee }
 .tools button { width: auto; padding: 0.35rem 0.7rem; border: 1px solid #6b76a8; border-radius: var(--radius); color: inherit; white-space: nowrap }
 .tools button:hover:enabled { background: #2f3970 }
 .tools button:disabled { opacity: 0.45 }
+.help { outline: none }

@@ -1,6 +1,7 @@
 // The top of the page: the title, the calendar, the handbook, the help and the way to start again.
 import widgets/dialog
 import ../game
+import ../opening
 import ./calendar { Calendar }
 import ./memo { Memo }
 
@@ -25,7 +26,8 @@ pub view Masthead() {
   </header>
   if @is_helping {
     <dialog.Dialog aria-label="How to play" on.close={@is_helping = false}>
-      <Memo/>
+      // Without autofocus, the dialog would begin at its button, which is after the memo.
+      <div class="help" tabindex="-1" autofocus><Memo/></div>
       <footer><button class="primary" on.click={@is_helping = false}>"Noted"</button></footer>
     </dialog.Dialog>
   }
@@ -33,7 +35,7 @@ pub view Masthead() {
 
 fn open_handbook() {
   game.open_handbook()
-  Window.focus("handbook")
+  opening.go_to("handbook")
 }
 
 action ask_to_start_again() {
@@ -46,6 +48,6 @@ action ask_to_start_again() {
     is_destructive: true,
   ) {
     game.start_again()
-    Window.focus("report")
+    opening.go_to("report")
   }
 }

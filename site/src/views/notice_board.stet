@@ -3,6 +3,7 @@ import widgets/tabs
 import ../game
 import ../lessons { Lesson, timetable }
 import ../moves { newt_room, setting }
+import ../opening
 import ../rules { Clause }
 import ./phrases { RuleText, Word }
 
@@ -108,7 +109,7 @@ view RuleNotice(clause: Clause) {
 
   fn amend() {
     game.amend(clause)
-    Window.focus("desk")
+    opening.go_to("desk")
   }
 
   <li>

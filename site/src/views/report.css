@@ -1,4 +1,5 @@
-.report { outline-color: var(--gold); scroll-margin: 1rem }
+/* A report opens with as much of its picture as leaves room for its headline. */
+.report { outline-color: var(--gold); scroll-margin-top: max(0.5rem, 100dvh - 13rem) }
 .dateline { display: flex; flex-wrap: wrap; gap: 0.5rem; align-items: center; justify-content: space-between }
 .ways-back { display: flex; flex-wrap: wrap; gap: 0.3rem 0.5rem; margin: -0.35rem 0 0.15rem }
 .award { display: flex; gap: 0.5rem; align-items: center; margin-top: 0.7rem; padding: 0.5rem 0.8rem; border-radius: 0.3rem; background: #fde9a8; font-weight: 700 }

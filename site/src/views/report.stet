@@ -5,6 +5,7 @@ import ../day { Day }
 import ../excuses { find_excuse }
 import ../game
 import ../lessons { Cancellation }
+import ../opening
 import ../replay
 import ../saves { can_go_back }
 import ../story
@@ -60,7 +61,7 @@ view WaysBack(day: Int) {
         "Try again from here"
       </button>
     }
-    <button class="small" on.click={go_back_to_today()}>
+    <button class="small" on.click={open_report(game.today.number)}>
       "Back to {day_name(game.today.number)}"
     </button>
   </div>
@@ -78,13 +79,13 @@ action ask_to_try_again(day: Int) {
     is_destructive: true,
   ) {
     game.try_again(seen, day)
-    go_back_to_today()
+    open_report(game.today.number)
   }
 }
 
-fn go_back_to_today() {
-  replay.show(game.today.number)
-  Window.focus("report")
+pub fn open_report(day: Int) {
+  replay.show(day)
+  opening.go_to("report")
 }
 
 view PlanStep(day: Day, step: Step, index: Size) {
