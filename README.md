@@ -27,6 +27,7 @@ Should "Try again from here" reach into the middle of an earlier term? From spri
 8. Making the same decisions again gives the same days.
 9. Apart from a night and Start again, only a yes to "Try again from here" changes the saved year, and never from a tab that's behind.
 10. Whatever a button opens is seen from its beginning, and the focus goes there.
+11. You're told of every night that isn't saved.
 
 ### The year
 
@@ -65,6 +66,7 @@ The brief leaves the rest open, and these are the choices made here.
 - A tab that has fallen behind on the term saves nothing, unless you say yes to Start again there. At the first attempt to change the term or the desk, it catches up, and says for ten seconds that this wasn't done.
 - A tab that has only missed a change to this evening's desk says nothing. A tile or a repeal there changes the newest desk, and a night takes the draft and the repeals that the tab was showing.
 - If the browser won't save the term, the page says so, and play goes on in that tab alone, going back included. It saves no desk until its term has been saved, and may need a reload to catch up with other tabs.
+- There's one warning at a time, for the term or the desk, and it goes once they're saved. If you dismiss it, each night, Try again or Start again that isn't saved brings it back, but a tile or a repeal doesn't.
 - Going on, "Back to the desk" and Amend open the desk, and a night opens the picture. A day of the calendar, "Back to day 3", Try again and Start again open the report, with as much of the picture above it as leaves room for its headline.
 - The terms' tabs keep the focus, for the arrow keys. So does a step's number, which only sets the picture and scrolls to it.
 - A newt that's too long for the picture is drawn further left, so a big one in the kitchen or the greenhouse has its head in another room.
@@ -137,7 +139,7 @@ These hold for every rulebook, and for every list of saved decisions.
 - Going on, opening the handbook during a term, switching terms, and opening a game that was saved when there was only one term.
 - Which reports offer to try again, what the question says, that the desk then shows that evening's decision, and that other tabs follow. Every evening of one whole year is tried again at the desk.
 - That the memo's ten stars can be earned in autumn without canceling a lesson, by clicking only the tiles that each evening offers. No test or proof shows that ten is the most.
-- Closing the tab during an evening or a night, two tabs at once, each kind of control in a tab that has fallen behind, and storage that's full or unreadable.
+- Closing the tab during an evening or a night, two tabs at once, each kind of control in a tab that has fallen behind, and storage that's full or unreadable. When the warning shows is checked against a model, for generated play.
 - That something has the focus after each kind of button, and that what each one opens has it, with its beginning on the screen. That's tried in four windows, from 320 by 200 to 1280 by 800.
 - Fitting a phone, with no button over any words, and no snore over the blackboard's.
 - That Print asks for one printout, and that Chromium's print styles then show the whole handbook, across the sheet, and nothing else.

@@ -142,6 +142,7 @@ test "a tab whose own term couldn't be saved leaves another's term and desk alon
   theirs = all_saved(tab)
   tab.click("Tower")
   expect tab.texts(css(".draft .slot-place")) == ["in the tower"]
+  tab.click("Dismiss")
   sleep_on_it(tab, "Pin up Rule 2")
   expect all_saved(tab) == theirs
   expect tab.screen().contains("Your changes couldn't be saved on this device.")

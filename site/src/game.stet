@@ -11,7 +11,7 @@ import ./year { Decision, Year }
 
 const night_length = 1200ms
 
-live saved = storage.slot("term", Saved {}, on.outside_change: pass_night.stop())
+live saved = storage.slot("term", Saved {}, shows_notice: false, on.outside_change: pass_night.stop())
 live desk = storage.slot("desk", Papers {}, on.outside_change: @unsaved_papers = none)
 
 // What's on the desk while the browser won't save it.
@@ -91,9 +91,11 @@ task warn_of_unreadable_term {
   await warn("Your saved term couldn't be read, so this is a new one.")
 }
 
-task warn_of_unsaved_papers {
-  // The term's slot says the same when it can't save.
-  run while @unsaved_papers?.after == @saved.value.decisions and not @saved.has_failed
+// A night, Try again and Start again all change the decisions, so each one that isn't saved brings
+// back a warning that was dismissed. A tile or a repeal doesn't.
+task warn_of_unsaved_changes {
+  run while @saved.has_failed or @unsaved_papers?.after == @saved.value.decisions
+  restart on @saved.value.decisions
 
   await warn("Your changes couldn't be saved on this device.")
 }

@@ -3,8 +3,10 @@ import test_tabs { BrowserTab, css }
 import ./games { careful_term }
 import ./inspector { square }
 import ./playing {
-  open_after, play_evening, prepare, report_title, rules_in_force, sleep_on_it, try_again_from,
+  open_after, play_evening, prepare, report_title, rules_in_force, saved_text, sleep_on_it,
+  try_again_from,
 }
+import ./year { Decision }
 
 with test_tabs
 
@@ -47,55 +49,71 @@ test "trying again brings the warning back" {
 
 type Move = night | try_again | start_again | tile | repeal | dismiss | fill_or_empty_storage
 
-// What the player should have been told, worked out from the rules in README.md.
-data Told {
-  day: Int,
-  is_full: Bool,
-  is_year_unsaved: Bool = false,
+// What's played and what's saved, and whether README.md's rules call for the warning.
+data Model {
+  played: List<Decision>,
+  saved: List<Decision>,
+  repeals: List<Int> = [],
+  is_full: Bool = true,
   is_desk_unsaved: Bool = false,
   is_warned: Bool = false,
 }
 
-fn Told.change_year(edit self, day: Int) {
-  self = Told { day, is_full: @is_full, is_year_unsaved: @is_full, is_warned: @is_full }
+fn Model.pass_night(edit self) {
+  @played.push(Decision { repeals: @repeals })
+  @repeals = []
+  if not @is_full { @saved = @played }
+  @is_desk_unsaved = false
+  @is_warned = @saved != @played
 }
 
-fn Told.change_desk(edit self) {
-  if @is_year_unsaved { return }
+// This sets the desk too, so there's something to save even on the day that was saved last.
+fn Model.go_back(edit self, day: Int) {
+  @repeals = @played[day].repeals
+  @played.truncate(day)
+  if not @is_full { @saved = @played }
+  @is_desk_unsaved = @is_full
+  @is_warned = @is_full
+}
+
+fn Model.change_desk(edit self) {
+  if @saved != @played { return }
   if not (@is_full and @is_desk_unsaved) { @is_warned = @is_full }
   @is_desk_unsaved = @is_full
 }
 
 // A move that the page doesn't offer just now is passed over.
-fn make_move(tab: BrowserTab, move: Move, edit told: Told) {
+fn make_move(tab: BrowserTab, move: Move, edit model: Model) {
+  day = model.played.size
   match move {
     :night => {
       sleep_on_it(tab, "No new rule tonight")
-      told.change_year(told.day + 1)
+      model.pass_night()
     }
-    :try_again if told.day > 0 => {
-      try_again_from(tab, css(square(told.day - 1)))
-      told.change_year(told.day - 1)
+    :try_again if day > 0 => {
+      try_again_from(tab, css(square(day - 1)))
+      model.go_back(day - 1)
     }
-    :start_again if told.day > 0 => {
+    :start_again if day > 0 => {
       for button in ["Start again", "Feed the newt"] { tab.click(button) }
-      told.change_year(0)
+      model.go_back(0)
     }
     :tile => {
       tab.click(if tab.texts(css(".draft .slot-hour")) == ["at dusk"] { "Dawn" } else { "Dusk" })
-      told.change_desk()
+      model.change_desk()
     }
     :repeal if tab.is_visible("Amend Rule 1") => {
-      tab.click(if tab.is_visible("Keep Rule 1") { "Keep Rule 1" } else { "Repeal Rule 1" })
-      told.change_desk()
+      tab.click(if model.repeals.is_empty() { "Repeal Rule 1" } else { "Keep Rule 1" })
+      model.repeals = if model.repeals.is_empty() { [1] } else { [] }
+      model.change_desk()
     }
-    :dismiss if told.is_warned => {
+    :dismiss if model.is_warned => {
       tab.click("Dismiss")
-      told.is_warned = false
+      model.is_warned = false
     }
     :fill_or_empty_storage => {
-      told.is_full = not told.is_full
-      tab.set_storage_full(told.is_full)
+      model.is_full = not model.is_full
+      tab.set_storage_full(model.is_full)
     }
     else => {}
   }
@@ -103,17 +121,19 @@ fn make_move(tab: BrowserTab, move: Move, edit told: Told) {
 
 fn check_warnings(moves: [Move]) {
   tab = open_day_3_with_storage_full()
+  tab.set_frame_rate(4)
   tab.click(rules_in_force())
-  var told = Told { day: 3, is_full: true }
+  var model = Model { played: careful_term()[..3], saved: careful_term()[..3] }
   for move in moves {
-    always(() => warnings(tab) <= 1, () => make_move(tab, move, edit told))
-    expect warnings(tab) == if told.is_warned { 1 } else { 0 }
+    always(() => warnings(tab) <= 1, () => make_move(tab, move, edit model))
+    expect warnings(tab) == if model.is_warned { 1 } else { 0 }
+    expect tab.stored(:local, "term") == saved_text(model.saved)
   }
 }
 
 test "whichever change raised the warning, only a change to the year brings it back" {
   set_time_limit(2m)
-  changes = Move.all[..5]
+  changes: List<Move> = [:night, :try_again, :start_again, :tile, :repeal]
   check_warnings([changes[each(0..5)], :dismiss, changes[each(0..5)]])
 }
 
@@ -122,4 +142,8 @@ test "whatever is played, saved or dismissed, the warning shows just when it sho
 ) {
   set_time_limit(5m)
   check_warnings(moves)
+}
+
+test "going back to the day that's saved leaves only the desk to be saved" {
+  check_warnings([:tile, :night, :try_again, :fill_or_empty_storage, :repeal])
 }
