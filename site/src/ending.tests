@@ -53,6 +53,22 @@ test "a school without lessons gets the same comment, whether or not it was quie
   )
 }
 
+test "a term that requires improvement has a comment about that term alone" {
+  ban = Rule { spell: :only(:enlarge) }
+  comment = "Whenever the newt was stopped this term, so was a lesson."
+  tab = open_after(careful_term() + [Decision { rule: ban, repeals: [1] }] + idle_term()[..11])
+  expect tab.texts(css(".inspection h3")) == ["Outstanding", "Requires improvement"]
+  expect tab.texts(css(".inspection dd"))[3..5] == ["0", "57 of 108"]
+  expect tab.texts(css(".comment")) == [
+    "The rules are watertight, and so is the newt. Miss Quibble has asked for a lawyer for Christmas.",
+    comment,
+  ]
+
+  autumn = open_after([Decision { rule: ban }] + idle_term()[..11])
+  expect autumn.texts(css(".inspection :is(h3, .comment, dd)"))[..4]
+    == ["Requires improvement", comment, "0", "44 of 80"]
+}
+
 test "a whole term can be played with the tiles alone" {
   evenings: List<List<Text>> = [
     ["Any person", "Enlarge", "Newt", "Any place", "Any hour"],
