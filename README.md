@@ -40,6 +40,7 @@ Should "Try again from here" reach into the middle of an earlier term? From spri
 - The notice board has tomorrow's timetable in order of hour, marks what moves, and says where the newt will start. It strikes out a need that a rule in force forbids in tomorrow's room and hour, while its "Canceled today" stamp is about today's.
 - A canceled lesson's note and stamp name every rule that forbids any of its needs, lowest number first, and the note gives a need that each forbids. The handbook blames each of them, but the totals count the lesson once.
 - The handbook covers the finished terms, and stands as at the last verdict. It can be opened in the desk's place during a later term, and gives way to the desk when a new day comes.
+- The comment for "Requires improvement" is about its own term alone: "Whenever the newt was stopped this term, so was a lesson."
 - The comment for "Outstanding" has different news of Miss Quibble in each term, and she only leaves in summer's.
 - A rule that's written after a quiet day, on the evening of an announcement, is "Written in dread of" all that was announced.
 
@@ -98,6 +99,7 @@ These hold for every rulebook, and for every list of saved decisions.
 - No later decision changes an earlier day's rules, plan or cancellations, or any of the figures from which a finished term's verdict is worked out.
 - The newt's size in any term is between a sofa and the school.
 - The handbook has figures for each term whose twelve days have come, and no other. A term's lessons held and canceled add up to its timetable, and the newt has grown once for each day that isn't counted as quiet.
+- In a term that "Requires improvement", every quiet day has a canceled lesson, as the inspector says.
 - The handbook lists every rule that was in force by the last verdict and no other, and marks as repealed just those that were gone by then.
 
 **The magic.**

@@ -137,6 +137,15 @@ fn tally(year: Year, term: Term) -> Tally {
   }
 }
 
+// The comment for "Requires improvement" is true of every term that gets it.
+pub proof fn poor_terms_lose_a_lesson_when_quiet(year: Year, term: Term) {
+  require tally(year, term).verdict() == :poor
+
+  claim every day in year.days_of(term) {
+    if day.is_quiet() { not day.canceled.is_empty() }
+  }
+}
+
 // Nothing in a later term changes a finished term's figures, and so its verdict.
 pub proof fn finished_terms_stand(decisions: [Decision], term: Term) {
   require term.last_day() <= decisions.size
@@ -159,7 +168,7 @@ pub table Verdict | title: Str                      | comment: Str {
   outstanding     | "Outstanding"                   | "The rules are watertight, and so is the newt."
   good            | "Good"                          | "Learning takes place, often around the newt."
   satisfactory    | "Satisfactory"                  | "Order was achieved at least once. The inspector was told that he had just missed it."
-  poor            | "Requires improvement"          | "The school can offer lessons or a stable newt, but has yet to manage both."
+  poor            | "Requires improvement"          | "Whenever the newt was stopped this term, so was a lesson."
   overrun         | "A newt with a school attached" | "The pupils show a remarkable grasp of the rules. The inspector thanks the newt for having him."
   closed          | "Not technically a school"      | "The inspector counted more lessons canceled than held, and wonders what the building is for."
 }
