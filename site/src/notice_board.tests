@@ -1,4 +1,4 @@
-import test_tabs { css, open_tab }
+import test_tabs { BrowserTab, css, open_tab }
 import ./games { careful_term, idle_year, tyrants_term }
 import ./playing { open_after, play_evening, sleep_on_it }
 import ./rules { Rule }
@@ -105,6 +105,34 @@ test "a note gives a need once for two rules running that forbid it" {
   expect tab.texts(css(".cancellations li")) == [
     "Literature. Mr. Folio needs a first-year to transform the pumpkin in the library at dusk, and Rule 1 forbids it. So does Rule 2.",
   ]
+}
+
+const newt_in_tower = Rule { thing: :only(:newt), place: :only(:tower) }
+const teapot = Rule { thing: :only(:teapot) }
+
+fn open_after_pinning(rules: [Rule]) -> BrowserTab {
+  tab = open_tab("/")
+  for rule in rules { play_evening(tab, Decision { rule }) }
+  tab
+}
+
+test "a note gives each need once, with all of its rules, while the stamp keeps them in order" {
+  tab = open_after_pinning([
+    newt_in_tower,
+    teapot,
+    Rule { spell: :only(:summon), thing: :only(:newt) },
+  ])
+  note = "Astronomy. Dr. Vesper needs a first-year to summon the newt in the tower at midnight, and Rule 1 forbids it. So does Rule 3. Dr. Vesper also needs a prefect to summon the teapot in the tower at midnight, and Rule 2 forbids it."
+  expect tab.texts(css(".cancellations li"))[0] == note
+  expect tab.texts(css(".lessons .stamp"))[0] == "Canceled today by Rule 1, Rule 2, Rule 3"
+  play_evening(tab, Decision { rule: Rule { person: :only(:prefect), spell: :only(:summon) } })
+  expect tab.texts(css(".cancellations li"))[0] == "{note} So does Rule 4."
+}
+
+test "a rule that forbids two needs goes with the lesson's first, wherever the note gives that" {
+  tab = open_after_pinning([teapot, newt_in_tower, Rule { spell: :only(:summon) }])
+  expect tab.texts(css(".cancellations li"))[0]
+    == "Astronomy. Dr. Vesper needs a prefect to summon the teapot in the tower at midnight, and Rule 1 forbids it. Dr. Vesper also needs a first-year to summon the newt in the tower at midnight, and Rule 2 forbids it. So does Rule 3."
 }
 
 test "the evening before a move, the board has tomorrow's timetable, and marks what moves" {
