@@ -140,21 +140,21 @@ fn rules_after(decisions: [Decision]) -> Map<Int, Rule> {
 
 // The note that the teacher should write. There's none if the lesson goes ahead.
 fn complaint(lesson: Class, in_force: Map<Int, Rule>) -> Text? {
-  var note = "{lesson.title}.", last_need: Text? = none
+  // A rule goes with the first need that it forbids, and a need comes in with its lowest rule.
+  var rules_by_need = Map<Text, List<Int>>()
   for number, rule in in_force {
     need = lesson.needs().first_where(it => forbids(rule, it)) else continue
-    note += if last_need is none {
-      " {lesson.teacher} needs {need}, and Rule {number} forbids it."
-    } else if last_need == need {
-      " So does Rule {number}."
-    } else {
-      " {lesson.teacher} also needs {need}, and Rule {number} forbids it."
-    }
-
-    last_need = need
+    rules_by_need.get_or_insert(need, []).push(number)
   }
 
-  if last_need is none { none } else { note }
+  var note = "{lesson.title}.", needs = "needs"
+  for need, numbers in rules_by_need {
+    note += " {lesson.teacher} {needs} {need}, and Rule {numbers[0]} forbids it."
+    for number in numbers[1..] { note += " So does Rule {number}." }
+    needs = "also needs"
+  }
+
+  if rules_by_need.is_empty() { none } else { note }
 }
 
 // What should have happened on the day after some decisions. A quiet day has no steps.

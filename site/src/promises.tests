@@ -111,6 +111,25 @@ test "a ban on any one need cancels its lesson alone, and the note gives that ne
   check_report(tab, decisions)
 }
 
+// Fractions has four needs, and each of these bans one or more of them.
+const bans_on_fractions = [
+  Rule { spell: :only(:shrink), thing: :only(:newt) },
+  Rule { spell: :only(:summon) },
+  Rule { spell: :only(:shrink), thing: :only(:ruler) },
+  Rule { spell: :only(:undo) },
+  Rule { thing: :only(:ruler) },
+  Rule { person: :only(:teacher) },
+]
+
+test "whichever needs the rules forbid, in whatever order, a note gives each need once" (
+  choices: [u8; 7],
+) {
+  set_time_limit(5m)
+  decisions =
+    choices.map(it => Decision { rule: bans_on_fractions[Int(it) % bans_on_fractions.size] })
+  check_report(open_after(decisions), decisions)
+}
+
 test "random clicks and reloads never break the page" {
   set_time_limit(5m)
   open_after(good_year()[..each(0, 3, 11, 24, 35)]).run_random_steps(80)
