@@ -38,7 +38,8 @@ Should "Try again from here" reach into the middle of an earlier term? From spri
 - A spring or summer day is named with its term, as "spring 3". A plain "day 3" is autumn's.
 - The calendar and the stars show the term of the report that's open. A term can be picked once its day 1 has come, which opens its latest report.
 - The notice board has tomorrow's timetable in order of hour, marks what moves, and says where the newt will start. It strikes out a need that a rule in force forbids in tomorrow's room and hour, while its "Canceled today" stamp is about today's.
-- A canceled lesson's note and stamp name every rule that forbids any of its needs, lowest number first, and the note gives a need that each forbids. The handbook blames each of them, but the totals count the lesson once.
+- A canceled lesson's note and stamp name every rule that forbids any of its needs, once each. The stamp has them lowest number first. The handbook blames each of them, but the totals count the lesson once.
+- In the note, a rule goes with the first of the lesson's needs that it forbids. Each such need is given once, followed by its rules, lowest number first, and the needs come in the order of their lowest rules.
 - The handbook covers the finished terms, and stands as at the last verdict. It can be opened in the desk's place during a later term, and gives way to the desk when a new day comes.
 - The comment for "Requires improvement" is about its own term alone: "Whenever the newt was stopped this term, so was a lesson."
 - The comment for "Outstanding" has different news of Miss Quibble in each term, and she only leaves in summer's.
@@ -81,6 +82,7 @@ These hold for every rulebook, and for every list of saved decisions.
 
 - Each step of a day's plan is permitted by that day's rulebook, and the plan starts with the newt in that day's room and ends with a bigger newt. It has at most seven steps, and no legal plan is shorter.
 - A lesson is canceled if, and only if, it has started and a rule forbids something that it needs, in that day's room and at that day's hour. Each cancellation names every such rule in force and no other, once, lowest number first, and each with a need that it forbids. No lesson is counted twice.
+- For the teacher's note, those rules are grouped by need. No need comes twice, each has all of its own rules in order, and the needs come in the order of their lowest rules. Which need a rule goes with, if it forbids several, is only tested.
 - A day is quiet if, and only if, no legal plan of up to seven steps exists. The headline's text is "A quiet day" on just those days.
 - A day earns a star if, and only if, it's quiet and every lesson can be held. A term's stars are the number of its own days that do.
 

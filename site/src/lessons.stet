@@ -128,6 +128,43 @@ pub fn Cancellation.blames(self, clause: Clause) -> Bool {
   @objections.any(objection => objection.clause == clause)
 }
 
+// One need, and the objections that go with it.
+pub data Complaint { act: Act, objections: List<Objection> }
+
+// The objections as the teacher's note gives them.
+pub fn Cancellation.complaints(self) -> List<Complaint> {
+  // Each need has all of its own objections, in their order, and none is left out.
+  claim every complaint in result {
+    complaint.objections.size > 0
+      and complaint.objections == @objections.filter(it => it.act == complaint.act)
+  }
+
+  claim every objection in @objections { result.any(it => it.act == objection.act) }
+
+  // No need is given twice.
+  claim every later in 0..result.size {
+    every earlier in 0..later { result[earlier].act != result[later].act }
+  }
+
+  // The needs come in the order of their first objections.
+  claim every at in 0..@objections.size {
+    every later in 0..result.size {
+      if result[later].act == @objections[at].act {
+        every earlier in 0..later { @objections[..at].any(it => it.act == result[earlier].act) }
+      }
+    }
+  }
+
+  var found = List<Complaint>()
+  for objection in @objections {
+    act = objection.act
+    if found.any(it => it.act == act) { continue }
+    found.push(Complaint { act, objections: @objections.filter(it => it.act == act) })
+  }
+
+  found
+}
+
 fn Lesson.cancellation(self, book: Rulebook, day: Int) -> Cancellation? {
   claim if result is some(found) {
     found.lesson == self and is_justified(found, book, day) and names_every_rule(found, book, day)

@@ -122,18 +122,17 @@ fn show_step(index: Size) {
 }
 
 view StaffNote(cancellation: Cancellation) {
-  Cancellation { lesson, objections } = cancellation
+  lesson = cancellation.lesson
 
   <li>
     <strong>"{lesson.title}."</strong>
-    for i, objection in objections key i {
-      if i > 0 and objection.act == objections[i - 1].act {
+    for i, complaint in cancellation.complaints() key i {
+      needs = if i == 0 { "needs" } else { "also needs" }
+      " {lesson.teacher} {needs} {wording.requirement(complaint.act)}, and "
+      <strong>"Rule {complaint.objections[0].clause.number}"</strong>
+      " forbids it."
+      for objection in complaint.objections[1..] key objection.clause.number {
         " So does " <strong>"Rule {objection.clause.number}"</strong> "."
-      } else {
-        needs = if i == 0 { "needs" } else { "also needs" }
-        " {lesson.teacher} {needs} {wording.requirement(objection.act)}, and "
-        <strong>"Rule {objection.clause.number}"</strong>
-        " forbids it."
       }
     }
   </li>
