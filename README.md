@@ -11,10 +11,6 @@ It's written in Stet, whose pages are experimental and have been tried mostly in
     stet test           # runs the tests, a few of them in Chromium
     stet release        # writes the site to site/dist
 
-## An open question
-
-Should "Try again from here" reach into the middle of an earlier term? From spring 5, going back to day 5 would take away autumn's later reports, its stars and its verdict. Rule 5 below forbids that, and the ticket for going back doesn't lift it. So it goes back no further than the last day of the term before. That term is then the current one, and a second try can go further. If rule 5 should give way, change `can_go_back` in site/src/saves.stet, and the claims and the memo that go with it.
-
 ## The rules that it keeps
 
 1. Every step of a loophole is permitted by the rulebook as it stood that day.
@@ -47,7 +43,7 @@ Should "Try again from here" reach into the middle of an earlier term? From spri
 
 ### Trying again
 
-- "Try again from here" is on each old report of the current term, and on the last of the term before. A term is the current one until the next one's day 1 has come. The button is disabled overnight.
+- "Try again from here" is on each old report of the current term, and on the last of the term before. A term is the current one until the next one's day 1 has come, so a second try can go further. The button is disabled overnight.
 - It asks first, naming the day and how many days will be lost. No changes nothing.
 - On yes, that day is today again, and the later ones are gone with their stars, rules, repeals and rule numbers. The desk has that evening's rule as its draft, or the usual draft if nothing was pinned, and that evening's repeals marked. Both are saved at once, and the focus goes to the report.
 - A term's last day shows the handbook, and going on finds that decision on the desk.
