@@ -11,7 +11,9 @@ import ./year { Decision, Year }
 
 const night_length = 1200ms
 
-live saved = storage.slot("term", Saved {}, shows_notice: false, on.outside_change: pass_night.stop())
+live saved =
+  storage.slot("term", Saved {}, shows_notice: false, on.outside_change: pass_night.stop())
+
 live desk = storage.slot("desk", Papers {}, on.outside_change: @unsaved_papers = none)
 
 // What's on the desk while the browser won't save it.

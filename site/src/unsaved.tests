@@ -121,7 +121,6 @@ fn make_move(tab: BrowserTab, move: Move, edit model: Model) {
 
 fn check_warnings(moves: [Move]) {
   tab = open_day_3_with_storage_full()
-  tab.set_frame_rate(4)
   tab.click(rules_in_force())
   var model = Model { played: careful_term()[..3], saved: careful_term()[..3] }
   for move in moves {
