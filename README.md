@@ -38,6 +38,7 @@ It's written in Stet, whose pages are experimental and have been tried mostly in
 - In the note, a rule goes with the first of the lesson's needs that it forbids. Each such need is given once, followed by its rules, lowest number first, and the needs come in the order of their lowest rules.
 - The handbook covers the finished terms, and stands as at the last verdict. It can be opened in the desk's place during a later term, and gives way to the desk when a new day comes.
 - The comment for "Requires improvement" is about its own term alone: "Whenever the newt was stopped this term, so was a lesson."
+- "The rules are watertight" goes by the term's stars, even if the rules that earned them have since been repealed.
 - The comment for "Outstanding" has different news of Miss Quibble in each term, and she only leaves in summer's.
 - A rule that's written after a quiet day, on the evening of an announcement, is "Written in dread of" all that was announced.
 
@@ -60,6 +61,7 @@ The brief leaves the rest open, and these are the choices made here.
 - The newt starts each day in its own room, which in autumn is the classroom, and grows at most once a day.
 - An evening allows one new rule and any number of repeals, which all take effect the next day. A rule can't be pinned up if one that's staying in force already forbids all of it.
 - Amend replaces the draft without asking.
+- An evening's first Repeal moves the list of rules down, so a second click in the same place may land on another rule.
 - A decision is saved the moment that it's made. The whole year's are kept together, as "the term" that the page's messages speak of. Tabs share one term and one desk.
 - A tab that has fallen behind on the term saves nothing, unless you say yes to Start again there. At the first attempt to change the term or the desk, it catches up, and says for ten seconds that this wasn't done.
 - A tab that has only missed a change to this evening's desk says nothing. A tile or a repeal there changes the newest desk, and a night takes the draft and the repeals that the tab was showing.
