@@ -156,3 +156,15 @@ test "each evening's tiles are just the words that the school will have tomorrow
   expect tiles.filter(tile => at_first.has(tile)) == at_first
   expect tiles.filter(tile => not at_first.has(tile)).join(" ") == new_words
 }
+
+test "after a quiet day the desk has no plan to try, and announces tomorrow's mirror" {
+  tab = open_after(careful_term()[..4])
+  expect tab.texts(css(".advice")) == ["Rule 4 already forbids all of that."]
+  tab.click("Summon")
+  expect tab.texts(css(".draft"))
+    == ["No first-year may summon the teapot in the classroom at noon."]
+  expect tab.texts(css(".advice")) == ["Today was quiet, so there’s no plan to try this on."]
+  expect tab.texts(css(".arrival"))
+    == ["New tomorrow: A mirror is being delivered, for Dueling. Spells bounce off it."]
+  expect tab.texts(css(".lessons li:has(.stamp) :is(h3, .stamp)")) == ["Dueling", "Starts tomorrow"]
+}

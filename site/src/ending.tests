@@ -160,3 +160,33 @@ test "the copied handbook has each finished term's verdict and figures" {
     1. Nobody may enlarge the newt
     """)
 }
+
+test "a head teacher who is a day late with each rule is satisfactory" {
+  (mirror, shrink) = (careful_term()[4], careful_term()[6])
+  tab = open_after(careful_term()[..4])
+  for decision in [Decision {}, mirror, Decision {}, shrink] + idle_term()[..4] {
+    play_evening(tab, decision)
+  }
+
+  expect tab.texts(css(".inspection h3, .inspection dd"))
+    == ["Satisfactory", "3", "80 of 80", "a tennis court"]
+  expect tab.texts(css(".comment"))
+    == ["Order was achieved at least once. The inspector was told that he had just missed it."]
+  expect tab.texts(css(".history"))[4..]
+    == ["Written after the Unpleasantness with the Mirror.", "Written after the Measuring Scandal."]
+}
+
+test "the Excessive Apology makes the newt tiny, and is remembered in the handbook" {
+  // The first evening's desk has no tile for the ruler, so that rule comes from a saved year.
+  tab = open_after([Decision { rule: Rule { thing: :only(:ruler) } }])
+  play_evening(tab, Decision { rule: Rule { spell: :only(:enlarge) } })
+  for _ in 3..=7 { play_evening(tab, Decision {}) }
+  tab.click("Show step 1")
+  expect tab.attribute(css(".picture > svg"), "aria-label")
+    == "The school at midnight. The newt is in the classroom, and is tiny."
+
+  play_evening(tab, Decision { rule: Rule { spell: :only(:shrink) } })
+  for _ in 9..=12 { play_evening(tab, Decision {}) }
+  expect tab.texts(css(".history"))[2]
+    == "Written after the Excessive Apology. Blamed for 5 lost lessons."
+}

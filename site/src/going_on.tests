@@ -149,3 +149,14 @@ test "a double click on the way to the desk presses nothing there" {
   expect tab.count(css(".desk")) == 1
   expect tab.stored(:local, "term") == saved and tab.stored(:local, "desk") is none
 }
+
+test "a handbook that's opened overnight gives way to the desk in the morning" {
+  tab = open_after(good_year()[..17])
+  for button in ["No new rule tonight", "Handbook"] { tab.click(button) }
+  expect tab.is_visible("The School Handbook") and tab.count(css(".desk")) == 0
+  wait(1300ms)
+  expect not tab.is_visible("The School Handbook")
+  expect tab.texts(css(".desk h2")) == ["Rule 15 · your draft for spring 7"]
+  expect report_title(tab)[0] == "Incident report · spring 6"
+  expect tab.count(css(".game :focus:not(:disabled)")) == 1
+}

@@ -212,3 +212,12 @@ test "a double click neither answers the question nor presses what's behind it" 
     "Nobody may summon the pumpkin outside the kitchen at any hour.",
   ]
 }
+
+test "the question names the day before term, and a single day that will be lost" {
+  tab = open_after(careful_term()[..1])
+  for button in ["Before term: the newt grew", offer] { tab.click(button) }
+  expect question(tab) == [
+    "Try again from before term?",
+    "1 day will be lost, with any stars, rules and repeals since then.",
+  ]
+}

@@ -47,6 +47,17 @@ test "trying again brings the warning back" {
   expect report_title(tab)[0] == "Incident report · day 4" and warnings(tab) == 1
 }
 
+test "starting again brings back a warning that was noted, and leaves the saved year as it was" {
+  tab = open_day_3_with_storage_full()
+  sleep_on_it(tab, "No new rule tonight")
+  tab.click("Noted")
+  expect warnings(tab) == 0
+  for button in ["Start again", "Feed the newt"] { tab.click(button) }
+  expect report_title(tab)[0] == "Incident report · before term" and warnings(tab) == 1
+  tab.reload()
+  expect report_title(tab)[0] == "Incident report · day 3"
+}
+
 type Move = night | try_again | start_again | tile | repeal | dismiss | fill_or_empty_storage
 
 // What's played and what's saved, and whether README.md's rules call for the warning.
