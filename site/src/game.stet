@@ -108,24 +108,24 @@ fn warn(text: Str) {
 }
 
 pub fn change_draft(change: fn(Rule) -> Rule) {
-  if catch_up() is :moved_on { return }
-  put_on_desk(Papers { ..@papers, draft: change(@draft) })
+  change_papers(it => Papers { ..it, draft: change(@draft) })
 }
 
-pub fn repeal(number: Int) {
-  if catch_up() is :moved_on { return }
-  put_on_desk(Papers { ..@papers, repeals: repeals_with(number) })
-}
+pub fn repeal(number: Int) { change_papers(it => Papers { ..it, repeals: repeals_with(number) }) }
 
 pub fn keep(number: Int) {
-  if catch_up() is :moved_on { return }
-  put_on_desk(Papers { ..@papers, repeals: @repeals.filter(other => other != number) })
+  change_papers(it => Papers { ..it, repeals: it.repeals.filter(other => other != number) })
 }
 
 // To amend a rule is to repeal it, and write another that starts from its words.
 pub fn amend(clause: Clause) {
+  change_papers(it => Papers { ..it, draft: clause.rule, repeals: repeals_with(clause.number) })
+}
+
+// The change is worked out after catching up, so it adds to what another tab has put on the desk.
+fn change_papers(change: fn(Papers) -> Papers) {
   if catch_up() is :moved_on { return }
-  put_on_desk(Papers { ..@papers, draft: clause.rule, repeals: repeals_with(clause.number) })
+  put_on_desk(change(@papers))
 }
 
 fn repeals_with(number: Int) -> List<Int> {
