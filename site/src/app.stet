@@ -1,10 +1,12 @@
 import widgets/dialog
 import widgets/toasts
 import widgets/tooltips
+import ./catching_up
 import ./game
 import ./opening
 import ./printer { BrowserPrinter, Printer }
 import ./replay
+import ./saved_desk
 import ./views/desk { Desk }
 import ./views/handbook_pages { Handbook }
 import ./views/masthead { Masthead }
@@ -12,14 +14,15 @@ import ./views/memo { Memo }
 import ./views/notice_board { NoticeBoard }
 import ./views/picture { Picture }
 import ./views/report { Report }
+import ./warnings  // Its tasks start with the page.
 
 with Printer = BrowserPrinter {}
 
-// Only a night, Start again or Try again changes the saved term, since save_papers claims to leave
-// it alone.
+// Only a night, Start again or Try again changes the saved term, since saved_desk.save claims to
+// leave it alone.
 claim never uses Storage.set except [
   game.pass_night,
-  game.save_papers,
+  saved_desk.save,
   game.start_again,
   game.try_again,
 ]
@@ -27,7 +30,7 @@ claim never uses Storage.set except [
 // Each of the three has just one way in, and the last two always ask first.
 claim never uses Storage.set except [
   desk.go_to_bed,
-  game.save_papers,
+  saved_desk.save,
   masthead.ask_to_start_again,
   report.ask_to_try_again,
 ]
@@ -39,7 +42,8 @@ claim before game.try_again(_, _) { dialog.confirm returned true }
 
 // Start again aside, nothing is saved except by a tab that has just found the term as it was seen.
 claim before Storage.set(_, _, _) {
-  game.catch_up_from returned :same_evening or dialog.confirm("Start the year again?") returned true
+  catching_up.catch_up_from returned :same_evening
+    or dialog.confirm("Start the year again?") returned true
 }
 
 // No button moves the focus to a part of the page without scrolling to that part's beginning.

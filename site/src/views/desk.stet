@@ -1,5 +1,6 @@
 // The head teacher's desk, where tomorrow's rule is put together.
 import icons { Icon }
+import ../drafting
 import ../game
 import ../moves { moves_on }
 import ../opening
@@ -7,6 +8,7 @@ import ../rules { Rule, Scope, Slot }
 import ../story
 import ../terms { day_name, follows_holiday }
 import ../words { Hour, Person, Place, Spell, Thing }
+import ../year { Decision }
 import ./phrases { RuleText }
 
 pub view Desk() {
@@ -16,26 +18,26 @@ pub view Desk() {
   <section id="desk" tabindex="-1" class="paper desk" aria-label="Your desk">
     <Announcements day={@tomorrow}/>
     <h2 class="eyebrow">"Rule {@number} · your draft for {day_name(@tomorrow)}"</h2>
-    <p class="draft" aria-live="polite"><span><RuleText rule={game.draft}/></span></p>
+    <p class="draft" aria-live="polite"><span><RuleText rule={drafting.draft}/></span></p>
     <fieldset disabled={game.pass_night.running}>
-      <WordRows draft={game.draft} day={@tomorrow}/>
+      <WordRows draft={drafting.draft} day={@tomorrow}/>
       <p class="advice" role="status">{advice()}</p>
-      if not game.repeals.is_empty() {
+      if not drafting.repeals.is_empty() {
         <p class="repeals">
-          "To be repealed tonight: {game.repeals.map(it => "Rule {it}").join(", ")}"
+          "To be repealed tonight: {drafting.repeals.map(it => "Rule {it}").join(", ")}"
         </p>
       }
       // Each evening has its own buttons, so that a double click can't run on into another.
       <div class="decide" key={(game.today.number, game.today.rulebook.clauses)}>
         <button
           class="pin"
-          class.primary={game.duplicate is none}
-          disabled={game.duplicate is not none}
-          on.click={go_to_bed(game.draft)}
+          class.primary={drafting.duplicate is none}
+          disabled={drafting.duplicate is not none}
+          on.click={go_to_bed(drafting.draft)}
         >
           <Icon name={icons.pin}/>"Pin up Rule {@number}"
         </button>
-        <button class.primary={game.duplicate is not none} on.click={go_to_bed(none)}>
+        <button class.primary={drafting.duplicate is not none} on.click={go_to_bed(none)}>
           "No new rule tonight"
         </button>
       </div>
@@ -65,21 +67,24 @@ view Announcements(day: Int) {
 // On a phone the picture is a long way above the desk. The focus has to move in any case, since the
 // desk's buttons are disabled overnight.
 fn go_to_bed(rule: Rule?) {
-  game.pass_night(rule)
+  game.pass_night(Decision { rule, repeals: drafting.repeals })
   opening.go_to("picture")
 }
 
 // The desk says nothing about lessons, since that's for the teachers to discover.
 fn advice() -> Text {
-  if game.duplicate is some(clause) { return "Rule {clause.number} already forbids all of that." }
+  if drafting.duplicate is some(clause) {
+    return "Rule {clause.number} already forbids all of that."
+  }
+
   if game.today.is_quiet() { return "Today was quiet, so there’s no plan to try this on." }
 
   // The first narrow rule goes by without a warning, since its failure is the best explanation.
-  if game.today.number > 0 and game.draft == Rule.against(game.year.last_offense()) {
+  if game.today.number > 0 and drafting.draft == Rule.against(game.year.last_offense()) {
     return "This bans only that exact spell. Try “Any” in a row or two."
   }
 
-  match game.today.steps().find_where(step => game.draft.forbids(step.act())) {
+  match game.today.steps().find_where(step => drafting.draft.forbids(step.act())) {
     some(index) => "This would have stopped today’s plan at step {index + 1}. They may have others."
     none => "This wouldn’t have stopped today’s plan."
   }
@@ -90,7 +95,7 @@ view WordRows(draft: Rule, day: Int) {
     slot={:person}
     words={Person.all.filter(it => it.first_day <= day)}
     scope={draft.person}
-    on.pick={game.change_draft(it => Rule { ..it, person: value })}
+    on.pick={drafting.change_draft(it => Rule { ..it, person: value })}
   >
     view label(person) { {person.label} }
   </WordRow>
@@ -98,7 +103,7 @@ view WordRows(draft: Rule, day: Int) {
     slot={:spell}
     words={Spell.all.filter(it => it.first_day <= day)}
     scope={draft.spell}
-    on.pick={game.change_draft(it => Rule { ..it, spell: value })}
+    on.pick={drafting.change_draft(it => Rule { ..it, spell: value })}
   >
     view label(spell) { {spell.label} }
   </WordRow>
@@ -106,7 +111,7 @@ view WordRows(draft: Rule, day: Int) {
     slot={:thing}
     words={Thing.all.filter(it => it.first_day <= day)}
     scope={draft.thing}
-    on.pick={game.change_draft(it => Rule { ..it, thing: value })}
+    on.pick={drafting.change_draft(it => Rule { ..it, thing: value })}
   >
     view label(thing) { {thing.label} }
   </WordRow>
@@ -114,7 +119,7 @@ view WordRows(draft: Rule, day: Int) {
     slot={:place}
     words={Place.all}
     scope={draft.place}
-    on.pick={game.change_draft(it => Rule { ..it, place: value })}
+    on.pick={drafting.change_draft(it => Rule { ..it, place: value })}
   >
     view label(place) { {place.label} }
   </WordRow>
@@ -122,7 +127,7 @@ view WordRows(draft: Rule, day: Int) {
     slot={:hour}
     words={Hour.all}
     scope={draft.hour}
-    on.pick={game.change_draft(it => Rule { ..it, hour: value })}
+    on.pick={drafting.change_draft(it => Rule { ..it, hour: value })}
   >
     view label(hour) { {hour.label} }
   </WordRow>

@@ -1,5 +1,6 @@
 // The two things to check before writing a rule: what the lessons need, and what's already banned.
 import widgets/tabs
+import ../drafting
 import ../game
 import ../lessons { Lesson, timetable }
 import ../moves { newt_room, setting }
@@ -105,10 +106,10 @@ view RulesInForce() {
 }
 
 view RuleNotice(clause: Clause) {
-  live is_going = game.repeals.has(clause.number)
+  live is_going = drafting.repeals.has(clause.number)
 
   fn amend() {
-    game.amend(clause)
+    drafting.amend(clause)
     opening.go_to("desk")
   }
 
@@ -125,7 +126,9 @@ view RuleNotice(clause: Clause) {
         aria-label={
           if @is_going { "Keep Rule {clause.number}" } else { "Repeal Rule {clause.number}" }
         }
-        on.click={if @is_going { game.keep(clause.number) } else { game.repeal(clause.number) }}
+        on.click={
+          if @is_going { drafting.keep(clause.number) } else { drafting.repeal(clause.number) }
+        }
       >
         if @is_going { "Keep" } else { "Repeal" }
       </button>
