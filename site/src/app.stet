@@ -60,7 +60,7 @@ view Page() {
         if game.today.number == 0 { <div class="paper"><Memo/></div> }
       </div>
       <div class="column">
-        if game.shows_handbook {
+        if opening.shows_handbook {
           <Handbook/>
         } else {
           <Desk/>

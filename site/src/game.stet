@@ -20,21 +20,6 @@ pub live today = @year.today()
 pub live term = Term.of(@today.number)
 pub live is_end_of_term = @today.number == @term.last_day()
 
-// The handbook takes the desk's place at the end of a term, or when it's asked for. A choice
-// between them isn't saved, and lasts for just the evening on which it's made.
-var wants_handbook: Bool? = none
-pub live shows_handbook = @wants_handbook else @is_end_of_term
-
-pub fn open_handbook() { @wants_handbook = true }
-
-pub fn open_desk() { @wants_handbook = false }
-
-task forget_choice_of_handbook {
-  restart on @decisions
-
-  @wants_handbook = none
-}
-
 // The decision is the one that this tab showed, whatever catching up finds on the desk.
 pub action pass_night(decision: Decision) {
   skip if running

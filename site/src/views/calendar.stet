@@ -3,9 +3,9 @@ import icons { Icon }
 import widgets/tabs
 import ../day { Day }
 import ../game
+import ../opening
 import ../replay
 import ../terms { Term, day_of_term, day_title }
-import ./report { open_report }
 
 pub view Calendar() {
   <div class="terms">
@@ -50,7 +50,7 @@ view PastDay(day: Day) {
     aria-label={summary(day)}
     data-tip={summary(day)}
     aria-current={day.number == replay.day.number}
-    on.click={open_report(day.number)}
+    on.click={opening.open_report(day.number)}
   >
     if day.earns_star() {
       <Icon name={icons.star}/>

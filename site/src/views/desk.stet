@@ -3,7 +3,7 @@ import icons { Icon }
 import ../drafting
 import ../game
 import ../moves { moves_on }
-import ../opening
+import ../opening { Part }
 import ../rules { Rule, Scope, Slot }
 import ../story
 import ../terms { day_name, follows_holiday }
@@ -15,7 +15,7 @@ pub view Desk() {
   live tomorrow = game.today.number + 1
   live number = game.today.rulebook.next_number
 
-  <section id="desk" tabindex="-1" class="paper desk" aria-label="Your desk">
+  <section id={Part.desk.id} tabindex="-1" class="paper desk" aria-label="Your desk">
     <Announcements day={@tomorrow}/>
     <h2 class="eyebrow">"Rule {@number} · your draft for {day_name(@tomorrow)}"</h2>
     <p class="draft" aria-live="polite"><span><RuleText rule={drafting.draft}/></span></p>
@@ -68,7 +68,7 @@ view Announcements(day: Int) {
 // desk's buttons are disabled overnight.
 fn go_to_bed(rule: Rule?) {
   game.pass_night(Decision { rule, repeals: drafting.repeals })
-  opening.go_to("picture")
+  opening.open_picture()
 }
 
 // The desk says nothing about lessons, since that's for the teachers to discover.

@@ -4,7 +4,7 @@ import widgets/toasts
 import ../drawings/newt { Newt }
 import ../game
 import ../handbook { Entry, Inspection }
-import ../opening
+import ../opening { Part }
 import ../printer { Printer }
 import ../terms { last_day }
 import ./phrases { RuleText }
@@ -12,7 +12,7 @@ import ./phrases { RuleText }
 pub view Handbook() {
   live contents = handbook.contents(game.year)
 
-  <article id="handbook" tabindex="-1" class="paper handbook" aria-label="The handbook">
+  <article id={Part.handbook.id} tabindex="-1" class="paper handbook" aria-label="The handbook">
     <header>
       <svg viewBox="-6 -80 212 86" aria-hidden="true"><Newt is_asleep={false}/></svg>
       <h2>"The School Handbook"</h2>
@@ -55,12 +55,7 @@ view Verdict(inspection: Inspection) {
 }
 
 view WayToDesk(label: Str) {
-  fn go() {
-    game.open_desk()
-    opening.go_to("desk")
-  }
-
-  <div class="onward"><button class="primary" on.click={go()}>{label}</button></div>
+  <div class="onward"><button class="primary" on.click={opening.open_desk()}>{label}</button></div>
 }
 
 view Article(entry: Entry) {

@@ -16,7 +16,7 @@ pub view Masthead() {
     <Calendar/>
     <div class="tools">
       if not game.year.finished_terms().is_empty() {
-        <button class="plain" on.click={open_handbook()}>"Handbook"</button>
+        <button class="plain" on.click={opening.open_handbook()}>"Handbook"</button>
       }
       <button class="plain" on.click={@is_helping = true}>"How to play"</button>
       <button class="plain" disabled={game.today.number == 0} on.click={ask_to_start_again()}>
@@ -33,11 +33,6 @@ pub view Masthead() {
   }
 }
 
-fn open_handbook() {
-  game.open_handbook()
-  opening.go_to("handbook")
-}
-
 action ask_to_start_again() {
   skip if running
 
@@ -48,6 +43,6 @@ action ask_to_start_again() {
     is_destructive: true,
   ) {
     game.start_again()
-    opening.go_to("report")
+    opening.open_todays_report()
   }
 }

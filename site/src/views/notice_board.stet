@@ -110,7 +110,7 @@ view RuleNotice(clause: Clause) {
 
   fn amend() {
     drafting.amend(clause)
-    opening.go_to("desk")
+    opening.open_desk()
   }
 
   <li>

@@ -1,10 +1,11 @@
 // The picture of the school, with its caption and the button that replays the day.
 import icons { Icon }
 import ../drawings/scene { Scene }
+import ../opening { Part }
 import ../replay
 
 pub view Picture() {
-  <figure id="picture" class="picture" tabindex="-1">
+  <figure id={Part.picture.id} class="picture" tabindex="-1">
     <Scene day={replay.day} growths={replay.growths} beat={replay.beat}/>
     <figcaption>
       <span class="caption">{caption()}</span>

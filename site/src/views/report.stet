@@ -5,7 +5,7 @@ import ../day { Day }
 import ../excuses { find_excuse }
 import ../game
 import ../lessons { Cancellation }
-import ../opening
+import ../opening { Part }
 import ../replay
 import ../saves { can_go_back }
 import ../story
@@ -15,7 +15,7 @@ import ../wording
 import ./phrases { RuleText, Word }
 
 pub view Report(day: Day, growths: Int) {
-  <article id="report" tabindex="-1" class="paper report" aria-label="Report">
+  <article id={Part.report.id} tabindex="-1" class="paper report" aria-label="Report">
     <header>
       <div class="dateline">
         <p class="eyebrow">"Incident report · {date(day.number)}"</p>
@@ -61,7 +61,7 @@ view WaysBack(day: Int) {
         "Try again from here"
       </button>
     }
-    <button class="small" on.click={open_report(game.today.number)}>
+    <button class="small" on.click={opening.open_todays_report()}>
       "Back to {day_name(game.today.number)}"
     </button>
   </div>
@@ -79,13 +79,8 @@ action ask_to_try_again(day: Int) {
     is_destructive: true,
   ) {
     game.try_again(seen, day)
-    open_report(game.today.number)
+    opening.open_todays_report()
   }
-}
-
-pub fn open_report(day: Int) {
-  replay.show(day)
-  opening.go_to("report")
 }
 
 view PlanStep(day: Day, step: Step, index: Size) {
@@ -95,7 +90,7 @@ view PlanStep(day: Day, step: Step, index: Size) {
     <button
       class="plain step-number"
       aria-label="Show step {index + 1}"
-      on.click={show_step(index)}
+      on.click={opening.show_step(index)}
     >
       {index + 1}
     </button>
@@ -114,11 +109,6 @@ view PlanStep(day: Day, step: Step, index: Size) {
       }
     </div>
   </li>
-}
-
-fn show_step(index: Size) {
-  replay.pause_at(:step(index))
-  Window.scroll_into_view("picture")
 }
 
 view StaffNote(cancellation: Cancellation) {
