@@ -80,27 +80,21 @@ table tellings(trick: Trick) -> List<Text> {
   :turn_back_clock   => ["The day officially began again.", "It was now earlier, and the wand had never been used."]
 }
 
-// What comes to the school on a day, as it's announced the evening before.
-pub table arrival(day: Int) -> Str? {
-  5    => "A mirror is being delivered, for Dueling. Spells bounce off it."
-  7    => "Fractions begins, so everyone will learn to Shrink. The school has bought a ruler."
-  9    => "The founder’s mortarboard has been found, for Deportment. Whoever wears it is a teacher."
-  11   => "History begins, with the school clock and Sir Ambrose, a ghost. Undoing the clock starts the day again."
-  else => none
+// What comes to the school in autumn. The desk has the `news` on the evening before, and the
+// handbook may say that a rule was written in dread of the `newcomer`.
+pub table Arrival | day: Int | newcomer: Str             | news: Str {
+  mirror          | 5        | "the mirror"              | "A mirror is being delivered, for Dueling. Spells bounce off it."
+  ruler           | 7        | "Shrink and the ruler"    | "Fractions begins, so everyone will learn to Shrink. The school has bought a ruler."
+  mortarboard     | 9        | "the mortarboard"         | "The founder’s mortarboard has been found, for Deportment. Whoever wears it is a teacher."
+  clock           | 11       | "the clock and the ghost" | "History begins, with the school clock and Sir Ambrose, a ghost. Undoing the clock starts the day again."
 }
+
+pub fn arrival_on(day: Int) -> Arrival? { Arrival.all.first_where(arrival => arrival.day == day) }
 
 // The things that are announced on the evening before a day, as they're dreaded.
 pub fn dreads(day: Int) -> List<Text> {
-  if newcomer(day) is some(name) { return [name] }
+  if arrival_on(day) is some(arrival) { return [arrival.newcomer] }
   moves_on(day).map(move => "{mover(move.change, "the newt")}’s move to {destination(move.change)}")
-}
-
-table newcomer(day: Int) -> Str? {
-  5    => "the mirror"
-  7    => "Shrink and the ruler"
-  9    => "the mortarboard"
-  11   => "the clock and the ghost"
-  else => none
 }
 
 pub fn announcement(move: Move) -> Text {

@@ -25,11 +25,9 @@ test "every step can be told on every day" (step: Step) {
 test "each new lesson is announced by name, and nothing else is" {
   for day in 1..=last_day {
     if Lesson.all.first_where(lesson => lesson.first_day == day) is some(lesson) {
-      expect (arrival(day) else "").contains(lesson.title)
+      expect (arrival_on(day)?.news else "").contains(lesson.title)
     } else {
-      expect arrival(day) is none
+      expect arrival_on(day) is none
     }
-
-    expect (newcomer(day) is none) == (arrival(day) is none)
   }
 }

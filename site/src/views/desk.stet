@@ -54,8 +54,8 @@ view Announcements(day: Int) {
       "The vet gets the newt back to the size of a sofa. Your rules stay in force."
     </p>
   }
-  if story.arrival(day) is some(news) {
-    <p class="arrival"><strong>"New tomorrow: "</strong>{news}</p>
+  if story.arrival_on(day) is some(arrival) {
+    <p class="arrival"><strong>"New tomorrow: "</strong>{arrival.news}</p>
   }
   if not moves.is_empty() {
     <p class="arrival">
