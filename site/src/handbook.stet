@@ -3,7 +3,7 @@ import ./day { Day, deserves_star }
 import ./lessons { timetable }
 import ./rules { Clause }
 import ./story
-import ./year { Decision, Year, later_decisions_change_nothing }
+import ./year { Decision, Year, same_decisions_give_same_days }
 import ./terms { Term, day_name }
 import ./tricks { Trick }
 import ./wording
@@ -156,7 +156,7 @@ pub proof fn finished_terms_stand(decisions: [Decision], term: Term) {
   claim tally(now, term) == tally(then, term)
 
   prove every number in 0..=term.last_day() { now.days[number] == then.days[number] } by {
-    later_decisions_change_nothing(decisions, term.last_day(), number)
+    same_decisions_give_same_days(decisions, decisions[..term.last_day()], number)
   }
 }
 

@@ -167,17 +167,9 @@ pub proof fn numbers_are_never_reused(year: Year, first: Day, between: Day, last
   }
 }
 
-// The days are worked out afresh from what's saved, and no later decision changes an earlier one.
-pub proof fn later_decisions_change_nothing(decisions: [Decision], evenings: Int, number: Int) {
-  require 0 <= number <= evenings <= min(decisions.size, last_day)
-  claim Year.replay(decisions).days[number] == Year.replay(decisions[..evenings]).days[number]
-
-  if number > 0 {
-    later_decisions_change_nothing(decisions, evenings, number - 1)
-  }
-}
-
-// Two years that begin with the same decisions begin with the same days, however they go on.
+// Two years that begin with the same decisions begin with the same days, however they go on. So
+// although the days are worked out afresh from what's saved, no later decision changes an earlier
+// one.
 pub proof fn same_decisions_give_same_days(first: [Decision], second: [Decision], number: Int) {
   require 0 <= number <= min(min(first.size, second.size), last_day)
   require first[..number] == second[..number]
