@@ -62,11 +62,11 @@ The brief leaves the rest open, and these are the choices made here.
 - An evening allows one new rule and any number of repeals, which all take effect the next day. A rule can't be pinned up if one that's staying in force already forbids all of it.
 - Amend replaces the draft without asking.
 - An evening's first Repeal moves the list of rules down, so a second click in the same place may land on another rule.
-- A decision is saved the moment that it's made. The whole year's are kept together, as "the term" that the page's messages speak of. Tabs share one term and one desk.
-- A tab that has fallen behind on the term saves nothing, unless you say yes to Start again there. At the first attempt to change the term or the desk, it catches up, and says for ten seconds that this wasn't done.
+- A decision is saved the moment that it's made. Tabs share one year and one desk. The page's messages and the storage key call the saved year "the term", as the game once had only one. Everywhere else, a term is autumn, spring or summer.
+- A tab that has fallen behind on the year saves nothing, unless you say yes to Start again there. At the first attempt to change the year or the desk, it catches up, and says for ten seconds that this wasn't done.
 - A tab that has only missed a change to this evening's desk says nothing. A tile or a repeal there changes the newest desk, and a night takes the draft and the repeals that the tab was showing.
-- If the browser won't save the term, the page says so, and play goes on in that tab alone, going back included. It saves no desk until its term has been saved, and may need a reload to catch up with other tabs.
-- There's one warning at a time, for the term or the desk, and it goes once they're saved. If you dismiss it, each night, Try again or Start again that isn't saved brings it back, but a tile or a repeal doesn't.
+- If the browser won't save the year, the page says so, and play goes on in that tab alone, going back included. It saves no desk until its year has been saved, and may need a reload to catch up with other tabs.
+- There's one warning at a time, for the year or the desk, and it goes once they're saved. If you dismiss it, each night, Try again or Start again that isn't saved brings it back, but a tile or a repeal doesn't.
 - Going on, "Back to the desk" and Amend open the desk, and a night opens the picture. A day of the calendar, "Back to day 3", Try again and Start again open the report, with as much of the picture above it as leaves room for its headline.
 - The terms' tabs keep the focus, for the arrow keys. So does a step's number, which only sets the picture and scrolls to it.
 - A newt that's too long for the picture is drawn further left, so a big one in the kitchen or the greenhouse has its head in another room.
@@ -121,7 +121,7 @@ These hold for every rulebook, and for every list of saved decisions.
 - Going back keeps just the decisions that led to that day, so that day and every one before it are as they were. It hands that evening's rule and repeals to the desk.
 - A saved draft and its repeals are only handed back on the evening, and after the decisions, that they were written for.
 
-**The page.** These rest on Stet's experimental model of a page. Their claims are in site/src/app.stet, and on `save_papers` in site/src/game.stet.
+**The page.** These rest on Stet's experimental model of a page. Their claims are in site/src/app.stet, and on `save` in site/src/saved_desk.stet.
 
 - Only a night, Start again or Try again changes the saved year. The only other write is to the saved desk.
 - Start again and Try again are only carried out after you've said yes.
@@ -150,7 +150,7 @@ The printout's colors, and where it breaks between sheets, are neither proved no
 
 ## What's checked as it runs
 
-A saved term that can't be read, or has more than 36 decisions, is set aside for a new one. The page says so until you dismiss that or pass the first night. Dismissing it saves nothing, so a reload before that night says it again.
+A saved year that can't be read, or has more than 36 decisions, is set aside for a new one. The page says so until you dismiss that or pass the first night. Dismissing it saves nothing, so a reload before that night says it again.
 
 The views and the picture aren't proved never to panic, so their indexes are checked as they're drawn.
 

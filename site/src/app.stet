@@ -18,7 +18,7 @@ import ./warnings  // Its tasks start with the page.
 
 with Printer = BrowserPrinter {}
 
-// Only a night, Start again or Try again changes the saved term, since saved_desk.save claims to
+// Only a night, Start again or Try again changes the saved year, since saved_desk.save claims to
 // leave it alone.
 claim never uses Storage.set except [
   game.pass_night,
@@ -40,7 +40,7 @@ claim never uses game.try_again except [report.ask_to_try_again]
 claim before game.start_again() { dialog.confirm returned true }
 claim before game.try_again(_, _) { dialog.confirm returned true }
 
-// Start again aside, nothing is saved except by a tab that has just found the term as it was seen.
+// Start again aside, nothing is saved except by a tab that has just found the year as it was seen.
 claim before Storage.set(_, _, _) {
   catching_up.catch_up_from returned :same_evening
     or dialog.confirm("Start the year again?") returned true

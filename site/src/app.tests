@@ -45,7 +45,7 @@ test "a quiet day has no steps, and each canceled lesson names its rule" {
     == "Astronomy. Dr. Vesper needs a first-year to summon the newt in the tower at midnight, and Rule 1 forbids it."
 }
 
-test "the term is still there after a reload" {
+test "the year is still there after a reload" {
   tab = open_tab("/")
   sleep_on_it(tab, "No new rule tonight")
   tab.reload()
@@ -84,7 +84,7 @@ test "two tabs that go to bed before hearing of each other pass only one night" 
   expect report_title(tab) == ["Incident report · day 1", "A quiet day"]
 }
 
-test "a tab that slept through Start again doesn't repeal the new term's rule" {
+test "a tab that slept through Start again doesn't repeal the new year's rule" {
   tab = open_after(tyrants_term()[..1])
   tab.click("Rules in force (1)")
   tab.click("Repeal Rule 1")
@@ -95,7 +95,7 @@ test "a tab that slept through Start again doesn't repeal the new term's rule" {
   expect tab.texts(css(".clause")) == ["Rule 1. Nobody may enlarge the newt anywhere at any hour."]
 }
 
-test "saved text that can't be read starts a new term" {
+test "saved text that can't be read starts a new year" {
   tab = open_tab("/")
   tab.store(:local, "term", each("nonsense", saved_text(idle_year() + idle_year()[..1])))
   tab.reload()

@@ -57,7 +57,7 @@ fn evening_shown(tab: BrowserTab) -> (List<Text>, Bool) {
   (tab.texts(css(".report, .desk, .handbook")), tab.count(css(".desk :checked")) > 0)
 }
 
-test "whatever is pressed, and however the term has moved on, the tab only catches up and says so" {
+test "whatever is pressed, and however the year has moved on, the tab only catches up and says so" {
   set_time_limit(5m)
   tab = open_busy_evening()
   after = each(
@@ -124,7 +124,7 @@ test "a night repeals the rules that its tab showed as marked, and no others" {
   expect tab.count(css(".toast")) == 0
 }
 
-test "a yes to Start again clears the term and the desk, even in a tab that's behind" {
+test "a yes to Start again clears the year and the desk, even in a tab that's behind" {
   tab = open_busy_evening()
   play_unheard(tab, Papers { after: careful_term()[..3], repeals: [1] })
   for button in ["Start again", "Feed the newt"] { tab.click(button) }
@@ -133,7 +133,7 @@ test "a yes to Start again clears the term and the desk, even in a tab that's be
   expect tab.count(css(".toast")) == 0
 }
 
-test "a tab whose own term couldn't be saved leaves another's term and desk alone" {
+test "a tab whose own year couldn't be saved leaves another's year and desk alone" {
   tab = open_tab("/")
   tab.set_storage_full(true)
   sleep_on_it(tab, "Pin up Rule 1")
@@ -244,7 +244,7 @@ test "a night in a tab that has missed a going back only catches it up" {
     == ["Nobody but a teacher may undo the teapot anywhere at any hour."]
 }
 
-test "a tab whose own term couldn't be saved goes back alone, and leaves another's term and desk" {
+test "a tab whose own year couldn't be saved goes back alone, and leaves another's year and desk" {
   tab = open_after(careful_term()[..2])
   tab.set_storage_full(true)
   sleep_on_it(tab, "No new rule tonight")

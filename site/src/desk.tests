@@ -73,7 +73,7 @@ test "a draft and its repeals are still on the desk after a reload" {
   expect tab.texts(css(".repeals")) == ["To be repealed tonight: Rule 1"]
 }
 
-test "marking every rule for repeal leaves the saved term as it was" {
+test "marking every rule for repeal leaves the saved year as it was" {
   tab = open_after(careful_term()[..5])
   tab.click("Rules in force (5)")
   for number in 1..=5 { tab.click("Repeal Rule {number}") }
@@ -109,7 +109,7 @@ test "tabs share a draft, which is dropped when one of them moves on a day" {
     == ["No first-year may enlarge the newt in the classroom at dawn."]
 }
 
-test "the first evening's draft stays up overnight, but doesn't come back in a new term" {
+test "the first evening's draft stays up overnight, but doesn't come back in a new year" {
   tab = open_tab("/")
   tab.click("Tower")
   tab.click("Pin up Rule 1")

@@ -40,7 +40,7 @@ test "something has the focus after each kind of button" {
   }
 }
 
-test "something has the focus when the term moves on and takes the button away" {
+test "something has the focus when the year moves on and takes the button away" {
   set_time_limit(2m)
   tab = open_after(careful_term()[..5])
   tab.click("Rules in force (5)")

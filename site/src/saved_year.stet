@@ -5,7 +5,8 @@ import ./game
 import ./saves { Papers, Saved }
 import ./year { Decision }
 
-// If another tab changes the year, the night that this one was passing is over.
+// If another tab changes the year, the night that this one was passing is over. README.md says
+// why the key isn't "year".
 live slot =
   storage.slot("term", Saved {}, shows_notice: false, on.outside_change: game.pass_night.stop())
 

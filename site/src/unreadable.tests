@@ -13,7 +13,7 @@ fn open_with(text: Str) -> BrowserTab {
   tab
 }
 
-test "the page says that a term couldn't be read, until the first night" {
+test "the page says that a year couldn't be read, until the first night" {
   tab = open_with("nonsense")
   expect report_title(tab)[0] == "Incident report · before term"
   expect tab.is_visible(lost)
@@ -24,7 +24,7 @@ test "the page says that a term couldn't be read, until the first night" {
   expect not tab.is_visible(lost)
 }
 
-test "however a term is damaged, the message stays until it's dismissed, and the text is kept" {
+test "however a year is damaged, the message stays until it's dismissed, and the text is kept" {
   set_time_limit(2m)
   whole = saved_text(careful_term())
   damaged = each(
@@ -49,7 +49,7 @@ test "however a term is damaged, the message stays until it's dismissed, and the
   expect tab.stored(:local, "term") == damaged
 }
 
-test "a first visit says nothing of a lost term" { expect not open_tab("/").is_visible(lost) }
+test "a first visit says nothing of a lost year" { expect not open_tab("/").is_visible(lost) }
 
 test "the message is gone after a night and after Start again, even if neither could be saved" {
   tab = open_with("nonsense")
@@ -62,7 +62,7 @@ test "the message is gone after a night and after Start again, even if neither c
   expect not tab.is_visible(lost)
 }
 
-test "a tab that's open when its term is damaged has lost nothing, and saves it again at night" {
+test "a tab that's open when its year is damaged has lost nothing, and saves it again at night" {
   tab = open_with(saved_text(idle_term()[..2]))
   tab.store(:local, "term", "nonsense", is_heard: each(true, false))
   tab.click("Tower")
