@@ -1,12 +1,9 @@
+import ./games { book_of }
 import ./rules { Rule }
 
 const act = Act { person: :prefect, spell: :enlarge, thing: :pumpkin, place: :tower, hour: :dawn }
 
-fn speech_against(rules: [Rule]) -> Text? {
-  var book = Rulebook()
-  for rule in rules { book.add(rule) }
-  find_excuse(book, act)?.speech(act)
-}
+fn speech_against(rules: [Rule]) -> Text? { find_excuse(book_of(rules), act)?.speech(act) }
 
 test "an excuse quotes the one word that doesn't fit" {
   expect speech_against([Rule { person: :only(:first_year) }])

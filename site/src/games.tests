@@ -1,6 +1,12 @@
-// Whole terms and years, for other tests to play.
-import ./rules { Rule }
+// Rulebooks, terms and years, for other tests to play.
+import ./rules { Rule, Rulebook }
 import ./year { Decision }
+
+pub fn book_of(rules: [Rule]) -> Rulebook {
+  var book = Rulebook()
+  for rule in rules { book.add(rule) }
+  book
+}
 
 fn write(rule: Rule, repeals: [Int] = []) -> Decision { Decision { rule, repeals } }
 

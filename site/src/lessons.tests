@@ -1,9 +1,8 @@
+import ./games { book_of }
 import ./rules { Rule }
 
 fn canceled_by(rule: Rule, day: Int) -> List<Lesson> {
-  var book = Rulebook()
-  book.add(rule)
-  cancellations(book, day).map(found => found.lesson)
+  cancellations(book_of([rule]), day).map(found => found.lesson)
 }
 
 test "an empty rulebook cancels nothing" { expect cancellations(Rulebook(), 12).is_empty() }
@@ -20,9 +19,11 @@ test "a ban on enlarging costs two lessons, unless it's only about the newt" {
 }
 
 test "a cancellation names the rule, and the need that it forbids" {
-  var book = Rulebook()
-  book.add(Rule { spell: :only(:enlarge), thing: :only(:newt) })
-  book.add(Rule { person: :only(:prefect), place: :only(:tower) })
+  book = book_of([
+    Rule { spell: :only(:enlarge), thing: :only(:newt) },
+    Rule { person: :only(:prefect), place: :only(:tower) },
+  ])
+
   [found] = cancellations(book, 1) else panic("one lesson should be canceled")
   expect found.lesson == :astronomy and found.objections.map(it => it.clause.number) == [2]
   expect found.objections[0].act
@@ -30,10 +31,12 @@ test "a cancellation names the rule, and the need that it forbids" {
 }
 
 test "each rule is named once, lowest number first, whichever need it forbids" {
-  var book = Rulebook()
-  book.add(Rule { person: :only(:prefect), place: :only(:tower) })
-  book.add(Rule { spell: :only(:enlarge), thing: :only(:newt) })
-  book.add(Rule { place: :only(:tower) })
+  book = book_of([
+    Rule { person: :only(:prefect), place: :only(:tower) },
+    Rule { spell: :only(:enlarge), thing: :only(:newt) },
+    Rule { place: :only(:tower) },
+  ])
+
   [found] = cancellations(book, 1) else panic("one lesson should be canceled")
   expect found.objections.map(it => (it.clause.number, it.act.thing)) == [(1, :teapot), (3, :newt)]
 }

@@ -1,13 +1,8 @@
+import ./games { book_of }
 import ./lessons { Lesson }
 import ./rules { Rule }
 
 const no_enlarging_newt = Rule { spell: :only(:enlarge), thing: :only(:newt) }
-
-fn book_of(rules: [Rule]) -> Rulebook {
-  var book = Rulebook()
-  for rule in rules { book.add(rule) }
-  book
-}
 
 fn tricks_against(rules: [Rule], day: Int) -> List<Trick> {
   (find_loophole(book_of(rules), day) else []).map(step => step.trick)
