@@ -1,6 +1,7 @@
 import test_tabs { css, open_tab, wait }
 import ./games { careful_term, idle_year, tyrants_term }
-import ./playing { open_after, report_title, saved_text, sleep_on_it }
+import ./playing { open_after, saved_text, sleep_on_it, store_year }
+import ./reading { report_title, stored_year }
 import ./rules { Rule }
 import ./year { Decision }
 
@@ -77,10 +78,10 @@ test "a second tab that goes to bed in the first's night decides the next evenin
 test "two tabs that go to bed before hearing of each other pass only one night" {
   tab = open_tab("/")
   theirs = saved_text(tyrants_term()[..1])
-  tab.store(:local, "term", theirs, is_heard: false)
+  store_year(tab, theirs, is_heard: false)
   tab.click("Pin up Rule 1")
   wait(5s)
-  expect tab.stored(:local, "term") == theirs
+  expect stored_year(tab) == theirs
   expect report_title(tab) == ["Incident report · day 1", "A quiet day"]
 }
 
@@ -89,15 +90,15 @@ test "a tab that slept through Start again doesn't repeal the new year's rule" {
   tab.click("Rules in force (1)")
   tab.click("Repeal Rule 1")
   theirs = saved_text(careful_term()[..1])
-  tab.store(:local, "term", theirs, is_heard: false)
+  store_year(tab, theirs, is_heard: false)
   sleep_on_it(tab, "No new rule tonight")
-  expect tab.stored(:local, "term") == theirs
+  expect stored_year(tab) == theirs
   expect tab.texts(css(".clause")) == ["Rule 1. Nobody may enlarge the newt anywhere at any hour."]
 }
 
 test "saved text that can't be read starts a new year" {
   tab = open_tab("/")
-  tab.store(:local, "term", each("nonsense", saved_text(idle_year() + idle_year()[..1])))
+  store_year(tab, each("nonsense", saved_text(idle_year() + idle_year()[..1])))
   tab.reload()
   expect report_title(tab)[0] == "Incident report · before term"
 }

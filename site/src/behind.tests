@@ -3,8 +3,9 @@ import json
 import test_tabs { BrowserTab, css, open_tab }
 import ./games { careful_term, good_year, tyrants_term }
 import ./playing {
-  all_saved, open_after, report_title, play_evening, saved_text, sleep_on_it, try_again_from,
+  open_after, play_evening, saved_text, sleep_on_it, store_desk, store_year, try_again_from,
 }
+import ./reading { all_saved, report_title, stored_desk, stored_year, unsaved_warnings }
 import ./rules { Rule }
 import ./saves { Papers }
 import ./year { Decision }
@@ -15,8 +16,8 @@ const moved_on = "The term has moved on in another tab, so that wasn't done."
 
 // Another tab plays up to the evening of these papers, and leaves them on the desk.
 fn play_unheard(tab: BrowserTab, papers: Papers) {
-  tab.store(:local, "term", saved_text(papers.after), is_heard: false)
-  tab.store(:local, "desk", json.encode(papers), is_heard: false)
+  store_year(tab, saved_text(papers.after), is_heard: false)
+  store_desk(tab, json.encode(papers), is_heard: false)
 }
 
 test "a tile in a tab that's behind only catches it up, and works the second time" {
@@ -120,7 +121,7 @@ test "a night repeals the rules that its tab showed as marked, and no others" {
   tab = open_busy_evening()
   play_unheard(tab, Papers { after: careful_term()[..2], repeals: [1] })
   sleep_on_it(tab, "No new rule tonight")
-  expect tab.stored(:local, "term") == saved_text(careful_term()[..2] + [Decision { repeals: [2] }])
+  expect stored_year(tab) == saved_text(careful_term()[..2] + [Decision { repeals: [2] }])
   expect tab.count(css(".toast")) == 0
 }
 
@@ -128,8 +129,8 @@ test "a yes to Start again clears the year and the desk, even in a tab that's be
   tab = open_busy_evening()
   play_unheard(tab, Papers { after: careful_term()[..3], repeals: [1] })
   for button in ["Start again", "Feed the newt"] { tab.click(button) }
-  expect tab.stored(:local, "term") == saved_text([])
-  expect tab.stored(:local, "desk") == json.encode(Papers {})
+  expect stored_year(tab) == saved_text([])
+  expect stored_desk(tab) == json.encode(Papers {})
   expect tab.count(css(".toast")) == 0
 }
 
@@ -145,7 +146,7 @@ test "a tab whose own year couldn't be saved leaves another's year and desk alon
   tab.click("Dismiss")
   sleep_on_it(tab, "Pin up Rule 2")
   expect all_saved(tab) == theirs
-  expect tab.screen().contains("Your changes couldn't be saved on this device.")
+  expect unsaved_warnings(tab) == 1
 }
 
 test "a tab that has gone on, and missed the start of spring, only catches up and says so" {
@@ -224,18 +225,17 @@ test "a tab that has only missed this evening's desk still goes back" {
   tab = open_question_about_day_3()
   play_unheard(tab, Papers { after: careful_term()[..6], repeals: [1] })
   tab.click("Try again")
-  expect tab.stored(:local, "term") == saved_text(careful_term()[..3])
+  expect stored_year(tab) == saved_text(careful_term()[..3])
   expect tab.count(css(".toast, .repeals")) == 0
 }
 
 test "a night in a tab that has missed a going back only catches it up" {
   tab = open_after(careful_term()[..6])
   other = open_tab("/", browser: "out of earshot")
-  other.store(:local, "term", saved_text(careful_term()[..6]))
+  store_year(other, saved_text(careful_term()[..6]))
   try_again_from(other, "Day 3: the newt grew")
-  for key in ["term", "desk"] {
-    tab.store(:local, key, other.stored(:local, key), is_heard: false)
-  }
+  store_year(tab, stored_year(other), is_heard: false)
+  store_desk(tab, stored_desk(other), is_heard: false)
 
   sleep_on_it(tab, "No new rule tonight")
   expect all_saved(tab) == all_saved(other) and tab.is_visible(moved_on)
@@ -254,5 +254,5 @@ test "a tab whose own year couldn't be saved goes back alone, and leaves another
   try_again_from(tab, "Day 1: the newt grew")
   expect all_saved(tab) == theirs
   expect report_title(tab)[0] == "Incident report · day 1"
-  expect tab.screen().contains("Your changes couldn't be saved on this device.")
+  expect unsaved_warnings(tab) == 1
 }

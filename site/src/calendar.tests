@@ -1,6 +1,7 @@
 import test_tabs { css, wait }
 import ./games { careful_term, complacent_year, good_year }
-import ./playing { open_after, report_title, sleep_on_it }
+import ./playing { open_after, sleep_on_it }
+import ./reading { picture, report_title }
 import ./rules { Rule }
 import ./year { Decision }
 
@@ -109,7 +110,7 @@ test "an earlier term keeps its stars, and its reports their rooms" {
   tab.click("Day 1: the newt grew")
   expect tab.has_text(css(".steps li:last-child .deed"), "in the classroom")
   tab.click("Skip")
-  expect tab.attribute(css(".picture > svg"), "aria-label")
+  expect picture(tab)
     == "The school at dusk. The newt is in the classroom, and is the size of a grand piano."
 
   tab.click("Spring")

@@ -1,6 +1,8 @@
 import test_tabs { css, open_tab, wait }
 import ./games { careful_term }
-import ./playing { open_after, report_title, saved_text, sleep_on_it }
+import ./playing { open_after, saved_text, sleep_on_it, store_desk }
+import ./reading { report_title, stored_year, unsaved_warnings }
+import ./rules { Rule }
 
 with test_tabs
 
@@ -81,20 +83,19 @@ test "marking every rule for repeal leaves the saved year as it was" {
   expect report_title(tab)[0] == "Incident report · day 5"
   expect tab.texts(css(".repeals"))
     == ["To be repealed tonight: Rule 1, Rule 2, Rule 3, Rule 4, Rule 5"]
-  expect tab.stored(:local, "term") == saved_text(careful_term()[..5])
+  expect stored_year(tab) == saved_text(careful_term()[..5])
 }
 
 test "a desk that can't be saved says so once, and is saved whole when there's room" {
-  warning = "Your changes couldn't be saved on this device."
   tab = open_tab("/")
   tab.set_storage_full(true)
   for tile in ["Prefect", "Tower"] { tab.click(tile) }
   wait(1m)
-  expect tab.screen().lines().count(line => line.contains(warning)) == 1
+  expect unsaved_warnings(tab) == 1
   tab.set_storage_full(false)
   tab.click("Dusk")
   wait(1s)
-  expect not tab.screen().contains(warning)
+  expect unsaved_warnings(tab) == 0
   tab.reload()
   expect tab.texts(css(".draft")) == ["No prefect may enlarge the newt in the tower at dusk."]
 }
@@ -122,7 +123,7 @@ test "the first evening's draft stays up overnight, but doesn't come back in a n
 
 test "the tiles work when the desk can't be read or saved" {
   tab = open_tab("/")
-  tab.store(:local, "desk", "nonsense")
+  store_desk(tab, "nonsense")
   tab.reload()
   tab.set_storage_full(each(false, true))
   for tile in ["Prefect", "Tower"] { tab.click(tile) }

@@ -1,6 +1,7 @@
 import test_tabs { css, open_tab, wait }
 import ./games { careful_term, complacent_year, cunning_term, good_year, idle_term, tyrants_term }
-import ./playing { open_after, play_evening, report_title, saved_text, sleep_on_it }
+import ./playing { open_after, play_evening, saved_text, sleep_on_it }
+import ./reading { inspections, picture, report_title, stored_year }
 import ./rules { Rule }
 import ./year { Decision }
 
@@ -11,8 +12,7 @@ test "after the twelfth day, the handbook takes the desk's place" {
   expect not tab.is_visible("The School Handbook")
   sleep_on_it(tab, "No new rule tonight")
   expect tab.is_visible("The School Handbook") and not tab.is_visible("No new rule tonight")
-  expect tab.texts(css(".inspection h3, .inspection dd"))
-    == ["Outstanding", "9", "80 of 80", "an ice cream van"]
+  expect inspections(tab) == [["Outstanding", "9", "80 of 80", "an ice cream van"]]
   expect tab.count(css(".wording")) == 9
   expect tab.texts(css(".wording"))[3]
     == "Nobody but a teacher may undo the teapot anywhere at any hour."
@@ -36,7 +36,7 @@ test "a repealed rule stays in the handbook, struck out, and is copied with its 
 test "a head teacher who wrote nothing gets a blank handbook, and can try again" {
   tab = open_after(idle_term())
   expect tab.is_visible("This page is intentionally left blank. So are the others.")
-  expect tab.texts(css(".inspection dd")) == ["0", "80 of 80", "the school"]
+  expect inspections(tab) == [["A newt with a school attached", "0", "80 of 80", "the school"]]
   tab.click("Start again")
   tab.click("Feed the newt")
   expect tab.is_visible("Pin up Rule 1")
@@ -45,8 +45,7 @@ test "a head teacher who wrote nothing gets a blank handbook, and can try again"
 test "a school without lessons gets the same comment, whether or not it was quiet" {
   (rule, newt) = each((Rule { spell: :all_but(:enlarge) }, "the school"), (Rule {}, "a sofa"))
   tab = open_after([Decision { rule }] + idle_term()[..11])
-  expect tab.texts(css(".inspection h3, .inspection dd"))
-    == ["Not technically a school", "0", "0 of 80", newt]
+  expect inspections(tab) == [["Not technically a school", "0", "0 of 80", newt]]
   expect tab.has_text(
     css(".inspection"),
     "The inspector counted more lessons canceled than held, and wonders what the building is for.",
@@ -57,16 +56,19 @@ test "a term that requires improvement has a comment about that term alone" {
   ban = Rule { spell: :only(:enlarge) }
   comment = "Whenever the newt was stopped this term, so was a lesson."
   tab = open_after(careful_term() + [Decision { rule: ban, repeals: [1] }] + idle_term()[..11])
-  expect tab.texts(css(".inspection h3")) == ["Outstanding", "Requires improvement"]
-  expect tab.texts(css(".inspection dd"))[3..5] == ["0", "57 of 108"]
+  expect inspections(tab) == [
+    ["Outstanding", "9", "80 of 80", "an ice cream van"],
+    ["Requires improvement", "0", "57 of 108", "a sofa"],
+  ]
+
   expect tab.texts(css(".comment")) == [
     "The rules are watertight, and so is the newt. Miss Quibble has asked for a lawyer for Christmas.",
     comment,
   ]
 
   autumn = open_after([Decision { rule: ban }] + idle_term()[..11])
-  expect autumn.texts(css(".inspection :is(h3, .comment, dd)"))[..4]
-    == ["Requires improvement", comment, "0", "44 of 80"]
+  expect inspections(autumn) == [["Requires improvement", "0", "44 of 80", "a school bus"]]
+  expect autumn.texts(css(".comment")) == [comment]
 }
 
 test "a whole term can be played with the tiles alone" {
@@ -93,8 +95,7 @@ test "a whole term can be played with the tiles alone" {
   }
 
   // The last rule cancels Deportment four times, and the fourth cancels History twice.
-  expect tab.texts(css(".inspection h3, .inspection dd"))
-    == ["Good", "5", "74 of 80", "an ice cream van"]
+  expect inspections(tab) == [["Good", "5", "74 of 80", "an ice cream van"]]
   expect tab.texts(css(".comment")) == ["Learning takes place, often around the newt."]
 }
 
@@ -102,11 +103,10 @@ test "nine stars can be earned at the desk" {
   tab = open_tab("/")
   for decision in careful_term() { play_evening(tab, decision) }
   expect tab.texts(css(".score")) == ["9 stars"]
-  expect tab.texts(css(".inspection h3, .inspection dd"))
-    == ["Outstanding", "9", "80 of 80", "an ice cream van"]
+  expect inspections(tab) == [["Outstanding", "9", "80 of 80", "an ice cream van"]]
 
   // So the tests that start from a saved careful term start from one that a player could have.
-  expect tab.stored(:local, "term") == saved_text(careful_term())
+  expect stored_year(tab) == saved_text(careful_term())
 }
 
 test "the memo's ten stars can be earned at the desk too" {
@@ -114,17 +114,16 @@ test "the memo's ten stars can be earned at the desk too" {
   expect tab.has_text(css(".memo"), "Ten stars can be done in autumn.")
   expect tab.has_text(css(".memo"), "The year has three terms")
   for decision in cunning_term() { play_evening(tab, decision) }
-  expect tab.texts(css(".inspection h3, .inspection dd"))
-    == ["Outstanding", "10", "80 of 80", "a rhinoceros"]
+  expect inspections(tab) == [["Outstanding", "10", "80 of 80", "a rhinoceros"]]
 }
 
 test "the good year's handbook has three verdicts, and then all their rules" {
   tab = open_after(good_year())
   expect report_title(tab)[0] == "Incident report · summer 12"
-  expect tab.texts(css(".inspection h3, .inspection dd")) == [
-    "Outstanding", "9", "80 of 80", "an ice cream van",
-    "Outstanding", "9", "108 of 108", "an ice cream van",
-    "Outstanding", "11", "108 of 108", "a grand piano",
+  expect inspections(tab) == [
+    ["Outstanding", "9", "80 of 80", "an ice cream van"],
+    ["Outstanding", "9", "108 of 108", "an ice cream van"],
+    ["Outstanding", "11", "108 of 108", "a grand piano"],
   ]
 
   expect tab.texts(css(".numeral")) == List.filled_by(21, i => "§ {i + 1}")
@@ -168,8 +167,7 @@ test "a head teacher who is a day late with each rule is satisfactory" {
     play_evening(tab, decision)
   }
 
-  expect tab.texts(css(".inspection h3, .inspection dd"))
-    == ["Satisfactory", "3", "80 of 80", "a tennis court"]
+  expect inspections(tab) == [["Satisfactory", "3", "80 of 80", "a tennis court"]]
   expect tab.texts(css(".comment"))
     == ["Order was achieved at least once. The inspector was told that he had just missed it."]
   expect tab.texts(css(".history"))[4..]
@@ -182,8 +180,7 @@ test "the Excessive Apology makes the newt tiny, and is remembered in the handbo
   play_evening(tab, Decision { rule: Rule { spell: :only(:enlarge) } })
   for _ in 3..=7 { play_evening(tab, Decision {}) }
   tab.click("Show step 1")
-  expect tab.attribute(css(".picture > svg"), "aria-label")
-    == "The school at midnight. The newt is in the classroom, and is tiny."
+  expect picture(tab) == "The school at midnight. The newt is in the classroom, and is tiny."
 
   play_evening(tab, Decision { rule: Rule { spell: :only(:shrink) } })
   for _ in 9..=12 { play_evening(tab, Decision {}) }

@@ -1,6 +1,9 @@
-import test_tabs { css, open_blank_tab, open_tab, wait }
+import test_tabs { css, open_tab, wait }
 import ./games { careful_term, good_year, idle_term, tyrants_term }
-import ./playing { open_after, play_evening, report_title, saved_text, sleep_on_it }
+import ./playing { open_after, open_with, play_evening, saved_text, sleep_on_it }
+import ./reading {
+  inspections, picture, report_title, something_has_focus, stored_desk, stored_year,
+}
 import ./year { Decision }
 
 with test_tabs
@@ -24,11 +27,8 @@ const old_save = [
 ].join("")
 
 test "an old save opens as autumn, and going on saves nothing until the night" {
-  tab = open_blank_tab()
-  tab.store(:local, "term", old_save)
-  tab.visit("/")
-  expect tab.texts(css(".inspection h3, .inspection dd"))
-    == ["Outstanding", "9", "80 of 80", "an ice cream van"]
+  tab = open_with(old_save)
+  expect inspections(tab) == [["Outstanding", "9", "80 of 80", "an ice cream van"]]
   expect tab.texts(css(".history"))[4..] == [
     "Written in dread of the mirror.",
     "Written in dread of Shrink and the ruler.",
@@ -50,13 +50,13 @@ test "an old save opens as autumn, and going on saves nothing until the night" {
 
   tab.reload()
   expect tab.is_visible("The School Handbook") and tab.count(css(".desk, .repealed")) == 0
-  expect tab.stored(:local, "term") == old_save
+  expect stored_year(tab) == old_save
   tab.click("Go on to spring")
   expect tab.is_visible("To be repealed tonight: Rule 5")
   expect tab.texts(css(".draft .slot-place")) == ["in the tower"]
 
   sleep_on_it(tab, "No new rule tonight")
-  expect tab.stored(:local, "term") == saved_text(careful_term() + [Decision { repeals: [5] }])
+  expect stored_year(tab) == saved_text(careful_term() + [Decision { repeals: [5] }])
 }
 
 test "the careful autumn's rules don't last the year" {
@@ -64,7 +64,7 @@ test "the careful autumn's rules don't last the year" {
   play_evening(tab, Decision {})
   expect report_title(tab)
     == ["Incident report · spring 1", "The newt is now the size of a grand piano"]
-  expect tab.attribute(css(".picture > svg"), "aria-label")
+  expect picture(tab)
     == "The school at midnight. The newt is in the kitchen, and is the size of a sofa."
   expect tab.texts(css(".deed")) == [
     "Barnaby Pettifog (prefect) cast Enlarge on the pumpkin in the greenhouse at midnight.",
@@ -76,8 +76,8 @@ test "the careful autumn's rules don't last the year" {
   ]
 
   for _ in 2..=12 { play_evening(tab, Decision {}) }
-  expect tab.texts(css(".inspection h3, .inspection dd"))[4..]
-    == ["A newt with a school attached", "0", "78 of 108", "the school"]
+  expect inspections(tab)[1..]
+    == [["A newt with a school attached", "0", "78 of 108", "the school"]]
 
   play_evening(tab, Decision {})
   expect tab.texts(css(".deed"))
@@ -87,8 +87,7 @@ test "the careful autumn's rules don't last the year" {
   expect tab.is_visible("6 lessons canceled")
 
   for _ in 11..=12 { play_evening(tab, Decision {}) }
-  expect tab.texts(css(".inspection h3, .inspection dd"))[8..]
-    == ["Not technically a school", "0", "48 of 108", "a tennis court"]
+  expect inspections(tab)[2..] == [["Not technically a school", "0", "48 of 108", "a tennis court"]]
   expect tab.texts(css(".handbook button")) == ["Copy as text", "Print"]
 }
 
@@ -142,12 +141,12 @@ test "having gone back to the desk doesn't skip the next verdict" {
 test "a double click on the way to the desk presses nothing there" {
   set_time_limit(2m)
   tab = open_after(good_year()[..each(12, 17, 24)])
-  saved = tab.stored(:local, "term")
+  saved = stored_year(tab)
   tab.click("Handbook")
   tab.double_click(css(".onward button"))
   wait(2s)
   expect tab.count(css(".desk")) == 1
-  expect tab.stored(:local, "term") == saved and tab.stored(:local, "desk") is none
+  expect stored_year(tab) == saved and stored_desk(tab) is none
 }
 
 test "a handbook that's opened overnight gives way to the desk in the morning" {
@@ -158,5 +157,5 @@ test "a handbook that's opened overnight gives way to the desk in the morning" {
   expect not tab.is_visible("The School Handbook")
   expect tab.texts(css(".desk h2")) == ["Rule 15 · your draft for spring 7"]
   expect report_title(tab)[0] == "Incident report · spring 6"
-  expect tab.count(css(".game :focus:not(:disabled)")) == 1
+  expect something_has_focus(tab)
 }

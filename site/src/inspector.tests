@@ -2,6 +2,7 @@
 // what they forbid are worked out here from plain words. The plan comes from the game's proved
 // search, which is given a rulebook that's made here.
 import test_tabs { BrowserTab, css }
+import ./reading { picture }
 import ./rules { Rule, Rulebook, Scope }
 import ./search { find_loophole }
 import ./year { Decision }
@@ -200,8 +201,7 @@ fn check_newt(tab: BrowserTab, deeds: [Text], day: Int) {
   room = newts_room(day)
   if tab.is_visible("Skip") { tab.click("Skip") }
   if tab.is_visible("Replay") { tab.click("Replay") }
-  picture = tab.attribute(css(".picture > svg"), "aria-label") else ""
-  expect picture.contains("The newt is in the {room},")
+  expect picture(tab).contains("The newt is in the {room},")
 
   is_summoned =
     deeds.any(it => it.contains("Summon on the newt") or it.contains("Summon on the teapot"))

@@ -1,6 +1,7 @@
 import test_tabs { css, wait }
 import ./games { careful_term, good_year }
-import ./playing { open_after, report_title, saved_text }
+import ./playing { open_after, saved_text, store_year }
+import ./reading { report_title, something_has_focus }
 
 with test_tabs
 
@@ -36,7 +37,7 @@ test "something has the focus after each kind of button" {
   for button in buttons.split_text(", ") {
     tab.press_in(button, "enter")
     wait(2s)
-    expect tab.count(css(".game :focus:not(:disabled)")) == 1
+    expect something_has_focus(tab)
   }
 }
 
@@ -44,9 +45,9 @@ test "something has the focus when the year moves on and takes the button away" 
   set_time_limit(2m)
   tab = open_after(careful_term()[..5])
   tab.click("Rules in force (5)")
-  tab.store(:local, "term", saved_text(careful_term()[..each(0, 12)]), is_heard: false)
+  store_year(tab, saved_text(careful_term()[..each(0, 12)]), is_heard: false)
   tab.press_in(each("Mirror", "Repeal Rule 1", "Amend Rule 1", "No new rule tonight"), "enter")
-  expect tab.count(css(".game :focus:not(:disabled)")) == 1
+  expect something_has_focus(tab)
 }
 
 test "the focus follows the way between the handbook and the desk" {

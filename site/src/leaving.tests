@@ -3,6 +3,7 @@ import test_tabs { BrowserTab, css, open_tab, wait }
 import ./games { eventful_term, good_year }
 import ./inspector { check_report }
 import ./playing { last_button, open_after, prepare, rules_in_force, saved_text }
+import ./reading { stored_year }
 
 with test_tabs
 
@@ -22,7 +23,7 @@ test "any evening's decision is kept, however soon the tab is closed" {
   tab.close()
 
   reopened = open_tab("/")
-  expect reopened.stored(:local, "term") == saved_text(decisions)
+  expect stored_year(reopened) == saved_text(decisions)
   check_report(reopened, decisions)
 }
 
@@ -49,7 +50,7 @@ test "whatever is on the desk is there when the page is next opened" (
   tab = open_after(eventful_term()[..evening])
   tab.click(rules_in_force())
   for choice in choices { press(tab, choice) }
-  expect tab.stored(:local, "term") == saved_text(eventful_term()[..evening])
+  expect stored_year(tab) == saved_text(eventful_term()[..evening])
   desk = tab.texts(css(".desk"))
   tab.close()
   expect open_tab("/").texts(css(".desk")) == desk

@@ -1,6 +1,7 @@
 import test_tabs { BrowserTab, css, open_tab }
 import ./games { careful_term, idle_year, tyrants_term }
 import ./playing { open_after, play_evening, sleep_on_it }
+import ./reading { inspections }
 import ./rules { Rule }
 import ./words { Place }
 import ./year { Decision }
@@ -91,7 +92,7 @@ test "a lesson that two rules cancel names and blames both, but is counted once"
   expect tab.texts(css(".lessons .stamp")) == [both, one, both, one]
 
   for _ in 0..10 { play_evening(tab, Decision {}) }
-  expect tab.texts(css(".inspection dd"))[1] == "26 of 80"
+  expect inspections(tab)[0][2] == "26 of 80"
   expect tab.has_text(css(".handbook li:first-child"), "Blamed for 48 lost lessons.")
   expect tab.has_text(css(".handbook li:last-child"), "Blamed for 28 lost lessons.")
 }

@@ -1,7 +1,8 @@
 // Whatever a button opens is seen from its beginning, and has the focus.
 import test_tabs { BrowserTab, css, wait }
 import ./games { good_year }
-import ./playing { all_saved, open_after, rules_in_force, saved_text }
+import ./playing { open_after, rules_in_force, saved_text, store_year }
+import ./reading { all_saved }
 
 with test_tabs
 
@@ -119,7 +120,7 @@ test "whatever a button opens is seen from its beginning and has the focus, in a
     (Screen { width: 1280, height: 300 }, 270),
     (laptop, 30),
   ] {
-    tab.store(:local, "term", saved_text(good_year()[..way.evening]))
+    store_year(tab, saved_text(good_year()[..way.evening]))
     tab.reload()
     tab.resize(screen.width, screen.height)
     for button in way.buttons.split_text(", ") { tap_at(tab, button, y) }

@@ -8,25 +8,29 @@ pub fn saved_text(decisions: [Decision]) -> Text {
   "\{\"decisions\":{json.encode(decisions.list())}}"
 }
 
-pub fn all_saved(tab: BrowserTab) -> (Text?, Text?) {
-  (tab.stored(:local, "term"), tab.stored(:local, "desk"))
+// These two save some text as another tab would. A frozen tab doesn't hear of it.
+pub fn store_year(tab: BrowserTab, text: Str?, is_heard: Bool = true) {
+  tab.store(:local, "term", text, is_heard: is_heard)
 }
 
-// Opens the page on the evening after these decisions.
-pub fn open_after(decisions: [Decision]) -> BrowserTab {
+pub fn store_desk(tab: BrowserTab, text: Str?, is_heard: Bool = true) {
+  tab.store(:local, "desk", text, is_heard: is_heard)
+}
+
+// Opens the page in a browser that has this text as its saved year.
+pub fn open_with(text: Str) -> BrowserTab {
   tab = open_blank_tab()
-  tab.store(:local, "term", saved_text(decisions))
+  store_year(tab, text)
   tab.visit("/")
   tab
 }
 
+// Opens the page on the evening after these decisions.
+pub fn open_after(decisions: [Decision]) -> BrowserTab { open_with(saved_text(decisions)) }
+
 pub fn sleep_on_it(tab: BrowserTab, button: Str) {
   tab.click(button)
   wait(1300ms)
-}
-
-pub fn report_title(tab: BrowserTab) -> List<Text> {
-  tab.texts(css(".report header .eyebrow, .report h2"))
 }
 
 // `day` is the label of a day in the calendar.

@@ -2,7 +2,8 @@ import test_tabs { BrowserTab, css, open_tab }
 import ./games { careful_term, eventful_term, good_year, idle_year }
 import ./inspector { check_notices, check_report, check_stars, classes_on, square }
 import ./lessons { Lesson }
-import ./playing { go_to_desk, open_after, last_button, play_evening, saved_text, sleep_on_it }
+import ./playing { go_to_desk, last_button, open_after, play_evening, saved_text, sleep_on_it }
+import ./reading { stored_year }
 import ./rules { Rule }
 import ./year { Decision }
 
@@ -56,7 +57,7 @@ test "the good year can be played by the tiles, and each report is still true at
     check_report(tab, decisions[..evening + 1])
   }
 
-  expect tab.stored(:local, "term") == saved_text(decisions)
+  expect stored_year(tab) == saved_text(decisions)
   for day in 0..=36 {
     open_report(tab, day)
     check_report(tab, decisions[..day])
@@ -78,7 +79,7 @@ test "each evening of the good year can be tried again, and its desk leads to th
     check_report(tab, decisions[..day])
     go_to_desk(tab)
     sleep_on_it(tab, last_button(decisions[day]))
-    expect tab.stored(:local, "term") == saved_text(decisions[..day + 1])
+    expect stored_year(tab) == saved_text(decisions[..day + 1])
     go_back_to(tab, day)
   }
 }
@@ -93,7 +94,7 @@ test "each report of a term with repeals is true on the day, and still true at t
     check_stars(tab, decisions[..evening + 1])
   }
 
-  expect tab.stored(:local, "term") == saved_text(decisions)
+  expect stored_year(tab) == saved_text(decisions)
   for day in 0..=decisions.size {
     tab.click(css(".calendar > :nth-child({day + 1})"))
     check_report(tab, decisions[..day])

@@ -1,7 +1,8 @@
 // What a day's report says of the pupils' plan, their excuses and the rules that were in force.
 import test_tabs { css }
 import ./games { careful_term }
-import ./playing { open_after, play_evening, report_title }
+import ./playing { open_after, play_evening }
+import ./reading { picture, report_title }
 import ./year { Decision }
 
 with test_tabs
@@ -23,7 +24,7 @@ test "a teapot, teatime and the mortarboard each make an excuse" {
   ]
 
   tab.click("Show step 2")
-  expect tab.attribute(css(".picture > svg"), "aria-label")
+  expect picture(tab)
     == "The school at dawn. The newt is in the classroom, and is the size of a woolly mammoth. It’s a teapot."
 }
 

@@ -1,13 +1,12 @@
 import test_tabs { BrowserTab, css, wait }
 import ./games { careful_term, idle_term, idle_year }
-import ./playing { open_after, saved_text }
+import ./playing { open_after, saved_text, store_year }
+import ./reading { picture }
 import ./rules { Rule }
-import ./year { Decision }
 import ./words { Person }
+import ./year { Decision }
 
 with test_tabs
-
-fn picture(tab: BrowserTab) -> Text? { tab.attribute(css(".picture > svg"), "aria-label") }
 
 test "a day is acted out step by step, and ends with the newt at the report's size" {
   tab = open_after(careful_term()[..2])
@@ -119,7 +118,7 @@ test "the sleeping newt's snores are clear of the blackboard's words, all year" 
   tab = open_after([])
   tab.resize(1440, 900)
   for evening in 0..36 {
-    tab.store(:local, "term", saved_text(idle_year()[..evening] + [Decision { rule: Rule {} }]))
+    store_year(tab, saved_text(idle_year()[..evening] + [Decision { rule: Rule {} }]))
     wait(2s)
     (snore, lines) = (tab.bounding_box(css(".snore")), tab.bounding_boxes(css(".chalk")))
     expect lines.size == 2 and not lines.any(line => line.overlaps(snore))

@@ -1,8 +1,7 @@
 import test_tabs { BrowserTab, css, open_tab, wait }
 import ./games { careful_term, good_year }
-import ./playing {
-  all_saved, open_after, play_evening, report_title, saved_text, sleep_on_it, try_again_from,
-}
+import ./playing { open_after, play_evening, saved_text, sleep_on_it, store_year, try_again_from }
+import ./reading { all_saved, inspections, picture, report_title, stored_year }
 import ./rules { Rule }
 import ./year { Decision }
 
@@ -70,11 +69,11 @@ test "a mistake that's been gone back on leaves no trace in the handbook" {
   play_evening(tab, careful_term()[1])
   expect tab.count(css(".cancellations li")) == 0 and tab.count(css(".deed")) == 3
   for decision in careful_term()[2..] { play_evening(tab, decision) }
-  expect tab.texts(css(".inspection dd"))[..2] == ["9", "80 of 80"]
+  expect inspections(tab) == [["Outstanding", "9", "80 of 80", "an ice cream van"]]
   expect tab.texts(css(".numeral")) == List.filled_by(9, i => "§ {i + 1}")
 
   careful = open_tab("/", browser: "careful")
-  careful.store(:local, "term", saved_text(careful_term()))
+  store_year(careful, saved_text(careful_term()))
   expect tab.texts(css(".handbook")) == careful.texts(css(".handbook"))
 }
 
@@ -89,9 +88,7 @@ test "that evening's repeals replace tonight's, and pinning its draft gives the 
 
   try_again_from(tab, "Spring 3: a gold star")
   expect tab.texts(css(".score")) == ["1 star"]
-  expect (tab.attribute(css(".picture > svg"), "aria-label") else "").ends_with(
-    "the size of a rhinoceros."
-  )
+  expect picture(tab).ends_with("the size of a rhinoceros.")
   expect tab.has_text(css(".arrival"), "Deportment moves to noon")
   expect desk(tab) == [
     "Rule 13 · your draft for spring 4",
@@ -117,7 +114,8 @@ test "a term's last day shows the handbook, and going on finds that evening's de
     "5 days will be lost, with any stars, rules and repeals since then.",
   ]
   tab.click("Try again")
-  expect tab.texts(css(".inspection dd"))[0] == "9" and tab.is_disabled("Spring")
+  expect inspections(tab) == [["Outstanding", "9", "80 of 80", "an ice cream van"]]
+  expect tab.is_disabled("Spring")
   tab.click("Go on to spring")
   expect desk(tab) == [
     "Rule 10 · your draft for spring 1",
@@ -168,7 +166,7 @@ test "an earlier term is only offered from its last day, and then from any other
   expect tab.count(css(".inspection")) == 2
   try_again_from(tab, "Spring 11: a gold star")
   expect tab.count(css(".inspection")) == 0
-  expect tab.stored(:local, "term") == saved_text(good_year()[..23])
+  expect stored_year(tab) == saved_text(good_year()[..23])
 }
 
 test "another tab follows to the same evening and desk, even out of its own night" {
@@ -195,7 +193,7 @@ test "it works when the browser can't save it" {
 
   tab.set_storage_full(false)
   sleep_on_it(tab, "Pin up Rule 2")
-  expect tab.stored(:local, "term") == saved_text(careful_term()[..2])
+  expect stored_year(tab) == saved_text(careful_term()[..2])
 }
 
 test "a double click neither answers the question nor presses what's behind it" {

@@ -1,17 +1,11 @@
-import test_tabs { BrowserTab, open_blank_tab, open_tab, wait }
+import test_tabs { open_tab, wait }
 import ./games { careful_term, idle_term, idle_year }
-import ./playing { report_title, saved_text, sleep_on_it }
+import ./playing { open_after, open_with, saved_text, sleep_on_it, store_year }
+import ./reading { report_title, stored_year }
 
 with test_tabs
 
 const lost = "Your saved term couldn't be read, so this is a new one."
-
-fn open_with(text: Str) -> BrowserTab {
-  tab = open_blank_tab()
-  tab.store(:local, "term", text)
-  tab.visit("/")
-  tab
-}
 
 test "the page says that a year couldn't be read, until the first night" {
   tab = open_with("nonsense")
@@ -46,7 +40,7 @@ test "however a year is damaged, the message stays until it's dismissed, and the
   tab.click("Dusk")
   wait(1s)
   expect not tab.is_visible(lost)
-  expect tab.stored(:local, "term") == damaged
+  expect stored_year(tab) == damaged
 }
 
 test "a first visit says nothing of a lost year" { expect not open_tab("/").is_visible(lost) }
@@ -63,11 +57,11 @@ test "the message is gone after a night and after Start again, even if neither c
 }
 
 test "a tab that's open when its year is damaged has lost nothing, and saves it again at night" {
-  tab = open_with(saved_text(idle_term()[..2]))
-  tab.store(:local, "term", "nonsense", is_heard: each(true, false))
+  tab = open_after(idle_term()[..2])
+  store_year(tab, "nonsense", is_heard: each(true, false))
   tab.click("Tower")
   expect report_title(tab)[0] == "Incident report · day 2"
   expect not tab.is_visible(lost)
   sleep_on_it(tab, "No new rule tonight")
-  expect tab.stored(:local, "term") == saved_text(idle_term()[..3])
+  expect stored_year(tab) == saved_text(idle_term()[..3])
 }

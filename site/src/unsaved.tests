@@ -3,16 +3,12 @@ import test_tabs { BrowserTab, css }
 import ./games { careful_term }
 import ./inspector { square }
 import ./playing {
-  open_after, play_evening, prepare, report_title, rules_in_force, saved_text, sleep_on_it,
-  try_again_from,
+  open_after, play_evening, prepare, rules_in_force, saved_text, sleep_on_it, try_again_from,
 }
+import ./reading { report_title, stored_year, unsaved_warnings }
 import ./year { Decision }
 
 with test_tabs
-
-fn warnings(tab: BrowserTab) -> Int {
-  tab.screen().split_text("Your changes couldn't be saved on this device.").list().size - 1
-}
 
 fn open_day_3_with_storage_full() -> BrowserTab {
   tab = open_after(careful_term()[..3])
@@ -25,15 +21,15 @@ test "a night brings the warning back, a tile doesn't, and it goes once the year
   play_evening(tab, careful_term()[3])
   tab.click("Dismiss")
   prepare(tab, careful_term()[4])
-  expect warnings(tab) == 0
+  expect unsaved_warnings(tab) == 0
   sleep_on_it(tab, "Pin up Rule 5")
-  expect warnings(tab) == 1
+  expect unsaved_warnings(tab) == 1
   sleep_on_it(tab, "No new rule tonight")
-  expect warnings(tab) == 1
+  expect unsaved_warnings(tab) == 1
 
   tab.set_storage_full(false)
   play_evening(tab, careful_term()[6])
-  expect warnings(tab) == 0
+  expect unsaved_warnings(tab) == 0
   tab.reload()
   expect report_title(tab)[0] == "Incident report · day 7"
 }
@@ -42,18 +38,18 @@ test "trying again brings the warning back" {
   tab = open_day_3_with_storage_full()
   for decision in careful_term()[3..5] { play_evening(tab, decision) }
   tab.click("Dismiss")
-  expect warnings(tab) == 0
+  expect unsaved_warnings(tab) == 0
   try_again_from(tab, "Day 4: a gold star")
-  expect report_title(tab)[0] == "Incident report · day 4" and warnings(tab) == 1
+  expect report_title(tab)[0] == "Incident report · day 4" and unsaved_warnings(tab) == 1
 }
 
 test "starting again brings back a warning that was noted, and leaves the saved year as it was" {
   tab = open_day_3_with_storage_full()
   sleep_on_it(tab, "No new rule tonight")
   tab.click("Noted")
-  expect warnings(tab) == 0
+  expect unsaved_warnings(tab) == 0
   for button in ["Start again", "Feed the newt"] { tab.click(button) }
-  expect report_title(tab)[0] == "Incident report · before term" and warnings(tab) == 1
+  expect report_title(tab)[0] == "Incident report · before term" and unsaved_warnings(tab) == 1
   tab.reload()
   expect report_title(tab)[0] == "Incident report · day 3"
 }
@@ -135,9 +131,9 @@ fn check_warnings(moves: [Move]) {
   tab.click(rules_in_force())
   var model = Model { played: careful_term()[..3], saved: careful_term()[..3] }
   for move in moves {
-    always(() => warnings(tab) <= 1, () => make_move(tab, move, edit model))
-    expect warnings(tab) == if model.is_warned { 1 } else { 0 }
-    expect tab.stored(:local, "term") == saved_text(model.saved)
+    always(() => unsaved_warnings(tab) <= 1, () => make_move(tab, move, edit model))
+    expect unsaved_warnings(tab) == if model.is_warned { 1 } else { 0 }
+    expect stored_year(tab) == saved_text(model.saved)
   }
 }
 
