@@ -3,7 +3,8 @@ import json
 import test_tabs { BrowserTab, css, open_tab }
 import ./games { careful_term, good_year, tyrants_term }
 import ./playing {
-  open_after, play_evening, saved_text, sleep_on_it, store_desk, store_year, try_again_from,
+  open_after, play_evening, saved_text, sleep_on_it, square, start_again, store_desk, store_year,
+  try_again_from,
 }
 import ./reading { all_saved, report_title, stored_desk, stored_year, unsaved_warnings }
 import ./rules { Rule }
@@ -128,7 +129,7 @@ test "a night repeals the rules that its tab showed as marked, and no others" {
 test "a yes to Start again clears the year and the desk, even in a tab that's behind" {
   tab = open_busy_evening()
   play_unheard(tab, Papers { after: careful_term()[..3], repeals: [1] })
-  for button in ["Start again", "Feed the newt"] { tab.click(button) }
+  start_again(tab)
   expect stored_year(tab) == saved_text([])
   expect stored_desk(tab) == json.encode(Papers {})
   expect tab.count(css(".toast")) == 0
@@ -173,7 +174,7 @@ test "a tab that has gone on, and missed a whole term, is shown that term's verd
 
 fn open_question_about_day_3() -> BrowserTab {
   tab = open_after(careful_term()[..6])
-  for button in ["Day 3: the newt grew", "Try again from here"] { tab.click(button) }
+  for button in [square(3), "Try again from here"] { tab.click(button) }
   tab
 }
 
@@ -187,7 +188,7 @@ test "a tab that's behind doesn't go back, whether it fell behind before the que
   )
 
   tab = open_after(careful_term()[..6])
-  buttons = ["Day 3: the newt grew", "Try again from here", "Try again"]
+  buttons = [square(3), "Try again from here", "Try again"]
   pressed_first = each(1, 2)
   for button in buttons[..pressed_first] { tab.click(button) }
   play_unheard(tab, Papers { after, repeals: [1] })
@@ -214,7 +215,7 @@ test "hearing of another tab's night while the question is open doesn't make a y
 
 test "of two tabs that are both asking, only the first to say yes goes back" {
   (first, second) = (open_question_about_day_3(), open_tab("/"))
-  try_again_from(second, "Day 5: a gold star")
+  try_again_from(second, 5)
   theirs = all_saved(second)
   first.click("Try again")
   expect all_saved(first) == theirs and first.is_visible(moved_on)
@@ -233,7 +234,7 @@ test "a night in a tab that has missed a going back only catches it up" {
   tab = open_after(careful_term()[..6])
   other = open_tab("/", browser: "out of earshot")
   store_year(other, saved_text(careful_term()[..6]))
-  try_again_from(other, "Day 3: the newt grew")
+  try_again_from(other, 3)
   store_year(tab, stored_year(other), is_heard: false)
   store_desk(tab, stored_desk(other), is_heard: false)
 
@@ -251,7 +252,7 @@ test "a tab whose own year couldn't be saved goes back alone, and leaves another
   tab.set_storage_full(false)
   play_unheard(tab, Papers { after: careful_term()[..4], repeals: [1] })
   theirs = all_saved(tab)
-  try_again_from(tab, "Day 1: the newt grew")
+  try_again_from(tab, 1)
   expect all_saved(tab) == theirs
   expect report_title(tab)[0] == "Incident report · day 1"
   expect unsaved_warnings(tab) == 1

@@ -1,6 +1,6 @@
 import test_tabs { css, wait }
 import ./games { careful_term, complacent_year, good_year }
-import ./playing { open_after, sleep_on_it }
+import ./playing { open_after, pick_day, sleep_on_it, start_again }
 import ./reading { picture, report_title }
 import ./rules { Rule }
 import ./year { Decision }
@@ -37,7 +37,7 @@ test "a quiet day with every lesson held earns a star" {
 
 test "an old report has the newt and the rulebook as they were that day" {
   tab = open_after(careful_term()[..3] + [Decision { repeals: [1] }])
-  tab.click("Day 1: the newt grew")
+  pick_day(tab, 1)
   expect report_title(tab)
     == ["Incident report · day 1", "The newt is now the size of a grand piano"]
   tab.click(css(".report summary"))
@@ -51,13 +51,13 @@ test "on a phone, the way back doesn't cover an old report's date" {
   set_time_limit(2m)
   tab = open_after(careful_term()[..2])
   tab.resize(340, 700)
-  tab.click("Before term: the newt grew")
+  pick_day(tab, 0)
   expect not tab.bounding_box("Back to day 2").overlaps(tab.bounding_box(css(".report .eyebrow")))
 }
 
 test "a new day's report replaces an old one that was left open" {
   tab = open_after(careful_term()[..2])
-  tab.click("Before term: the newt grew")
+  pick_day(tab, 0)
   sleep_on_it(tab, "No new rule tonight")
   expect report_title(tab)[0] == "Incident report · day 3"
 }
@@ -68,9 +68,8 @@ test "starting again asks first, and then clears the desk too" {
   tab.click("Start again")
   tab.click("Cancel")
   expect report_title(tab)[0] == "Incident report · day 2"
-  tab.click("Day 1: the newt grew")
-  tab.click("Start again")
-  tab.click("Feed the newt")
+  pick_day(tab, 1)
+  start_again(tab)
   expect report_title(tab)[0] == "Incident report · before term"
   expect tab.texts(css(".draft .slot-place")) == ["in the classroom"]
 }
@@ -78,15 +77,14 @@ test "starting again asks first, and then clears the desk too" {
 test "starting again in the night doesn't let the old rule through" {
   tab = open_after(careful_term()[..2])
   tab.click("Pin up Rule 3")
-  tab.click("Start again")
-  tab.click("Feed the newt")
+  start_again(tab)
   wait(5s)
   expect report_title(tab)[0] == "Incident report · before term"
 }
 
 test "an old report's excuse quotes a rule that has since been repealed" {
   tab = open_after(careful_term()[..1] + [Decision { repeals: [1] }])
-  tab.click("Day 1: the newt grew")
+  pick_day(tab, 1)
   expect tab.texts(css(".excuse")) == ["“Rule 1 says ‘the newt.’ This was the pumpkin.”"]
 }
 
@@ -96,7 +94,7 @@ test "a spring day is named with its term, and the calendar and the score are sp
   expect tab.texts(css(".desk h2")) == ["Rule 13 · your draft for spring 4"]
   expect tab.count(css(".calendar > *")) == 12 and tab.texts(css(".future"))[0] == "4"
   expect tab.is_visible("Spring 3: a gold star") and tab.texts(css(".score")) == ["1 star"]
-  tab.click("Spring 1: the newt grew")
+  pick_day(tab, 13)
   expect report_title(tab)
     == ["Incident report · spring 1", "The newt is now the size of a grand piano"]
   expect tab.is_visible("Back to spring 3")
@@ -107,14 +105,14 @@ test "an earlier term keeps its stars, and its reports their rooms" {
   expect tab.texts(css(".score")) == ["0 stars"]
   tab.click("Autumn")
   expect tab.texts(css(".score")) == ["9 stars"] and tab.is_visible("Day 12: a gold star")
-  tab.click("Day 1: the newt grew")
+  pick_day(tab, 1)
   expect tab.has_text(css(".steps li:last-child .deed"), "in the classroom")
   tab.click("Skip")
   expect picture(tab)
     == "The school at dusk. The newt is in the classroom, and is the size of a grand piano."
 
-  tab.click("Spring")
-  tab.click("Spring 3: the newt grew, 1 lesson canceled")
+  pick_day(tab, 15)
+  expect tab.is_visible("Spring 3: the newt grew, 1 lesson canceled")
   expect tab.texts(css(".cancellations li")) == [
     "Dueling. Major Flinch needs a first-year to summon the mirror in the greenhouse at noon, and Rule 5 forbids it.",
   ]

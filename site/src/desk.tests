@@ -1,6 +1,6 @@
 import test_tabs { css, open_tab, wait }
 import ./games { careful_term }
-import ./playing { open_after, saved_text, sleep_on_it, store_desk }
+import ./playing { open_after, saved_text, sleep_on_it, start_again, store_desk }
 import ./reading { report_title, stored_year, unsaved_warnings }
 import ./rules { Rule }
 
@@ -116,8 +116,7 @@ test "the first evening's draft stays up overnight, but doesn't come back in a n
   tab.click("Pin up Rule 1")
   expect tab.texts(css(".draft .slot-place")) == ["in the tower"]
   wait(2s)
-  tab.click("Start again")
-  tab.click("Feed the newt")
+  start_again(tab)
   expect tab.texts(css(".draft .slot-place")) == ["in the classroom"]
 }
 

@@ -1,6 +1,6 @@
 import test_tabs { css, open_tab, wait }
 import ./games { careful_term, complacent_year, cunning_term, good_year, idle_term, tyrants_term }
-import ./playing { open_after, play_evening, saved_text, sleep_on_it }
+import ./playing { open_after, play_evening, saved_text, sleep_on_it, start_again }
 import ./reading { inspections, picture, report_title, stored_year }
 import ./rules { Rule }
 import ./year { Decision }
@@ -37,8 +37,7 @@ test "a head teacher who wrote nothing gets a blank handbook, and can try again"
   tab = open_after(idle_term())
   expect tab.is_visible("This page is intentionally left blank. So are the others.")
   expect inspections(tab) == [["A newt with a school attached", "0", "80 of 80", "the school"]]
-  tab.click("Start again")
-  tab.click("Feed the newt")
+  start_again(tab)
   expect tab.is_visible("Pin up Rule 1")
 }
 

@@ -1,6 +1,6 @@
 import test_tabs { css, open_tab, wait }
 import ./games { careful_term, good_year, idle_term, tyrants_term }
-import ./playing { open_after, open_with, play_evening, saved_text, sleep_on_it }
+import ./playing { open_after, open_with, play_evening, saved_text, sleep_on_it, start_again }
 import ./reading {
   inspections, picture, report_title, something_has_focus, stored_desk, stored_year,
 }
@@ -125,7 +125,8 @@ test "the handbook can be opened in spring, and stands as at autumn's verdict" {
 
   tab.click("Back to the desk")
   expect tab.texts(css(".draft")) == draft
-  for button in ["Handbook", "Start again", "Feed the newt"] { tab.click(button) }
+  tab.click("Handbook")
+  start_again(tab)
   expect report_title(tab)[0] == "Incident report · before term"
   expect tab.is_visible("Rules in force (0)")
   expect not tab.is_visible("Handbook") and not tab.is_visible("The School Handbook")

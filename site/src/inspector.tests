@@ -2,6 +2,7 @@
 // what they forbid are worked out here from plain words. The plan comes from the game's proved
 // search, which is given a rulebook that's made here.
 import test_tabs { BrowserTab, css }
+import ./playing { square }
 import ./reading { picture }
 import ./rules { Rule, Rulebook, Scope }
 import ./search { find_loophole }
@@ -227,9 +228,22 @@ pub fn check_notices(tab: BrowserTab, day: Int) {
   }
 }
 
-// A day's place in its own term's calendar. Only autumn's begins with day 0.
-pub fn square(day: Int) -> Text {
-  ".calendar > :nth-child({if day <= 12 { day + 1 } else { (day - 1) % 12 + 1 }})"
+// What a day's square is called, as a screen reader says it.
+fn label(number: Int, day: Expected) -> Text {
+  date = match number {
+    0 => "Before term"
+    1..=12 => "Day {number}"
+    13..=24 => "Spring {number - 12}"
+    else => "Summer {number - 24}"
+  }
+
+  if day.has_star { return "{date}: a gold star" }
+  newt = if day.steps.is_empty() { "quiet" } else { "the newt grew" }
+  match day.lost.size {
+    0 => "{date}: {newt}"
+    1 => "{date}: {newt}, 1 lesson canceled"
+    else => "{date}: {newt}, {day.lost.size} lessons canceled"
+  }
 }
 
 // The calendar and the score have to agree with every day so far of the last decision's term.
@@ -238,9 +252,10 @@ pub fn check_stars(tab: BrowserTab, decisions: [Decision]) {
   first = if decisions.size <= 12 { 0 } else if decisions.size <= 24 { 13 } else { 25 }
   for number in first..=decisions.size {
     day = day_after(decisions[..number])
-    expect (tab.count(css("{square(number)}.star")) == 1) == day.has_star
-    expect (tab.count(css("{square(number)}.incident")) == 0) == day.steps.is_empty()
-    expect tab.texts(css("{square(number)} .lost"))
+    expect tab.name_of(square(number)) == label(number, day)
+    expect (tab.count(square(number, ".star")) == 1) == day.has_star
+    expect (tab.count(square(number, ".incident")) == 0) == day.steps.is_empty()
+    expect tab.texts(square(number, " .lost"))
       == if day.lost.is_empty() { [] } else { ["{day.lost.size}"] }
     if day.has_star { stars += 1 }
   }

@@ -1,13 +1,13 @@
 import test_tabs { css, wait }
 import ./games { careful_term, good_year }
-import ./playing { open_after, saved_text, store_year }
+import ./playing { open_after, pick_day, saved_text, square, store_year }
 import ./reading { report_title, something_has_focus }
 
 with test_tabs
 
 test "the way back and Start again each put the focus on the report that's now shown" {
   tab = open_after(careful_term()[..3])
-  tab.click("Day 1: the newt grew")
+  pick_day(tab, 1)
   tab.press_in("Back to day 3", "enter")
   expect report_title(tab)[0] == "Incident report · day 3"
   expect tab.is_focused(css(".report"))
@@ -20,21 +20,21 @@ test "the way back and Start again each put the focus on the report that's now s
 
 test "something has the focus after each kind of button" {
   set_time_limit(2m)
-  buttons = each(
-    "Day 1: the newt grew, Back to day 3",
-    "Day 1: the newt grew, Try again from here, Cancel",
-    "Day 1: the newt grew, Try again from here, Try again",
-    "How to play, Noted",
-    "Start again, Cancel",
-    "Start again, Feed the newt",
-    "Skip, Replay, Show step 1",
-    "Tower, Any hour, Pin up Rule 4",
-    "No new rule tonight, Start again, Feed the newt",
-    "Rules in force (3), Repeal Rule 1, Keep Rule 1, Amend Rule 1",
+  buttons: List<Text> = each(
+    [square(1), "Back to day 3"],
+    [square(1), "Try again from here", "Cancel"],
+    [square(1), "Try again from here", "Try again"],
+    ["How to play", "Noted"],
+    ["Start again", "Cancel"],
+    ["Start again", "Feed the newt"],
+    ["Skip", "Replay", "Show step 1"],
+    ["Tower", "Any hour", "Pin up Rule 4"],
+    ["No new rule tonight", "Start again", "Feed the newt"],
+    ["Rules in force (3)", "Repeal Rule 1", "Keep Rule 1", "Amend Rule 1"],
   )
 
   tab = open_after(careful_term()[..3])
-  for button in buttons.split_text(", ") {
+  for button in buttons {
     tab.press_in(button, "enter")
     wait(2s)
     expect something_has_focus(tab)

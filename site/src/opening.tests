@@ -1,7 +1,7 @@
 // Whatever a button opens is seen from its beginning, and has the focus.
 import test_tabs { BrowserTab, css, wait }
 import ./games { good_year }
-import ./playing { open_after, rules_in_force, saved_text, store_year }
+import ./playing { open_after, rules_in_force, saved_text, square, store_year }
 import ./reading { all_saved }
 
 with test_tabs
@@ -84,21 +84,21 @@ test "the memo opens at its heading, and Noted can be reached by scrolling or by
 }
 
 // On an evening of the good year, the last of these buttons opens that part of the page.
-table Way        | evening: Int | part: Str   | buttons: Str {
-  spring         | 12           | ".desk"     | "Go on to spring"
-  summer         | 24           | ".desk"     | "Go on to summer"
-  desk           | 29           | ".desk"     | "Handbook, Back to the desk"
-  amend          | 27           | ".desk"     | "Rules in force (12), Amend Rule 18"
-  handbook       | 29           | ".handbook" | "Handbook"
-  last_handbook  | 36           | ".handbook" | "Handbook"
-  memo           | 0            | "dialog"    | "How to play"
-  old_report     | 3            | ".report"   | "Day 2: the newt grew"
-  todays_report  | 3            | ".report"   | "Day 2: the newt grew, Back to day 3"
-  try_question   | 3            | "dialog"    | "Day 2: the newt grew, Try again from here"
-  try_again      | 3            | ".report"   | "Day 2: the newt grew, Try again from here, Try again"
-  start_question | 29           | "dialog"    | "Start again"
-  start_again    | 29           | ".report"   | "Start again, Feed the newt"
-  night          | 3            | ".picture"  | "No new rule tonight"
+table Way        | evening: Int | part: Str   | buttons: List<Text> {
+  spring         | 12           | ".desk"     | ["Go on to spring"]
+  summer         | 24           | ".desk"     | ["Go on to summer"]
+  desk           | 29           | ".desk"     | ["Handbook", "Back to the desk"]
+  amend          | 27           | ".desk"     | ["Rules in force (12)", "Amend Rule 18"]
+  handbook       | 29           | ".handbook" | ["Handbook"]
+  last_handbook  | 36           | ".handbook" | ["Handbook"]
+  memo           | 0            | "dialog"    | ["How to play"]
+  old_report     | 3            | ".report"   | [square(2)]
+  todays_report  | 3            | ".report"   | [square(2), "Back to day 3"]
+  try_question   | 3            | "dialog"    | [square(2), "Try again from here"]
+  try_again      | 3            | ".report"   | [square(2), "Try again from here", "Try again"]
+  start_question | 29           | "dialog"    | ["Start again"]
+  start_again    | 29           | ".report"   | ["Start again", "Feed the newt"]
+  night          | 3            | ".picture"  | ["No new rule tonight"]
 }
 
 // The part's first several lines are on the screen, and it hasn't scrolled past its own heading.
@@ -123,7 +123,7 @@ test "whatever a button opens is seen from its beginning and has the focus, in a
     store_year(tab, saved_text(good_year()[..way.evening]))
     tab.reload()
     tab.resize(screen.width, screen.height)
-    for button in way.buttons.split_text(", ") { tap_at(tab, button, y) }
+    for button in way.buttons { tap_at(tab, button, y) }
     expect is_seen_from_beginning(tab, screen, way.part)
     expect tab.count(css("{way.part}:focus-within")) == 1
   }

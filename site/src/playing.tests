@@ -33,10 +33,26 @@ pub fn sleep_on_it(tab: BrowserTab, button: Str) {
   wait(1300ms)
 }
 
-// `day` is the label of a day in the calendar.
-pub fn try_again_from(tab: BrowserTab, day: Str) {
-  tab.click(day)
+// A day's square in its own term's calendar, of which only autumn's begins with day 0. Spring 1 is
+// day 13, and summer 1 is day 25. `more` is the rest of a longer selector.
+pub fn square(day: Int, more: Str = "") -> Text {
+  css(".calendar > :nth-child({if day <= 12 { day + 1 } else { (day - 1) % 12 + 1 }}){more}")
+}
+
+// Opens a day's report from the calendar, first turning to its term if another is shown.
+pub fn pick_day(tab: BrowserTab, day: Int) {
+  term = if day <= 12 { "Autumn" } else if day <= 24 { "Spring" } else { "Summer" }
+  if tab.attribute(term, "aria-selected") != "true" { tab.click(term) }
+  tab.click(square(day))
+}
+
+pub fn try_again_from(tab: BrowserTab, day: Int) {
+  pick_day(tab, day)
   for button in ["Try again from here", "Try again"] { tab.click(button) }
+}
+
+pub fn start_again(tab: BrowserTab) {
+  for button in ["Start again", "Feed the newt"] { tab.click(button) }
 }
 
 // Makes a decision as a player would, so the test fails if the desk doesn't allow it.

@@ -1,8 +1,11 @@
-import test_tabs { BrowserTab, css, open_tab }
+import test_tabs { css, open_tab }
 import ./games { careful_term, eventful_term, good_year, idle_year }
-import ./inspector { check_notices, check_report, check_stars, classes_on, square }
+import ./inspector { check_notices, check_report, check_stars, classes_on }
 import ./lessons { Lesson }
-import ./playing { go_to_desk, last_button, open_after, play_evening, saved_text, sleep_on_it }
+import ./playing {
+  go_to_desk, last_button, open_after, pick_day, play_evening, saved_text, sleep_on_it,
+  try_again_from,
+}
 import ./reading { stored_year }
 import ./rules { Rule }
 import ./year { Decision }
@@ -22,13 +25,8 @@ test "whatever is decided, the report keeps the three promises" (
   check_stars(tab, decisions)
 
   // Yesterday's report still answers to yesterday's rules.
-  tab.click(css(".calendar > :nth-child({decisions.size})"))
+  pick_day(tab, decisions.size - 1)
   check_report(tab, decisions[..decisions.size - 1])
-}
-
-fn open_report(tab: BrowserTab, day: Int) {
-  tab.click(if day <= 12 { "Autumn" } else if day <= 24 { "Spring" } else { "Summer" })
-  tab.click(css(square(day)))
 }
 
 type LaterEvenings = Int where 11 <= it <= 34
@@ -42,7 +40,7 @@ test "whatever is decided in spring or summer, each report answers to its own da
   tab = open_after(decisions)
   check_report(tab, decisions)
   check_stars(tab, decisions)
-  open_report(tab, decisions.size - 1)
+  pick_day(tab, decisions.size - 1)
   check_report(tab, decisions[..decisions.size - 1])
 }
 
@@ -59,15 +57,10 @@ test "the good year can be played by the tiles, and each report is still true at
 
   expect stored_year(tab) == saved_text(decisions)
   for day in 0..=36 {
-    open_report(tab, day)
+    pick_day(tab, day)
     check_report(tab, decisions[..day])
     if day is 12 | 24 | 36 { check_stars(tab, decisions[..day]) }
   }
-}
-
-fn go_back_to(tab: BrowserTab, day: Int) {
-  open_report(tab, day)
-  for button in ["Try again from here", "Try again"] { tab.click(button) }
 }
 
 test "each evening of the good year can be tried again, and its desk leads to the same day" {
@@ -75,12 +68,12 @@ test "each evening of the good year can be tried again, and its desk leads to th
   decisions = good_year()
   tab = open_after(decisions)
   for day in reverse 0..36 {
-    go_back_to(tab, day)
+    try_again_from(tab, day)
     check_report(tab, decisions[..day])
     go_to_desk(tab)
     sleep_on_it(tab, last_button(decisions[day]))
     expect stored_year(tab) == saved_text(decisions[..day + 1])
-    go_back_to(tab, day)
+    try_again_from(tab, day)
   }
 }
 
@@ -96,7 +89,7 @@ test "each report of a term with repeals is true on the day, and still true at t
 
   expect stored_year(tab) == saved_text(decisions)
   for day in 0..=decisions.size {
-    tab.click(css(".calendar > :nth-child({day + 1})"))
+    pick_day(tab, day)
     check_report(tab, decisions[..day])
   }
 }
@@ -146,8 +139,7 @@ test "the page fits a phone, at the start, in the middle and at the end" {
 test "no button covers any words, at any width" {
   set_time_limit(5m)
   tab = open_after((eventful_term() + idle_year())[..each(10, 12, 18, 24)])
-  tab.click("Autumn")
-  tab.click("Day 5: the newt grew, 2 lessons canceled")
+  pick_day(tab, 5)
   for width in [340, 390, 700, 1000, 1280] {
     tab.resize(width, 700)
     words = tab.bounding_boxes(css("h1, h2, h3, p"))

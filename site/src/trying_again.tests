@@ -1,6 +1,8 @@
 import test_tabs { BrowserTab, css, open_tab, wait }
 import ./games { careful_term, good_year }
-import ./playing { open_after, play_evening, saved_text, sleep_on_it, store_year, try_again_from }
+import ./playing {
+  open_after, pick_day, play_evening, saved_text, sleep_on_it, square, store_year, try_again_from,
+}
 import ./reading { all_saved, inspections, picture, report_title, stored_year }
 import ./rules { Rule }
 import ./year { Decision }
@@ -31,7 +33,7 @@ test "it asks first, and no leaves everything as it was" {
   tab = ban_the_teapot()
   before = all_saved(tab)
   expect not tab.is_visible(offer)
-  for button in ["Day 1: the newt grew", offer] { tab.click(button) }
+  for button in [square(1), offer] { tab.click(button) }
   expect question(tab) == [
     "Try again from day 1?",
     "2 days will be lost, with any stars, rules and repeals since then.",
@@ -44,7 +46,7 @@ test "it asks first, and no leaves everything as it was" {
 
 test "yes makes that day today, with its rule as the draft, and a reload shows the same" {
   tab = ban_the_teapot()
-  for button in ["Day 1: the newt grew", offer, "Cancel", offer, "Try again"] { tab.click(button) }
+  for button in [square(1), offer, "Cancel", offer, "Try again"] { tab.click(button) }
   expect tab.is_focused(css(".report"))
   for _ in 0..2 {
     expect report_title(tab)[0] == "Incident report · day 1"
@@ -65,7 +67,7 @@ test "yes makes that day today, with its rule as the draft, and a reload shows t
 test "a mistake that's been gone back on leaves no trace in the handbook" {
   tab = ban_the_teapot()
   expect tab.texts(css(".lost"))[0] == "4"
-  try_again_from(tab, "Day 1: the newt grew")
+  try_again_from(tab, 1)
   play_evening(tab, careful_term()[1])
   expect tab.count(css(".cancellations li")) == 0 and tab.count(css(".deed")) == 3
   for decision in careful_term()[2..] { play_evening(tab, decision) }
@@ -79,14 +81,12 @@ test "a mistake that's been gone back on leaves no trace in the handbook" {
 
 test "that evening's repeals replace tonight's, and pinning its draft gives the same next day" {
   tab = open_after(good_year()[..17])
-  for button in ["Rules in force (12)", "Repeal Rule 1", "Spring 4: the newt grew"] {
-    tab.click(button)
-  }
+  for button in ["Rules in force (12)", "Repeal Rule 1", square(16)] { tab.click(button) }
 
   steps = tab.texts(css(".steps li"))
   expect steps.size == 4 and tab.texts(css(".score")) == ["2 stars"]
 
-  try_again_from(tab, "Spring 3: a gold star")
+  try_again_from(tab, 15)
   expect tab.texts(css(".score")) == ["1 star"]
   expect picture(tab).ends_with("the size of a rhinoceros.")
   expect tab.has_text(css(".arrival"), "Deportment moves to noon")
@@ -126,7 +126,7 @@ test "a term's last day shows the handbook, and going on finds that evening's de
 
 test "an evening when nothing was pinned has the usual draft, and the way back reaches before term" {
   tab = open_after(careful_term()[..7])
-  try_again_from(tab, "Day 5: a gold star")
+  try_again_from(tab, 5)
   expect tab.texts(css(".score")) == ["2 stars"]
   expect desk(tab) == [
     "Rule 6 · your draft for day 6",
@@ -136,7 +136,7 @@ test "an evening when nothing was pinned has the usual draft, and the way back r
   tiles = tab.texts(css(".tile"))
   expect tiles.has("Mirror") and not tiles.has("Shrink") and not tiles.has("Ruler")
 
-  for button in ["Before term: the newt grew", offer] { tab.click(button) }
+  for button in [square(0), offer] { tab.click(button) }
   expect question(tab)[0] == "Try again from before term?"
   tab.click("Try again")
   expect tab.count(css(".memo")) == 1 and tab.is_visible("Rules in force (0)")
@@ -148,31 +148,31 @@ test "the memo mentions the button" { expect open_tab("/").has_text(css(".memo")
 
 test "it can't be used during a night" {
   tab = open_after(careful_term()[..3])
-  for button in ["No new rule tonight", "Day 1: the newt grew"] { tab.click(button) }
+  for button in ["No new rule tonight", square(1)] { tab.click(button) }
   expect tab.is_disabled(offer)
   wait(2s)
-  tab.click("Day 1: the newt grew")
+  pick_day(tab, 1)
   expect tab.is_enabled(offer)
 }
 
 test "an earlier term is only offered from its last day, and then from any other" {
   tab = open_after(good_year())
-  for button in ["Autumn", "Day 5: a gold star", "Spring", "Spring 11: a gold star"] {
+  for button in ["Autumn", square(5), "Spring", square(23)] {
     tab.click(button)
     expect tab.is_visible(offer) == (button == "Spring")
   }
 
-  try_again_from(tab, "Spring 12: a gold star")
+  try_again_from(tab, 24)
   expect tab.count(css(".inspection")) == 2
-  try_again_from(tab, "Spring 11: a gold star")
+  try_again_from(tab, 23)
   expect tab.count(css(".inspection")) == 0
   expect stored_year(tab) == saved_text(good_year()[..23])
 }
 
 test "another tab follows to the same evening and desk, even out of its own night" {
   (first, second) = (open_after(good_year()[..17]), open_tab("/"))
-  second.click(each("Spring 4: the newt grew", "Handbook", "No new rule tonight"))
-  try_again_from(first, "Spring 3: a gold star")
+  second.click(each(square(16), "Handbook", "No new rule tonight"))
+  try_again_from(first, 15)
   for _ in 0..2 {
     expect report_title(second)[0] == "Incident report · spring 3"
     expect desk(second) == desk(first) and second.is_enabled("Pin up Rule 13")
@@ -184,7 +184,7 @@ test "it works when the browser can't save it" {
   tab = open_after(careful_term()[..3])
   before = all_saved(tab)
   tab.set_storage_full(true)
-  try_again_from(tab, "Day 1: the newt grew")
+  try_again_from(tab, 1)
   expect all_saved(tab) == before
   expect desk(tab) == [
     "Rule 2 · your draft for day 2",
@@ -199,7 +199,7 @@ test "it works when the browser can't save it" {
 test "a double click neither answers the question nor presses what's behind it" {
   set_time_limit(2m)
   tab = open_after(careful_term()[..3])
-  tab.click("Day 1: the newt grew")
+  pick_day(tab, 1)
   tab.double_click(offer)
   expect all_saved(tab) == (some(saved_text(careful_term()[..3])), none)
   wait(1s)
@@ -213,7 +213,7 @@ test "a double click neither answers the question nor presses what's behind it" 
 
 test "the question names the day before term, and a single day that will be lost" {
   tab = open_after(careful_term()[..1])
-  for button in ["Before term: the newt grew", offer] { tab.click(button) }
+  for button in [square(0), offer] { tab.click(button) }
   expect question(tab) == [
     "Try again from before term?",
     "1 day will be lost, with any stars, rules and repeals since then.",

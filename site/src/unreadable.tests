@@ -1,6 +1,6 @@
 import test_tabs { open_tab, wait }
 import ./games { careful_term, idle_term, idle_year }
-import ./playing { open_after, open_with, saved_text, sleep_on_it, store_year }
+import ./playing { open_after, open_with, saved_text, sleep_on_it, start_again, store_year }
 import ./reading { report_title, stored_year }
 
 with test_tabs
@@ -51,7 +51,7 @@ test "the message is gone after a night and after Start again, even if neither c
   expect tab.is_visible(lost)
   sleep_on_it(tab, "No new rule tonight")
   expect not tab.is_visible(lost)
-  for button in ["Start again", "Feed the newt"] { tab.click(button) }
+  start_again(tab)
   expect report_title(tab)[0] == "Incident report · before term"
   expect not tab.is_visible(lost)
 }

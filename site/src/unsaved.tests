@@ -1,9 +1,9 @@
 // The head teacher is told of every night that isn't saved.
 import test_tabs { BrowserTab, css }
 import ./games { careful_term }
-import ./inspector { square }
 import ./playing {
-  open_after, play_evening, prepare, rules_in_force, saved_text, sleep_on_it, try_again_from,
+  open_after, play_evening, prepare, rules_in_force, saved_text, sleep_on_it, start_again,
+  try_again_from,
 }
 import ./reading { report_title, stored_year, unsaved_warnings }
 import ./year { Decision }
@@ -39,7 +39,7 @@ test "trying again brings the warning back" {
   for decision in careful_term()[3..5] { play_evening(tab, decision) }
   tab.click("Dismiss")
   expect unsaved_warnings(tab) == 0
-  try_again_from(tab, "Day 4: a gold star")
+  try_again_from(tab, 4)
   expect report_title(tab)[0] == "Incident report · day 4" and unsaved_warnings(tab) == 1
 }
 
@@ -48,7 +48,7 @@ test "starting again brings back a warning that was noted, and leaves the saved 
   sleep_on_it(tab, "No new rule tonight")
   tab.click("Noted")
   expect unsaved_warnings(tab) == 0
-  for button in ["Start again", "Feed the newt"] { tab.click(button) }
+  start_again(tab)
   expect report_title(tab)[0] == "Incident report · before term" and unsaved_warnings(tab) == 1
   tab.reload()
   expect report_title(tab)[0] == "Incident report · day 3"
@@ -98,11 +98,11 @@ fn make_move(tab: BrowserTab, move: Move, edit model: Model) {
       model.pass_night()
     }
     :try_again if day > 0 => {
-      try_again_from(tab, css(square(day - 1)))
+      try_again_from(tab, day - 1)
       model.go_back(day - 1)
     }
     :start_again if day > 0 => {
-      for button in ["Start again", "Feed the newt"] { tab.click(button) }
+      start_again(tab)
       model.go_back(0)
     }
     :tile => {
