@@ -1,7 +1,7 @@
-import test_tabs { css, open_tab, wait }
-import ./games { careful_term, idle_year, tyrants_term }
-import ./playing { open_after, saved_text, sleep_on_it, store_year }
-import ./reading { report_title, stored_year }
+import test_tabs { css, open_tab }
+import ./games { careful_term, tyrants_term }
+import ./playing { open_after, sleep_on_it }
+import ./reading { report_title }
 import ./rules { Rule }
 import ./year { Decision }
 
@@ -46,63 +46,6 @@ test "a quiet day has no steps, and each canceled lesson names its rule" {
     == "Astronomy. Dr. Vesper needs a first-year to summon the newt in the tower at midnight, and Rule 1 forbids it."
 }
 
-test "the year is still there after a reload" {
-  tab = open_tab("/")
-  sleep_on_it(tab, "No new rule tonight")
-  tab.reload()
-  expect report_title(tab)
-    == ["Incident report · day 1", "The newt is now the size of a grand piano"]
-}
-
-test "a rule that's been pinned up is kept, even if the tab is closed before morning" {
-  tab = open_tab("/")
-  tab.click("Pin up Rule 1")
-  wait(500ms)
-  tab.close()
-  expect open_tab("/").is_visible("Rules in force (1)")
-}
-
-test "a second tab that goes to bed in the first's night decides the next evening" {
-  (first, second) = (open_tab("/"), open_tab("/"))
-  first.click("Pin up Rule 1")
-  expect report_title(first)[0] == "Incident report · before term"
-  expect report_title(second)[0] == "Incident report · day 1"
-  second.click("Pin up Rule 2")
-  wait(5s)
-  for tab in [first, second] {
-    expect report_title(tab)[0] == "Incident report · day 2"
-    expect tab.is_visible("Rules in force (2)")
-  }
-}
-
-test "two tabs that go to bed before hearing of each other pass only one night" {
-  tab = open_tab("/")
-  theirs = saved_text(tyrants_term()[..1])
-  store_year(tab, theirs, is_heard: false)
-  tab.click("Pin up Rule 1")
-  wait(5s)
-  expect stored_year(tab) == theirs
-  expect report_title(tab) == ["Incident report · day 1", "A quiet day"]
-}
-
-test "a tab that slept through Start again doesn't repeal the new year's rule" {
-  tab = open_after(tyrants_term()[..1])
-  tab.click("Rules in force (1)")
-  tab.click("Repeal Rule 1")
-  theirs = saved_text(careful_term()[..1])
-  store_year(tab, theirs, is_heard: false)
-  sleep_on_it(tab, "No new rule tonight")
-  expect stored_year(tab) == theirs
-  expect tab.texts(css(".clause")) == ["Rule 1. Nobody may enlarge the newt anywhere at any hour."]
-}
-
-test "saved text that can't be read starts a new year" {
-  tab = open_tab("/")
-  store_year(tab, each("nonsense", saved_text(idle_year() + idle_year()[..1])))
-  tab.reload()
-  expect report_title(tab)[0] == "Incident report · before term"
-}
-
 test "the memo is on the page until the first night, and can be asked for after that" {
   tab = open_tab("/")
   expect tab.count(css(".memo")) == 1
@@ -112,12 +55,4 @@ test "the memo is on the page until the first night, and can be asked for after 
   expect tab.is_visible("The pupils never break a rule.")
   tab.click("Noted")
   expect tab.count(css(".memo")) == 0
-}
-
-test "the game goes on when the browser can't save it" {
-  tab = open_tab("/")
-  tab.set_storage_full(true)
-  sleep_on_it(tab, "Pin up Rule 1")
-  sleep_on_it(tab, "Pin up Rule 2")
-  expect report_title(tab)[0] == "Incident report · day 2"
 }

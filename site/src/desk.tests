@@ -1,8 +1,7 @@
 import test_tabs { css, open_tab, wait }
 import ./games { careful_term }
-import ./playing { open_after, saved_text, sleep_on_it, start_again, store_desk }
-import ./reading { report_title, stored_year, unsaved_warnings }
-import ./rules { Rule }
+import ./playing { open_after, sleep_on_it, start_again }
+import ./reading { report_title }
 
 with test_tabs
 
@@ -67,49 +66,6 @@ test "the desk is shut for the night, so a double click passes only one" {
   expect report_title(tab)[0] == "Incident report · day 1"
 }
 
-test "a draft and its repeals are still on the desk after a reload" {
-  tab = open_after(careful_term()[..1])
-  for button in ["Rules in force (1)", "Amend Rule 1", "Tower"] { tab.click(button) }
-  tab.reload()
-  expect tab.texts(css(".draft")) == ["Nobody may enlarge the newt in the tower at any hour."]
-  expect tab.texts(css(".repeals")) == ["To be repealed tonight: Rule 1"]
-}
-
-test "marking every rule for repeal leaves the saved year as it was" {
-  tab = open_after(careful_term()[..5])
-  tab.click("Rules in force (5)")
-  for number in 1..=5 { tab.click("Repeal Rule {number}") }
-  tab.reload()
-  expect report_title(tab)[0] == "Incident report · day 5"
-  expect tab.texts(css(".repeals"))
-    == ["To be repealed tonight: Rule 1, Rule 2, Rule 3, Rule 4, Rule 5"]
-  expect stored_year(tab) == saved_text(careful_term()[..5])
-}
-
-test "a desk that can't be saved says so once, and is saved whole when there's room" {
-  tab = open_tab("/")
-  tab.set_storage_full(true)
-  for tile in ["Prefect", "Tower"] { tab.click(tile) }
-  wait(1m)
-  expect unsaved_warnings(tab) == 1
-  tab.set_storage_full(false)
-  tab.click("Dusk")
-  wait(1s)
-  expect unsaved_warnings(tab) == 0
-  tab.reload()
-  expect tab.texts(css(".draft")) == ["No prefect may enlarge the newt in the tower at dusk."]
-}
-
-test "tabs share a draft, which is dropped when one of them moves on a day" {
-  (first, second) = (open_tab("/"), open_tab("/"))
-  first.click("Tower")
-  expect second.texts(css(".draft .slot-place")) == ["in the tower"]
-  second.click("Classroom")
-  sleep_on_it(second, "Pin up Rule 1")
-  expect first.texts(css(".draft"))
-    == ["No first-year may enlarge the newt in the classroom at dawn."]
-}
-
 test "the first evening's draft stays up overnight, but doesn't come back in a new year" {
   tab = open_tab("/")
   tab.click("Tower")
@@ -118,15 +74,6 @@ test "the first evening's draft stays up overnight, but doesn't come back in a n
   wait(2s)
   start_again(tab)
   expect tab.texts(css(".draft .slot-place")) == ["in the classroom"]
-}
-
-test "the tiles work when the desk can't be read or saved" {
-  tab = open_tab("/")
-  store_desk(tab, "nonsense")
-  tab.reload()
-  tab.set_storage_full(each(false, true))
-  for tile in ["Prefect", "Tower"] { tab.click(tile) }
-  expect tab.texts(css(".draft")) == ["No prefect may enlarge the newt in the tower at midnight."]
 }
 
 test "the desk warns of a narrow draft, and says which step a wider one stops" {

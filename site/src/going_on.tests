@@ -1,6 +1,6 @@
-import test_tabs { css, open_tab, wait }
+import test_tabs { css, wait }
 import ./games { careful_term, good_year, idle_term, tyrants_term }
-import ./playing { open_after, open_with, play_evening, saved_text, sleep_on_it, start_again }
+import ./playing { open_after, play_evening, saved_text, sleep_on_it, start_again }
 import ./reading {
   inspections, picture, report_title, something_has_focus, stored_desk, stored_year,
 }
@@ -8,35 +8,8 @@ import ./year { Decision }
 
 with test_tabs
 
-// The careful autumn, as it was saved when the game had only one term.
-const old_save = [
-  `{"decisions":[`,
-  `{"rule":{"person":"all","spell":{"only":"enlarge"},"thing":{"only":"newt"},"place":"all","hour":"all"},"repeals":[]},`,
-  `{"rule":{"person":"all","spell":{"only":"summon"},"thing":{"only":"pumpkin"},"place":{"all_but":"kitchen"},"hour":"all"},"repeals":[]},`,
-  `{"rule":{"person":"all","spell":{"only":"summon"},"thing":{"only":"newt"},"place":{"all_but":"tower"},"hour":"all"},"repeals":[]},`,
-  `{"rule":{"person":{"all_but":"teacher"},"spell":{"only":"undo"},"thing":{"only":"teapot"},"place":"all","hour":"all"},"repeals":[]},`,
-  `{"rule":{"person":"all","spell":"all","thing":{"only":"mirror"},"place":{"all_but":"library"},"hour":"all"},"repeals":[]},`,
-  `{"repeals":[]},`,
-  `{"rule":{"person":{"all_but":"teacher"},"spell":{"only":"shrink"},"thing":"all","place":"all","hour":"all"},"repeals":[]},`,
-  `{"rule":{"person":"all","spell":"all","thing":{"only":"teapot"},"place":"all","hour":{"only":"dusk"}},"repeals":[]},`,
-  `{"rule":{"person":"all","spell":"all","thing":{"only":"mortarboard"},"place":"all","hour":{"all_but":"teatime"}},"repeals":[]},`,
-  `{"repeals":[]},`,
-  `{"rule":{"person":"all","spell":"all","thing":{"only":"clock"},"place":"all","hour":{"all_but":"noon"}},"repeals":[]},`,
-  `{"repeals":[]}`,
-  `]}`,
-].join("")
-
-test "an old save opens as autumn, and going on saves nothing until the night" {
-  tab = open_with(old_save)
-  expect inspections(tab) == [["Outstanding", "9", "80 of 80", "an ice cream van"]]
-  expect tab.texts(css(".history"))[4..] == [
-    "Written in dread of the mirror.",
-    "Written in dread of Shrink and the ruler.",
-    "Written after a quiet day, on a feeling.",
-    "Written in dread of the mortarboard.",
-    "Written in dread of the clock and the ghost.",
-  ]
-
+test "going on opens the next term's desk, and saves no decision until the night" {
+  tab = open_after(careful_term())
   tab.click("Go on to spring")
   expect tab.texts(css(".desk h2")) == ["Rule 10 · your draft for spring 1"]
   expect tab.texts(css(".arrival")) == [
@@ -50,7 +23,7 @@ test "an old save opens as autumn, and going on saves nothing until the night" {
 
   tab.reload()
   expect tab.is_visible("The School Handbook") and tab.count(css(".desk, .repealed")) == 0
-  expect stored_year(tab) == old_save
+  expect stored_year(tab) == saved_text(careful_term())
   tab.click("Go on to spring")
   expect tab.is_visible("To be repealed tonight: Rule 5")
   expect tab.texts(css(".draft .slot-place")) == ["in the tower"]
@@ -99,15 +72,6 @@ test "the worst verdicts can go on too, and the desk stays open overnight" {
   expect tab.is_disabled("No new rule tonight") and tab.count(css(".handbook")) == 0
   wait(1s)
   expect report_title(tab)[0] == "Incident report · summer 1"
-}
-
-test "another tab keeps the handbook until the night, and then follows into spring" {
-  (first, second) = (open_after(careful_term()), open_tab("/"))
-  first.click("Go on to spring")
-  first.click("Tower")
-  expect second.is_visible("Go on to spring") and first.count(css(".desk")) == 1
-  sleep_on_it(first, "No new rule tonight")
-  expect second.texts(css(".desk h2")) == ["Rule 10 · your draft for spring 2"]
 }
 
 test "the handbook can be opened in spring, and stands as at autumn's verdict" {

@@ -2,10 +2,7 @@ import test_tabs { css, open_tab }
 import ./games { careful_term, eventful_term, good_year, idle_year }
 import ./inspector { check_notices, check_report, check_stars, classes_on }
 import ./lessons { Lesson }
-import ./playing {
-  go_to_desk, last_button, open_after, pick_day, play_evening, saved_text, sleep_on_it,
-  try_again_from,
-}
+import ./playing { go_to_desk, last_button, open_after, pick_day, play_evening, saved_text, sleep_on_it, try_again_from }
 import ./reading { stored_year }
 import ./rules { Rule }
 import ./year { Decision }

@@ -5,6 +5,9 @@ pub fn report_title(tab: BrowserTab) -> List<Text> {
   tab.texts(css(".report header .eyebrow, .report h2"))
 }
 
+// The desk's heading, its draft and any repeals.
+pub fn desk_lines(tab: BrowserTab) -> List<Text> { tab.texts(css(".desk h2, .draft, .repeals")) }
+
 // The picture as it's described to someone who can't see it.
 pub fn picture(tab: BrowserTab) -> Text {
   tab.attribute(css(".picture > svg"), "aria-label") else panic("the picture has no description")

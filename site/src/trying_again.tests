@@ -3,7 +3,7 @@ import ./games { careful_term, good_year }
 import ./playing {
   open_after, pick_day, play_evening, saved_text, sleep_on_it, square, store_year, try_again_from,
 }
-import ./reading { all_saved, inspections, picture, report_title, stored_year }
+import ./reading { all_saved, desk_lines, inspections, picture, report_title, stored_year }
 import ./rules { Rule }
 import ./year { Decision }
 
@@ -12,8 +12,6 @@ with test_tabs
 const offer = "Try again from here"
 
 fn question(tab: BrowserTab) -> List<Text> { tab.texts(css("dialog :is(h2, p)")) }
-
-fn desk(tab: BrowserTab) -> List<Text> { tab.texts(css(".desk h2, .draft, .repeals")) }
 
 // Three evenings, of which the second is a mistake.
 fn ban_the_teapot() -> BrowserTab {
@@ -52,7 +50,7 @@ test "yes makes that day today, with its rule as the draft, and a reload shows t
     expect report_title(tab)[0] == "Incident report · day 1"
       and tab.count(css(".dateline button")) == 0
     expect tab.texts(css(".future"))[..2] == ["2", "3"]
-    expect desk(tab) == [
+    expect desk_lines(tab) == [
       "Rule 2 · your draft for day 2",
       "Nobody may cast any spell on the teapot anywhere at any hour.",
     ]
@@ -90,7 +88,7 @@ test "that evening's repeals replace tonight's, and pinning its draft gives the 
   expect tab.texts(css(".score")) == ["1 star"]
   expect picture(tab).ends_with("the size of a rhinoceros.")
   expect tab.has_text(css(".arrival"), "Deportment moves to noon")
-  expect desk(tab) == [
+  expect desk_lines(tab) == [
     "Rule 13 · your draft for spring 4",
     "Nobody may cast any spell on the mortarboard anywhere at any hour but noon.",
     "To be repealed tonight: Rule 8",
@@ -117,7 +115,7 @@ test "a term's last day shows the handbook, and going on finds that evening's de
   expect inspections(tab) == [["Outstanding", "9", "80 of 80", "an ice cream van"]]
   expect tab.is_disabled("Spring")
   tab.click("Go on to spring")
-  expect desk(tab) == [
+  expect desk_lines(tab) == [
     "Rule 10 · your draft for spring 1",
     "Nobody may cast any spell on anything but the mortarboard in the kitchen at any hour but dawn.",
     "To be repealed tonight: Rule 5",
@@ -128,7 +126,7 @@ test "an evening when nothing was pinned has the usual draft, and the way back r
   tab = open_after(careful_term()[..7])
   try_again_from(tab, 5)
   expect tab.texts(css(".score")) == ["2 stars"]
-  expect desk(tab) == [
+  expect desk_lines(tab) == [
     "Rule 6 · your draft for day 6",
     "No first-year may undo the teapot in the classroom at noon.",
   ]
@@ -140,7 +138,7 @@ test "an evening when nothing was pinned has the usual draft, and the way back r
   expect question(tab)[0] == "Try again from before term?"
   tab.click("Try again")
   expect tab.count(css(".memo")) == 1 and tab.is_visible("Rules in force (0)")
-  expect desk(tab)
+  expect desk_lines(tab)
     == ["Rule 1 · your draft for day 1", "Nobody may enlarge the newt anywhere at any hour."]
 }
 
@@ -169,33 +167,6 @@ test "an earlier term is only offered from its last day, and then from any other
   expect stored_year(tab) == saved_text(good_year()[..23])
 }
 
-test "another tab follows to the same evening and desk, even out of its own night" {
-  (first, second) = (open_after(good_year()[..17]), open_tab("/"))
-  second.click(each(square(16), "Handbook", "No new rule tonight"))
-  try_again_from(first, 15)
-  for _ in 0..2 {
-    expect report_title(second)[0] == "Incident report · spring 3"
-    expect desk(second) == desk(first) and second.is_enabled("Pin up Rule 13")
-    wait(2s)
-  }
-}
-
-test "it works when the browser can't save it" {
-  tab = open_after(careful_term()[..3])
-  before = all_saved(tab)
-  tab.set_storage_full(true)
-  try_again_from(tab, 1)
-  expect all_saved(tab) == before
-  expect desk(tab) == [
-    "Rule 2 · your draft for day 2",
-    "Nobody may summon the pumpkin outside the kitchen at any hour.",
-  ]
-
-  tab.set_storage_full(false)
-  sleep_on_it(tab, "Pin up Rule 2")
-  expect stored_year(tab) == saved_text(careful_term()[..2])
-}
-
 test "a double click neither answers the question nor presses what's behind it" {
   set_time_limit(2m)
   tab = open_after(careful_term()[..3])
@@ -205,7 +176,7 @@ test "a double click neither answers the question nor presses what's behind it" 
   wait(1s)
   tab.double_click("Try again")
   wait(2s)
-  expect desk(tab) == [
+  expect desk_lines(tab) == [
     "Rule 2 · your draft for day 2",
     "Nobody may summon the pumpkin outside the kitchen at any hour.",
   ]

@@ -1,11 +1,21 @@
-import test_tabs { open_tab, wait }
+// Saved text that can't be read is set aside, and the page says so of a year.
+import test_tabs { css, open_tab, wait }
 import ./games { careful_term, idle_term, idle_year }
-import ./playing { open_after, open_with, saved_text, sleep_on_it, start_again, store_year }
+import ./playing {
+  open_after, open_with, saved_text, sleep_on_it, start_again, store_desk, store_year,
+}
 import ./reading { report_title, stored_year }
 
 with test_tabs
 
 const lost = "Your saved term couldn't be read, so this is a new one."
+
+test "saved text that can't be read starts a new year" {
+  tab = open_tab("/")
+  store_year(tab, each("nonsense", saved_text(idle_year() + idle_year()[..1])))
+  tab.reload()
+  expect report_title(tab)[0] == "Incident report · before term"
+}
 
 test "the page says that a year couldn't be read, until the first night" {
   tab = open_with("nonsense")
@@ -64,4 +74,13 @@ test "a tab that's open when its year is damaged has lost nothing, and saves it 
   expect not tab.is_visible(lost)
   sleep_on_it(tab, "No new rule tonight")
   expect stored_year(tab) == saved_text(idle_term()[..3])
+}
+
+test "the tiles work when the desk can't be read or saved" {
+  tab = open_tab("/")
+  store_desk(tab, "nonsense")
+  tab.reload()
+  tab.set_storage_full(each(false, true))
+  for tile in ["Prefect", "Tower"] { tab.click(tile) }
+  expect tab.texts(css(".draft")) == ["No prefect may enlarge the newt in the tower at midnight."]
 }

@@ -1,14 +1,49 @@
-// The head teacher is told of every night that isn't saved.
-import test_tabs { BrowserTab, css }
+// When the browser won't save, play goes on, and the head teacher is told of every unsaved night.
+import test_tabs { BrowserTab, css, open_tab, wait }
 import ./games { careful_term }
-import ./playing {
-  open_after, play_evening, prepare, rules_in_force, saved_text, sleep_on_it, start_again,
-  try_again_from,
-}
-import ./reading { report_title, stored_year, unsaved_warnings }
+import ./playing { open_after, play_evening, prepare, rules_in_force, saved_text, sleep_on_it, start_again, try_again_from }
+import ./reading { all_saved, desk_lines, report_title, stored_year, unsaved_warnings }
 import ./year { Decision }
 
 with test_tabs
+
+test "the game goes on when the browser can't save it" {
+  tab = open_tab("/")
+  tab.set_storage_full(true)
+  sleep_on_it(tab, "Pin up Rule 1")
+  sleep_on_it(tab, "Pin up Rule 2")
+  expect report_title(tab)[0] == "Incident report · day 2"
+}
+
+test "a desk that can't be saved says so once, and is saved whole when there's room" {
+  tab = open_tab("/")
+  tab.set_storage_full(true)
+  for tile in ["Prefect", "Tower"] { tab.click(tile) }
+  wait(1m)
+  expect unsaved_warnings(tab) == 1
+  tab.set_storage_full(false)
+  tab.click("Dusk")
+  wait(1s)
+  expect unsaved_warnings(tab) == 0
+  tab.reload()
+  expect tab.texts(css(".draft")) == ["No prefect may enlarge the newt in the tower at dusk."]
+}
+
+test "trying again works when the browser can't save it" {
+  tab = open_after(careful_term()[..3])
+  before = all_saved(tab)
+  tab.set_storage_full(true)
+  try_again_from(tab, 1)
+  expect all_saved(tab) == before
+  expect desk_lines(tab) == [
+    "Rule 2 · your draft for day 2",
+    "Nobody may summon the pumpkin outside the kitchen at any hour.",
+  ]
+
+  tab.set_storage_full(false)
+  sleep_on_it(tab, "Pin up Rule 2")
+  expect stored_year(tab) == saved_text(careful_term()[..2])
+}
 
 fn open_day_3_with_storage_full() -> BrowserTab {
   tab = open_after(careful_term()[..3])

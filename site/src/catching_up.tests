@@ -1,6 +1,6 @@
 // A tab that's frozen, or in the browser's back/forward cache, doesn't hear what other tabs save.
 import json
-import test_tabs { BrowserTab, css, open_tab }
+import test_tabs { BrowserTab, css, open_tab, wait }
 import ./games { careful_term, good_year, tyrants_term }
 import ./playing {
   open_after, play_evening, saved_text, sleep_on_it, square, start_again, store_desk, store_year,
@@ -9,7 +9,6 @@ import ./playing {
 import ./reading { all_saved, report_title, stored_desk, stored_year, unsaved_warnings }
 import ./rules { Rule }
 import ./saves { Papers }
-import ./year { Decision }
 
 with test_tabs
 
@@ -46,6 +45,27 @@ test "a tab that's behind says that its rule wasn't pinned up" {
   tab.click("Rules in force (2)")
   expect tab.texts(css(".clause"))[1]
     == "Rule 2. Nobody may summon the pumpkin outside the kitchen at any hour."
+}
+
+test "two tabs that go to bed before hearing of each other pass only one night" {
+  tab = open_tab("/")
+  theirs = saved_text(tyrants_term()[..1])
+  store_year(tab, theirs, is_heard: false)
+  tab.click("Pin up Rule 1")
+  wait(5s)
+  expect stored_year(tab) == theirs
+  expect report_title(tab) == ["Incident report · day 1", "A quiet day"]
+}
+
+test "a tab that slept through Start again doesn't repeal the new year's rule" {
+  tab = open_after(tyrants_term()[..1])
+  tab.click("Rules in force (1)")
+  tab.click("Repeal Rule 1")
+  theirs = saved_text(careful_term()[..1])
+  store_year(tab, theirs, is_heard: false)
+  sleep_on_it(tab, "No new rule tonight")
+  expect stored_year(tab) == theirs
+  expect tab.texts(css(".clause")) == ["Rule 1. Nobody may enlarge the newt anywhere at any hour."]
 }
 
 // Every kind of control is on offer on this evening.
