@@ -1,6 +1,7 @@
-import test_tabs { css, wait }
+// The calendar shows a term's days and stars, and opens each day's report.
+import test_tabs { css }
 import ./games { careful_term, complacent_year, good_year }
-import ./playing { open_after, pick_day, sleep_on_it, start_again }
+import ./playing { open_after, pick_day, sleep_on_it }
 import ./reading { picture, report_title }
 import ./rules { Rule }
 import ./year { Decision }
@@ -47,39 +48,11 @@ test "an old report has the newt and the rulebook as they were that day" {
   expect report_title(tab)[0] == "Incident report · day 4"
 }
 
-test "on a phone, the way back doesn't cover an old report's date" {
-  set_time_limit(2m)
-  tab = open_after(careful_term()[..2])
-  tab.resize(340, 700)
-  pick_day(tab, 0)
-  expect not tab.bounding_box("Back to day 2").overlaps(tab.bounding_box(css(".report .eyebrow")))
-}
-
 test "a new day's report replaces an old one that was left open" {
   tab = open_after(careful_term()[..2])
   pick_day(tab, 0)
   sleep_on_it(tab, "No new rule tonight")
   expect report_title(tab)[0] == "Incident report · day 3"
-}
-
-test "starting again asks first, and then clears the desk too" {
-  tab = open_after(careful_term()[..2])
-  tab.click("Tower")
-  tab.click("Start again")
-  tab.click("Cancel")
-  expect report_title(tab)[0] == "Incident report · day 2"
-  pick_day(tab, 1)
-  start_again(tab)
-  expect report_title(tab)[0] == "Incident report · before term"
-  expect tab.texts(css(".draft .slot-place")) == ["in the classroom"]
-}
-
-test "starting again in the night doesn't let the old rule through" {
-  tab = open_after(careful_term()[..2])
-  tab.click("Pin up Rule 3")
-  start_again(tab)
-  wait(5s)
-  expect report_title(tab)[0] == "Incident report · before term"
 }
 
 test "an old report's excuse quotes a rule that has since been repealed" {

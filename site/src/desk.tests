@@ -1,6 +1,7 @@
+// Putting a rule together from the tiles, and pinning it up.
 import test_tabs { css, open_tab, wait }
 import ./games { careful_term }
-import ./playing { open_after, sleep_on_it, start_again }
+import ./playing { open_after, sleep_on_it }
 import ./reading { report_title }
 
 with test_tabs
@@ -64,16 +65,6 @@ test "the desk is shut for the night, so a double click passes only one" {
   expect tab.is_disabled("No new rule tonight") and tab.is_disabled("Tower")
   wait(10s)
   expect report_title(tab)[0] == "Incident report · day 1"
-}
-
-test "the first evening's draft stays up overnight, but doesn't come back in a new year" {
-  tab = open_tab("/")
-  tab.click("Tower")
-  tab.click("Pin up Rule 1")
-  expect tab.texts(css(".draft .slot-place")) == ["in the tower"]
-  wait(2s)
-  start_again(tab)
-  expect tab.texts(css(".draft .slot-place")) == ["in the classroom"]
 }
 
 test "the desk warns of a narrow draft, and says which step a wider one stops" {

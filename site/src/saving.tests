@@ -2,9 +2,11 @@
 import test_tabs { BrowserTab, css, open_tab, wait }
 import ./games { careful_term, eventful_term, good_year }
 import ./inspector { check_report }
-import ./playing { last_button, open_after, open_with, play_evening, prepare, rules_in_force, saved_text, sleep_on_it, store_desk }
+import ./playing {
+  last_button, open_after, open_with, play_evening, prepare, rules_in_force, saved_text,
+  sleep_on_it, store_desk,
+}
 import ./reading { inspections, report_title, stored_desk, stored_year }
-import ./rules { Rule }
 import ./year { Decision }
 
 with test_tabs
@@ -130,7 +132,8 @@ test "a year that was saved when there was only one term opens as autumn, and ca
 }
 
 test "a desk is still saved as the same text, which opens" {
-  rule = `{"person":"all","spell":{"only":"enlarge"},"thing":{"only":"newt"},"place":"all","hour":"all"}`
+  rule =
+    `{"person":"all","spell":{"only":"enlarge"},"thing":{"only":"newt"},"place":"all","hour":"all"}`
   draft = rule.replace(`"place":"all"`, `"place":{"only":"tower"}`)
   old_desk = `{"after":[{"rule":` + rule + `,"repeals":[]}],"draft":` + draft + `,"repeals":[1]}`
   tab = open_after(careful_term()[..1])

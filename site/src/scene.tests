@@ -1,3 +1,4 @@
+// The picture acts out the day's plan.
 import test_tabs { BrowserTab, css, wait }
 import ./games { careful_term, idle_term, idle_year }
 import ./playing { open_after, saved_text, store_year }

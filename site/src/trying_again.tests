@@ -1,7 +1,10 @@
+// Going back to an earlier evening, by "Try again from here".
 import test_tabs { BrowserTab, css, open_tab, wait }
 import ./games { careful_term, good_year }
+import ./inspector { check_report }
 import ./playing {
-  open_after, pick_day, play_evening, saved_text, sleep_on_it, square, store_year, try_again_from,
+  go_to_desk, last_button, open_after, pick_day, play_evening, saved_text, sleep_on_it, square,
+  store_year, try_again_from,
 }
 import ./reading { all_saved, desk_lines, inspections, picture, report_title, stored_year }
 import ./rules { Rule }
@@ -189,4 +192,18 @@ test "the question names the day before term, and a single day that will be lost
     "Try again from before term?",
     "1 day will be lost, with any stars, rules and repeals since then.",
   ]
+}
+
+test "each evening of the good year can be tried again, and its desk leads to the same day" {
+  set_time_limit(5m)
+  decisions = good_year()
+  tab = open_after(decisions)
+  for day in reverse 0..36 {
+    try_again_from(tab, day)
+    check_report(tab, decisions[..day])
+    go_to_desk(tab)
+    sleep_on_it(tab, last_button(decisions[day]))
+    expect stored_year(tab) == saved_text(decisions[..day + 1])
+    try_again_from(tab, day)
+  }
 }

@@ -1,7 +1,10 @@
 // When the browser won't save, play goes on, and the head teacher is told of every unsaved night.
 import test_tabs { BrowserTab, css, open_tab, wait }
 import ./games { careful_term }
-import ./playing { open_after, play_evening, prepare, rules_in_force, saved_text, sleep_on_it, start_again, try_again_from }
+import ./playing {
+  open_after, play_evening, prepare, rules_in_force, saved_text, sleep_on_it, start_again,
+  try_again_from,
+}
 import ./reading { all_saved, desk_lines, report_title, stored_year, unsaved_warnings }
 import ./year { Decision }
 

@@ -1,3 +1,4 @@
+// Something always has the focus, for a player who uses the keyboard.
 import test_tabs { css, wait }
 import ./games { careful_term, good_year }
 import ./playing { open_after, pick_day, saved_text, square, store_year }
