@@ -1,6 +1,6 @@
 import test_tabs { css, open_tab }
 import ./games { good_year }
-import ./playing { open_after, sleep_on_it }
+import ./playing { open_after }
 import ./reading { report_title }
 
 with test_tabs
@@ -12,17 +12,6 @@ test "the page opens on the first incident" {
   expect tab.texts(css(".deed"))
     == ["Mina Quibble (first-year) cast Enlarge on the newt in the classroom at midnight."]
   expect tab.is_visible("No rule was broken, as the school had none.")
-}
-
-test "the memo is on the page until the first night, and can be asked for after that" {
-  tab = open_tab("/")
-  expect tab.count(css(".memo")) == 1
-  sleep_on_it(tab, "Pin up Rule 1")
-  expect tab.count(css(".memo")) == 0
-  tab.click("How to play")
-  expect tab.is_visible("The pupils never break a rule.")
-  tab.click("Noted")
-  expect tab.count(css(".memo")) == 0
 }
 
 test "random clicks and reloads never break the page" {

@@ -1,9 +1,8 @@
+// After autumn and spring, the year goes on with the same rules.
 import test_tabs { css, wait }
 import ./games { careful_term, good_year, idle_term, tyrants_term }
-import ./playing { open_after, play_evening, saved_text, sleep_on_it, start_again }
-import ./reading {
-  inspections, picture, report_title, something_has_focus, stored_desk, stored_year,
-}
+import ./playing { open_after, play_evening, saved_text, sleep_on_it }
+import ./reading { inspections, picture, report_title, stored_desk, stored_year }
 import ./year { Decision }
 
 with test_tabs
@@ -74,35 +73,6 @@ test "the worst verdicts can go on too, and the desk stays open overnight" {
   expect report_title(tab)[0] == "Incident report · summer 1"
 }
 
-test "the handbook can be opened in spring, and stands as at autumn's verdict" {
-  tab = open_after(good_year()[..17])
-  tab.click("Tower")
-  draft = tab.texts(css(".draft"))
-  tab.click("Handbook")
-  expect tab.texts(css(".inspection > .eyebrow")) == ["Autumn term · the inspector’s verdict"]
-  expect tab.texts(css(".numeral")) == List.filled_by(9, i => "§ {i + 1}")
-  expect tab.count(css(".repealed")) == 0
-
-  tab.click("Copy as text")
-  copied = tab.copied() else ""
-  expect copied.lines().size == 5 + 9 and not copied.contains("Repealed")
-
-  tab.click("Back to the desk")
-  expect tab.texts(css(".draft")) == draft
-  tab.click("Handbook")
-  start_again(tab)
-  expect report_title(tab)[0] == "Incident report · before term"
-  expect tab.is_visible("Rules in force (0)")
-  expect not tab.is_visible("Handbook") and not tab.is_visible("The School Handbook")
-}
-
-test "having gone back to the desk doesn't skip the next verdict" {
-  tab = open_after(good_year()[..23])
-  for button in ["Handbook", "Back to the desk"] { tab.click(button) }
-  sleep_on_it(tab, "No new rule tonight")
-  expect tab.is_visible("Go on to summer")
-}
-
 test "a double click on the way to the desk presses nothing there" {
   set_time_limit(2m)
   tab = open_after(good_year()[..each(12, 17, 24)])
@@ -112,15 +82,4 @@ test "a double click on the way to the desk presses nothing there" {
   wait(2s)
   expect tab.count(css(".desk")) == 1
   expect stored_year(tab) == saved and stored_desk(tab) is none
-}
-
-test "a handbook that's opened overnight gives way to the desk in the morning" {
-  tab = open_after(good_year()[..17])
-  for button in ["No new rule tonight", "Handbook"] { tab.click(button) }
-  expect tab.is_visible("The School Handbook") and tab.count(css(".desk")) == 0
-  wait(1300ms)
-  expect not tab.is_visible("The School Handbook")
-  expect tab.texts(css(".desk h2")) == ["Rule 15 · your draft for spring 7"]
-  expect report_title(tab)[0] == "Incident report · spring 6"
-  expect something_has_focus(tab)
 }

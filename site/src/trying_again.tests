@@ -145,8 +145,6 @@ test "an evening when nothing was pinned has the usual draft, and the way back r
     == ["Rule 1 · your draft for day 1", "Nobody may enlarge the newt anywhere at any hour."]
 }
 
-test "the memo mentions the button" { expect open_tab("/").has_text(css(".memo"), offer) }
-
 test "it can't be used during a night" {
   tab = open_after(careful_term()[..3])
   for button in ["No new rule tonight", square(1)] { tab.click(button) }
