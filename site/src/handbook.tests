@@ -34,32 +34,29 @@ test "it's still a school until more lessons are canceled than held" {
   expect Tally { ..half, lessons_held: 39, lessons_canceled: 41 }.verdict() == :closed
 }
 
-// The things that the inspector might report as fact, and whether each is true of a term, in a
-// school whose earlier terms earned `earlier_stars`.
-fn findings(totals: Tally, earlier_stars: Int) -> List<(Text, Bool)> {
+// The things that the inspector reports as fact, and whether each is true of a term.
+fn findings(totals: Tally) -> List<(Text, Bool)> {
   [
-    ("quiet", totals.quiet_days > 6),
     ("watertight", totals.quiet_days > 6),
     ("Learning takes place", totals.lessons_held >= totals.lessons_canceled),
     ("Order was achieved at least once", totals.stars > 0),
-    ("lessons or a stable newt", totals.lessons_held > 0 and totals.quiet_days > 0),
-    ("yet to manage both", earlier_stars + totals.stars == 0),
     ("Whenever the newt was stopped this term, so was a lesson", totals.stars == 0),
     ("remarkable grasp of the rules", totals.quiet_days < 6),
     ("more lessons canceled than held", totals.lessons_canceled > totals.lessons_held),
   ]
 }
 
-test "whatever the year has been like, the inspector's comment agrees with its figures" {
-  earlier_stars = each(0, 9)
+test "whatever the term has been like, the inspector's comment agrees with its figures" {
   (quiet_days, lessons_held) = (each(0..13), each(0, 39, 40, 41, 80))
   (growths, lessons_canceled) = (13 - quiet_days, 80 - lessons_held)
   for stars in 0..=quiet_days {
     totals = Tally { stars, quiet_days, lessons_held, lessons_canceled, growths }
-    said = findings(totals, earlier_stars)
-      .filter(((words, _)) => totals.verdict().comment.contains(words))
+    said = findings(totals).filter(((words, _)) => totals.verdict().comment.contains(words))
     expect not said.is_empty()
     expect said.filter(((_, is_true)) => not is_true) == []
+
+    // No finding outlives the comment that it was written for.
+    for (words, _) in findings(totals) { expect Verdict.all.any(it => it.comment.contains(words)) }
   }
 }
 

@@ -10,13 +10,6 @@ with test_tabs
 
 const lost = "Your saved term couldn't be read, so this is a new one."
 
-test "saved text that can't be read starts a new year" {
-  tab = open_tab("/")
-  store_year(tab, each("nonsense", saved_text(idle_year() + idle_year()[..1])))
-  tab.reload()
-  expect report_title(tab)[0] == "Incident report · before term"
-}
-
 test "the page says that a year couldn't be read, until the first night" {
   tab = open_with("nonsense")
   expect report_title(tab)[0] == "Incident report · before term"
@@ -32,6 +25,7 @@ test "however a year is damaged, the message stays until it's dismissed, and the
   set_time_limit(2m)
   whole = saved_text(careful_term())
   damaged = each(
+    "nonsense",
     whole.first_bytes(100),
     whole.replace("newt", "toad"),
     saved_text(idle_year() + idle_term()[..1]),
@@ -43,6 +37,7 @@ test "however a year is damaged, the message stays until it's dismissed, and the
   tab = open_with(damaged)
   tab.click("Tower")
   tab.reload()
+  expect report_title(tab)[0] == "Incident report · before term"
   tab.click("Prefect")
   wait(10m)
   expect tab.is_visible(lost)

@@ -18,6 +18,21 @@ test "a school without lessons gets the same comment, whether or not it was quie
   )
 }
 
+test "a term with no quiet day is a newt with a school attached" {
+  tab = open_after(idle_term())
+  expect inspections(tab) == [["A newt with a school attached", "0", "80 of 80", "the school"]]
+  expect tab.texts(css(".comment")) == [
+    "The pupils show a remarkable grasp of the rules. The inspector thanks the newt for having him.",
+  ]
+}
+
+test "the rules are watertight by the term's stars, even once they've all been repealed" {
+  tab = open_after(careful_term()[..11] + [Decision { repeals: List.filled_by(9, i => i + 1) }])
+  expect tab.is_visible("No rule was broken, as the school had none.")
+  expect inspections(tab) == [["Outstanding", "8", "80 of 80", "a woolly mammoth"]]
+  expect tab.has_text(css(".comment"), "The rules are watertight")
+}
+
 test "a term that requires improvement has a comment about that term alone" {
   ban = Rule { spell: :only(:enlarge) }
   comment = "Whenever the newt was stopped this term, so was a lesson."
