@@ -34,6 +34,16 @@ test "a tile in a tab that's behind only catches it up, and works the second tim
   expect tab.is_visible("To be repealed tonight: Rule 1")
 }
 
+test "the message that the year has moved on stays for ten seconds" {
+  tab = open_after(careful_term()[..1])
+  play_unheard(tab, Papers { after: careful_term()[..2] })
+  tab.click("Tower")
+  wait(9s)
+  expect tab.is_visible(moved_on)
+  wait(2s)
+  expect not tab.is_visible(moved_on)
+}
+
 test "a tab that's behind says that its rule wasn't pinned up" {
   tab = open_after(careful_term()[..1])
   play_unheard(tab, Papers { after: careful_term()[..2], repeals: [1] })

@@ -51,6 +51,14 @@ test "something has the focus when the year moves on and takes the button away" 
   expect something_has_focus(tab)
 }
 
+test "a term's tab and a step's number keep the focus" {
+  tab = open_after(good_year()[..14])
+  control = each("Autumn", "Show step 2")
+  tab.press_in(control, "enter")
+  wait(2s)
+  expect tab.is_focused(control)
+}
+
 test "the focus follows the way between the handbook and the desk" {
   (evening, button) = each((12, "Go on to spring"), (17, "Back to the desk"))
   tab = open_after(good_year()[..evening])

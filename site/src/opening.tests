@@ -83,6 +83,17 @@ test "the memo opens at its heading, and Noted can be reached by scrolling or by
   expect tab.count(css(".memo")) == 0 and tab.is_focused("How to play")
 }
 
+test "a step's number brings the picture back into sight" {
+  set_time_limit(2m)
+  tab = open_on(phone, 3)
+  tab.hover("Show step 3")
+  tab.scroll_by("Show step 3", 0.0, tab.bounding_box("Show step 3").y - 100.0)
+  expect not is_in_sight(tab, phone, css(".picture"))
+  tab.tap("Show step 3")
+  wait(1s)
+  expect is_in_sight(tab, phone, css(".picture"))
+}
+
 // On an evening of the good year, the last of these buttons opens that part of the page.
 table Way        | evening: Int | part: Str   | buttons: List<Text> {
   spring         | 12           | ".desk"     | ["Go on to spring"]
