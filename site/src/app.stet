@@ -18,11 +18,11 @@ import ./warnings  // Its tasks start with the page.
 
 with Printer = BrowserPrinter {}
 
-// Only a night, Start again or Try again changes the saved year, since saved_desk.save claims to
-// leave it alone.
+// Only a night, Start again or Try again changes the saved year, since saved_desk.save_papers
+// claims to leave it alone.
 claim never uses Storage.set except [
   game.pass_night,
-  saved_desk.save,
+  saved_desk.save_papers,
   game.start_again,
   game.try_again,
 ]
@@ -30,7 +30,7 @@ claim never uses Storage.set except [
 // Each of the three has just one way in, and the last two always ask first.
 claim never uses Storage.set except [
   desk.go_to_bed,
-  saved_desk.save,
+  saved_desk.save_papers,
   masthead.ask_to_start_again,
   report.ask_to_try_again,
 ]

@@ -19,15 +19,15 @@ pub fn read_again() { @slot.read_again() }
 
 pub fn put(changed: Papers) {
   // Papers for an evening that isn't saved mustn't replace those for the one that is.
-  is_saved = not saved_year.is_unsaved and save(changed)
+  is_saved = not saved_year.is_unsaved and save_papers(changed)
 
-  // `save` goes round the slot, which has the old papers until it reads again. It takes whatever it
-  // then finds for an outside change and clears `unsaved`, so that has to be set last.
+  // `save_papers` goes round the slot, which has the old papers until it reads again. It takes
+  // whatever it then finds for an outside change and clears `unsaved`, so that has to be set last.
   @slot.read_again()
   @unsaved = if is_saved { none } else { changed }
 }
 
-fn save(changed: Papers) -> Bool {
+fn save_papers(changed: Papers) -> Bool {
   // This can't touch the saved year. The prover doesn't know a slot's key, so the second claim
   // allows only a plain Storage.set here, and rules out writing through any slot.
   claim before Storage.set(_, key, _) { key == "desk" }
